@@ -1,0 +1,64 @@
+// The round-robin rule that a model is held to. Requesters are numbered from 0, and one cycle's
+// requests are a flag for each of them.
+
+// How many requesters lie strictly between two, going round a ring of `size`. A requester comes
+// last after itself, with all of the others in between.
+pub spec fn between(from: Int, to: Int, size: Int) -> Int {
+  if to > from { to - from - 1 } else { to - from - 1 + size }
+}
+
+// Returns the first asserting requester after the previous grantee, in ring order.
+pub fn next_grant(previous: Size, requests: [Bool]) -> Size? {
+  require previous < requests.size
+
+  // Nobody is granted without asking, and the bus is idle only if nobody asks.
+  claim if result is some(grantee) { grantee < requests.size and requests[grantee] }
+  claim if result is none {
+    every other in 0..requests.size { not requests[other] }
+  }
+
+  // No asserting requester is passed over.
+  claim if result is some(grantee) {
+    every other in 0..requests.size {
+      if requests[other] {
+        between(previous, grantee, requests.size) <= between(previous, other, requests.size)
+      }
+    }
+  }
+
+  claim never panics
+  claim terminates
+
+  for requester in previous + 1..requests.size {
+    if requests[requester] { return requester }
+  }
+
+  for requester in 0..=previous {
+    if requests[requester] { return requester }
+  }
+
+  none
+}
+
+// How many cycles of `history` go by before the rule first grants `requester`, or all of them if it
+// never does.
+pub spec fn cycles_until_granted(requester: Size, previous: Size, history: [List<Bool>]) -> Int {
+  if history.size == 0 or previous >= history[0].size { return history.size }
+  grant = next_grant(previous, history[0])
+  if grant == requester { return 0 }
+  1 + cycles_until_granted(requester, grant else previous, history[1..])
+}
+
+// Whoever was granted last, and whatever the others do, a requester that holds its request sees at
+// most N-1 cycles go by without its grant. A cycle has at most one grant.
+pub proof fn nobody_starves(requester: Size, previous: Size, size: Size, history: [List<Bool>]) {
+  require requester < size, previous < size
+  require every requests in history { requests.size == size and requests[requester] }
+
+  claim cycles_until_granted(requester, previous, history) <= between(previous, requester, size)
+  claim cycles_until_granted(requester, previous, history) <= size - 1
+
+  if history.size > 0 and next_grant(previous, history[0]) is some(grantee) {
+    nobody_starves(requester, grantee, size, history[1..])
+  }
+}
