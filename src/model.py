@@ -1,0 +1,70 @@
+"""The Python side of model.stet."""
+from __future__ import annotations
+
+import sys
+import traceback
+import types
+
+from stet import Fault
+
+MODULE_NAME = "arbiter_model"
+FILE_NAME = "<model>"
+
+
+def fault_from(error: BaseException) -> Fault:
+    """Names an exception by its type, and by the innermost line of the model that it came through."""
+    if isinstance(error, SyntaxError) and error.filename == FILE_NAME:
+        line, message = error.lineno, error.msg
+    else:
+        frames = traceback.walk_tb(error.__traceback__)
+        lines = [line for frame, line in frames if frame.f_code.co_filename == FILE_NAME]
+        line, message = lines[-1] if lines else None, str(error)
+
+    exception = type(error).__name__ + (f" at line {line}" if line else "")
+    return Fault.raised(exception, message.encode(errors="backslashreplace").decode())
+
+
+def call_model(function, *arguments):
+    try:
+        return function(*arguments)
+    except BaseException as error:  # That includes a model's call of sys.exit.
+        raise fault_from(error) from None
+
+
+def describe(value) -> str:
+    """Leaves out an object's own repr, which may hold an address that differs on each replay."""
+    if isinstance(value, float) or isinstance(value, int) and value.bit_length() <= 64:
+        return repr(value)
+    return f"a value of type {type(value).__name__}"
+
+
+class Design:
+    def __init__(self, code: types.CodeType):
+        self.code = code
+
+    @staticmethod
+    def compile(source: bytes) -> Design:
+        # Without dont_inherit, this file's __future__ import would apply to the model.
+        return Design(call_model(lambda: compile(source, FILE_NAME, "exec", dont_inherit=True)))
+
+    def reset(self, requesters: int) -> Arbiter:
+        # Parts of the standard library, such as dataclasses, look a class's module up by its name.
+        module = sys.modules[MODULE_NAME] = types.ModuleType(MODULE_NAME)
+        call_model(exec, self.code, vars(module))
+        return Arbiter(call_model(lambda: module.Arbiter(requesters).step))
+
+
+class Arbiter:
+    def __init__(self, step_model):
+        self.step_model = step_model
+
+    def step(self, requests: list[bool]) -> int | None:
+        requesters = len(requests)  # The model may change the list.
+        grant = call_model(self.step_model, requests)
+        if grant is None:
+            return None
+
+        # Breaking the port's guarded claim would end the audit. As a Fault, a bad grant can be shrunk.
+        if isinstance(grant, bool) or not isinstance(grant, int) or not 0 <= grant < requesters:
+            raise Fault.returned(describe(grant))
+        return int(grant)

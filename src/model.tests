@@ -1,0 +1,74 @@
+// These tests run the real Python, in its sandbox.
+import ./samples { model_with, round_robin, source_with }
+
+fn first_answer(flaw: Str) -> Simulator.step {
+  var arbiter = model_with(flaw, 2).reset()
+  arbiter.step([true, true])
+}
+
+test "each arbiter keeps its own pointer from cycle to cycle" {
+  model = Model.load(round_robin, 3)
+  var first = model.reset(), second = model.reset()
+  expect first.step([true, true, true]) == :ok(0)
+  expect first.step([false, false, false]) == :ok(none)
+  expect second.step([true, true, true]) == :ok(0)
+  expect first.step([true, true, true]) == :ok(1)
+}
+
+test "a fresh arbiter doesn't see an earlier one's globals" {
+  model = Model.load("seen = []\n" + source_with("grant = len(seen); seen.append(0)"), 2)
+  for _ in 0..2 {
+    var arbiter = model.reset()
+    expect arbiter.step([true, true]) == :ok(0)
+    expect arbiter.step([true, true]) == :ok(1)
+  }
+}
+
+test "a model can be a dataclass" {
+  source = """
+    from __future__ import annotations
+    from dataclasses import dataclass
+    @dataclass
+    class Arbiter:
+        requesters: int
+        def step(self, requests): return self.requesters - 1
+    """
+
+  var arbiter = Model.load(source, 2).reset()
+  expect arbiter.step([true, true]) == :ok(1)
+}
+
+test "an answer that isn't a requester or None is a fault" {
+  for value in ["2", "-1", "True", "1.0"] {
+    expect first_answer("grant = {value}") == :failed(:returned(value))
+  }
+
+  expect first_answer("requests.append(True); grant = 2") == :failed(:returned("2"))
+  expect first_answer("grant = 10 ** 5000") == :failed(:returned("a value of type int"))
+  expect first_answer("grant = [0, 1]") == :failed(:returned("a value of type list"))
+  expect first_answer("grant = object()") == :failed(:returned("a value of type object"))
+}
+
+test "an exception is a fault, which names its line" {
+  expect first_answer("requests[2]")
+    == :failed(:raised("IndexError at line 9", "list index out of range"))
+
+  expect first_answer("raise SystemExit(0)") == :failed(:raised("SystemExit at line 9", "0"))
+  expect first_answer(`raise OSError("\ud800")`) == :failed(:raised("OSError at line 9", `\ud800`))
+}
+
+test "a model that can't start says why" {
+  expect Model.load("\nclass", 2) fails :cannot_start(
+    :raised("SyntaxError at line 2", "invalid syntax")
+  )
+
+  expect Model.load("", 2).reset() fails :cannot_start(:raised("AttributeError", _))
+  expect Model.load("import no_such_module", 2).reset() fails :cannot_start(
+    :raised("ModuleNotFoundError at line 1", _)
+  )
+}
+
+test "a model that hangs as it starts is given up on" {
+  Simulator.reset.answer_next(:timed_out)
+  expect Model.load(round_robin, 2).reset() fails :hung_at_start
+}

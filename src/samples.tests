@@ -1,0 +1,28 @@
+// Models and request histories for the tests.
+import ./model { Model }
+import ./reference { Requesters }
+
+pub const round_robin: [u8] = embed "../models/round_robin.py"
+
+// The source of a correct model that runs one more Python statement before it returns. That can
+// read `requests`, `self.cycle` (from 1) and `self.past` (earlier grants), and can set `grant`.
+pub fn source_with(flaw: Str) -> Text {
+  """
+    class Arbiter:
+        def __init__(self, n):
+            self.previous, self.cycle, self.past = n - 1, 0, []
+
+        def step(self, requests):
+            self.cycle += 1
+            ring = [(self.previous + 1 + i) % len(requests) for i in range(len(requests))]
+            grant = turn = next((i for i in ring if requests[i]), None)
+            {flaw}
+            self.previous = self.previous if turn is None else turn
+            self.past.append(grant)
+            return grant
+    """
+}
+
+pub fn model_with(flaw: Str, requesters: Requesters) -> Model {
+  Model.load(source_with(flaw), requesters)
+}
