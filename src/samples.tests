@@ -1,6 +1,7 @@
 // Models and request histories for the tests.
 import ./model { Model }
 import ./reference { Requesters }
+import ./replay { History }
 
 pub const round_robin: [u8] = embed "../models/round_robin.py"
 
@@ -25,4 +26,9 @@ pub fn source_with(flaw: Str) -> Text {
 
 pub fn model_with(flaw: Str, requesters: Requesters) -> Model {
   Model.load(source_with(flaw), requesters)
+}
+
+// Builds a history from the requesters that assert in each cycle.
+pub fn history_of(requesters: Requesters, cycles: List<List<Int>>) -> History {
+  cycles.map(asserting => List.filled_by(requesters, requester => asserting.has(requester)))
 }

@@ -1,0 +1,127 @@
+// Steps a fresh model through a request history, and compares each answer with the rule's grant.
+import ./model { Arbiter, Fault, Model, Simulator }
+import ./reference { Reference }
+import ./rule { next_grant }
+
+// Each cycle's requests, starting from reset.
+pub type History = List<List<Bool>>
+
+pub type Answer = granted(Size?) | faulted(Fault)
+
+pub type Mistake =
+  | no_grant
+  | out_of_turn(grantee: Size)
+  | not_requested(grantee: Size)
+  | returned(value: Text)
+  | raised(exception: Text)
+
+// Two histories show the same disagreement if these are equal. It leaves out an exception's
+// message, which may quote the cycle or the requests, and so change as the history shrinks.
+pub data Disagreement { expected: Size?, mistake: Mistake }
+
+pub fn compare(requests: [Bool], expected: Size?, answer: Answer) -> Disagreement? {
+  claim (result is none) == (answer == :granted(expected))
+  claim if result is some(disagreement) { disagreement.expected == expected }
+
+  if answer == :granted(expected) { return none }
+  mistake: Mistake = match answer {
+    :granted(none) => :no_grant
+    :granted(some(grantee)) if requests[grantee] => :out_of_turn(grantee)
+    :granted(some(grantee)) => :not_requested(grantee)
+    :faulted(:returned(value)) => :returned(value)
+    :faulted(:raised(exception, _)) => :raised(exception)
+  }
+
+  Disagreement { expected, mistake }
+}
+
+// A history on which a fresh model agreed with the rule until the last cycle, where it gave
+// `answer`. Only `run` makes one.
+pub type Finding {
+  pub readonly history: History,
+  pub readonly answer: Answer,
+  pub readonly disagreement: Disagreement,
+}
+  claim @history.size >= 1
+
+pub type Outcome = agreed(Reference) | disagreed(Finding)
+
+// The model didn't answer in time. Cycles are numbered from 1.
+pub data Hung { cycle: Size, requests: List<Bool> }
+
+// The rule's previous grantee as a cycle of `history` begins.
+spec fn previous_at(cycle: Int, history: [List<Bool>], requesters: Int) -> Int {
+  if not 0 < cycle <= history.size { return requesters - 1 }
+  previous = previous_at(cycle - 1, history, requesters)
+  rule_grant(previous, history[cycle - 1]) else previous
+}
+
+spec fn rule_grant(previous: Int, requests: List<Bool>) -> Size? {
+  if 0 <= previous < requests.size { next_grant(previous, requests) } else { none }
+}
+
+// Whether a call of the model returned this answer.
+spec fn is_answer(reply: Simulator.step?, answer: Answer) -> Bool {
+  match answer {
+    :granted(grant) => reply is :ok(given) and given == grant
+    :faulted(fault) => reply is :failed(given) and given == fault
+  }
+}
+
+// Stops at the first disagreement, since the model's pointer and the rule's may differ from then
+// on.
+pub fn run(model: Model, history: [List<Bool>]) -> Outcome {
+  // It starts one fresh model, and gives it the history's cycles in order.
+  claim if succeeds {
+    Model.reset.calls.size == 1
+      and Arbiter.step.calls.size <= history.size
+      and every cycle, call in Arbiter.step.calls { call.args.requests == history[cycle] }
+  }
+
+  // A model only passes if it gave the rule's grant in every cycle.
+  claim if succeeds and result is :agreed(_) {
+    Arbiter.step.calls.size == history.size and every cycle, call in Arbiter.step.calls {
+      expected = rule_grant(previous_at(cycle, history, model.requesters), history[cycle])
+      call.result is :ok(grant) and grant == expected
+    }
+  }
+
+  // A finding holds just the cycles that were run, and the first answer that wasn't the rule's.
+  claim if succeeds and result is :disagreed(finding) {
+    finding.history == history[..Arbiter.step.calls.size]
+      and every cycle, call in Arbiter.step.calls {
+        expected = rule_grant(previous_at(cycle, history, model.requesters), history[cycle])
+        if cycle < finding.history.size - 1 {
+          call.result is :ok(grant) and grant == expected
+        } else {
+          is_answer(call.result, finding.answer)
+            and compare(history[cycle], expected, finding.answer) == finding.disagreement
+        }
+      }
+  }
+
+  var arbiter = model.reset(), reference = Reference.new(model.requesters)
+  for cycle, requests in history {
+    invariant reference.records.size == model.requesters
+    invariant reference.previous == previous_at(cycle, history, model.requesters)
+    invariant Arbiter.step.calls.size == cycle and every earlier, call in Arbiter.step.calls {
+      due = rule_grant(previous_at(earlier, history, model.requesters), history[earlier])
+      call.args.requests == history[earlier] and call.result is :ok(grant) and grant == due
+    }
+
+    expected = reference.step(requests)
+    answer: Answer = match arbiter.step(requests) {
+      :ok(none) => :granted(none)
+      :ok(some(grantee)) => :granted(grantee)
+      :failed(fault) => :faulted(fault)
+      :timed_out => fail Hung { cycle: cycle + 1, requests }
+      :canceled | :malformed => panic("the call to Python broke")
+    }
+
+    if compare(requests, expected, answer) is some(disagreement) {
+      return :disagreed(Finding { history: history[..cycle + 1], answer, disagreement })
+    }
+  }
+
+  :agreed(reference)
+}

@@ -1,0 +1,44 @@
+import ./samples { history_of, model_with, round_robin }
+
+fn finding(flaw: Str, cycles: List<List<Int>>) -> Finding {
+  :disagreed(found) = run(model_with(flaw, 3), history_of(3, cycles)) else panic("it agreed")
+  found
+}
+
+test "a correct model agrees on any history" (cycles: List<[Bool; 3]>) {
+  history = cycles.map(requests => copy requests[..])
+  :agreed(reference) = run(Model.load(round_robin, 3), history) else panic("it disagreed")
+  expect reference.records.sum(record => record.grants)
+    == history.count(requests => requests.has(true))
+}
+
+test "a finding ends at the first disagreement" {
+  found = finding("grant = requests.index(True)", [[0], [1], [0, 2], [0, 1]])
+  expect found.history == history_of(3, [[0], [1], [0, 2]])
+  expect found.disagreement == Disagreement { expected: 2, mistake: :out_of_turn(0) }
+}
+
+test "each kind of mistake is told apart" {
+  expect finding("grant = None", [[1]]).disagreement
+    == Disagreement { expected: 1, mistake: :no_grant }
+
+  expect finding("grant = 2", [[1]]).disagreement.mistake == :not_requested(2)
+  expect finding("grant = 2", [[1, 2]]).disagreement.mistake == :out_of_turn(2)
+  expect finding("grant = 3", [[1]]).disagreement.mistake == :returned("3")
+  expect finding("1 / 0", [[1]]).disagreement.mistake == :raised("ZeroDivisionError at line 9")
+  expect finding("grant = 0", [[]]).disagreement
+    == Disagreement { expected: none, mistake: :not_requested(0) }
+}
+
+test "an exception's message isn't part of the disagreement" {
+  flaw = "assert not requests[1], self.cycle"
+  expect finding(flaw, [[1]]).disagreement == finding(flaw, [[0], [1]]).disagreement
+}
+
+test "a model that hangs doesn't pass" {
+  Simulator.step.answer_next(:timed_out)
+  expect run(Model.load(round_robin, 2), history_of(2, [[1]])) fails Hung {
+    cycle: 1,
+    requests: [false, true],
+  }
+}
