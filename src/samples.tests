@@ -4,6 +4,7 @@ import ./reference { Requesters }
 import ./replay { History }
 
 pub const round_robin: [u8] = embed "../models/round_robin.py"
+pub const fixed_priority: [u8] = embed "../models/fixed_priority.py"
 
 // The source of a correct model that runs one more Python statement before it returns. That can
 // read `requests`, `self.cycle` (from 1) and `self.past` (earlier grants), and can set `grant`.

@@ -1,0 +1,85 @@
+// Words an audit's verdict.
+import printf
+import unicode
+import ./audit { Summary }
+import ./model { Fault }
+import ./reference { Reference }
+import ./replay { Disagreement, Finding }
+import ./script
+
+pub fn passed(summary: Summary) -> Text {
+  var rows: List<List<Text>> = [["requester", "grants", "longest wait"]]
+  for requester, service in summary.services {
+    rows.push(["{requester}", service.grants.with_commas(), service.longest_wait.with_commas()])
+  }
+
+  extent = "{counted(summary.cycles, "cycle")} of {counted(summary.patterns, "pattern")}"
+  bound = counted(summary.services.size - 1, "other grant")
+  "PASS: the model gave the rule's grant in {extent}.\n"
+    + "A requester may wait for at most {bound}.\n\n"
+    + unicode.format_table(rows, [:right, :right, :right])
+}
+
+// The whole report is a script, so that it can be saved and replayed.
+pub fn failed(pattern: Str, finding: Finding) -> Text {
+  comment("FAIL: {describe(finding.disagreement)}.")
+    + exception_message(finding)
+    + comment("Found in cycle {finding.history.size.with_commas()} of {pattern}.")
+    + listing(finding)
+}
+
+pub fn describe_fault(fault: Fault) -> Text {
+  match fault {
+    :returned(value) => "it returned {value}"
+    :raised(exception, message) => "{exception}: {message}"
+  }
+}
+
+fn describe(disagreement: Disagreement) -> Text {
+  action = match disagreement.mistake {
+    :no_grant => "grants no one"
+    :out_of_turn(grantee) => "grants {grantee} out of turn"
+    :not_requested(grantee) => "grants {grantee}, whose request isn't asserted"
+    :returned(value) => "returns {value}, which isn't a requester or None"
+    :raised(exception) => "raises {exception}"
+  }
+
+  "the rule grants {name_of(disagreement.expected)}, but the model {action}"
+}
+
+fn exception_message(finding: Finding) -> Text {
+  if finding.answer is :faulted(:raised(_, message)) and not message.is_empty() {
+    comment("The exception says: {message}")
+  } else {
+    ""
+  }
+}
+
+// A line for each cycle. The model's grant is the rule's in all but the last.
+fn listing(finding: Finding) -> Text {
+  requesters = finding.history[0].size
+  var reference = Reference.new(requesters), rows = List<List<Text>>()
+  for index, requests in finding.history {
+    expected = name_of(reference.step(requests))
+    outcome = if index < finding.history.size - 1 {
+      "both grant {expected}"
+    } else {
+      describe(finding.disagreement)
+    }
+
+    rows.push([script.format_cycle(requests), "# cycle {index + 1}: {outcome}"])
+  }
+
+  unicode.format_table(rows, [])
+}
+
+// A line break in a file's name or in a model's message mustn't end the comment.
+fn comment(text: Str) -> Text { "# {printf.replace_control_chars(text)}\n" }
+
+fn name_of(grant: Size?) -> Text {
+  if grant is some(grantee) { "{grantee}" } else { "no one" }
+}
+
+fn counted(count: Int, noun: Str) -> Text {
+  "{count.with_commas()} {noun}{if count == 1 { "" } else { "s" }}"
+}
