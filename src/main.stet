@@ -16,7 +16,7 @@ import ./script
 data Options {
   model: cli.File,             // a Python file that defines the class Arbiter
   requesters: Requesters = 4,  // how many requesters share the bus
-  scripts: List<cli.File>,     // a request history to try, with a line for each cycle
+  scripts: List<cli.File>,     // a request history to try first, with a line for each cycle
 }
 
 Options is cli.Cli {
@@ -43,8 +43,8 @@ fn run(options: Options) -> Bool {
   }
 
   model = Model.load(io.read(options.model.path()), options.requesters)
-  patterns = options.scripts.map(file => read_script(file, options.requesters))
-  match audit.run(model, patterns) {
+  scripts = options.scripts.map(file => read_script(file, options.requesters))
+  match audit.run(model, scripts + patterns.built_ins(options.requesters)) {
     :passed(summary) => {
       io.write_stdout(report.passed(summary))
       true

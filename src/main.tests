@@ -1,6 +1,6 @@
 // These tests run the real main on a simulated machine, with the real Python.
 import server/scenarios { CommandResult, run_command, write_file }
-import ./samples { fixed_priority, round_robin, source_with }
+import ./samples { fixed_priority, parks_when_idle, round_robin, source_with }
 
 fn with_tool(scene: fn()) {
   scenarios.run(main, autostart: false, () => {
@@ -20,13 +20,13 @@ test "a model that passes gets each requester's grants and longest wait" with sc
     write_file("b", "-\n1\n")
     expect run_command("good.py -n 3 --script a --script b") == CommandResult {
       stdout: """
-        PASS: the model gave the rule's grant in 5 cycles of 2 patterns.
+        PASS: the model gave the rule's grant in 74 cycles of 6 patterns.
         A requester may wait for at most 2 other grants.
 
         requester  grants  longest wait
-                0       1             0
-                1       2             1
-                2       1             2
+                0      22             2
+                1      23             2
+                2      22             2
 
         """,
     }
@@ -47,6 +47,15 @@ test "a model that fails gets the history that shows it" with scenarios {
 
         """,
     }
+  })
+}
+
+test "the built-in scripts find a pointer that moves on an idle bus" with scenarios {
+  with_tool(() => {
+    write_file("parks.py", parks_when_idle)
+    found = run_command("parks.py -n {each(2, 4, 64)}")
+    expect found.exit_code == 1
+    expect found.stdout.contains(`# Found in cycle 3 of the built-in script "idle gaps".`)
   })
 }
 

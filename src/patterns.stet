@@ -2,16 +2,58 @@
 import ./reference { Requesters }
 import ./replay { History }
 
-pub type Pattern = script(file: Text, History)
+pub type Pattern = script(file: Text, History) | built_in(BuiltIn)
+
+pub table BuiltIn | title: Str {
+  all_hold        | "all hold"
+  each_alone      | "each alone"
+  idle_gaps       | "idle gaps"
+  every_case      | "every case"
+}
+
+// `every_case` doubles in length with each requester, so a wider bus goes without it.
+const max_requesters_for_every_case = 10
+
+pub fn built_ins(requesters: Requesters) -> List<Pattern> {
+  BuiltIn.all
+    .filter(kind => kind != :every_case or requesters <= max_requesters_for_every_case)
+    .map(kind => Pattern.built_in(kind))
+}
 
 pub fn Pattern.title(self) -> Text {
   match self {
     :script(file, _) => "the script {file}"
+    :built_in(kind) => "the built-in script \"{kind.title}\""
   }
 }
 
-pub fn Pattern.history(self, _requesters: Requesters) -> History {
+pub fn Pattern.history(self, requesters: Requesters) -> History {
   match self {
     :script(_, history) => history
+    :built_in(kind) => kind.history(requesters)
   }
+}
+
+fn BuiltIn.history(self, requesters: Requesters) -> History {
+  nobody = List.filled(requesters, false)
+  everybody = List.filled(requesters, true)
+
+  // Each script has a part for each requester.
+  var history: History = []
+  for requester in 0..requesters {
+    alone = List.filled_by(requesters, other => other == requester)
+    match self {
+      // Two laps of the ring, in which everybody has the longest wait that's allowed.
+      :all_hold => history.append([everybody, everybody])
+      :each_alone => history.append([alone, alone])
+      :idle_gaps => history.append([alone, nobody, everybody])
+
+      // Every set of requests, straight after a grant to this requester.
+      :every_case => for bits in 0..1 << requesters {
+        history.append([alone, List.filled_by(requesters, other => (bits >> other) % 2 == 1)])
+      }
+    }
+  }
+
+  history
 }
