@@ -17,7 +17,12 @@ data Options {
   model: cli.File,             // a Python file that defines the class Arbiter
   requesters: Requesters = 4,  // how many requesters share the bus
   scripts: List<cli.File>,     // a request history to try first, with a line for each cycle
+  runs: Size = 100,            // how many random histories to try
+  cycles: Cycles = 1000,       // how long each random history is
+  seed: Int = 1,               // chooses the random histories
 }
+
+type Cycles = Int where 1 <= it <= 1 << 56
 
 Options is cli.Cli {
   model as "MODEL", requesters as "-n --requesters N", scripts as "--script FILE"
@@ -35,6 +40,12 @@ fn read_script(file: cli.File, requesters: Requesters) -> Pattern {
   :script(file.text(), history)
 }
 
+fn patterns_for(options: Options) -> List<Pattern> {
+  options.scripts.map(file => read_script(file, options.requesters))
+    + patterns.built_ins(options.requesters)
+    + patterns.random_runs(options.runs, options.seed, options.cycles)
+}
+
 // Prints the verdict, and returns whether the model passed.
 fn run(options: Options) -> Bool {
   // It only says yes if every replay ran to its end in agreement with the rule.
@@ -43,8 +54,7 @@ fn run(options: Options) -> Bool {
   }
 
   model = Model.load(io.read(options.model.path()), options.requesters)
-  scripts = options.scripts.map(file => read_script(file, options.requesters))
-  match audit.run(model, scripts + patterns.built_ins(options.requesters)) {
+  match audit.run(model, patterns_for(options)) {
     :passed(summary) => {
       io.write_stdout(report.passed(summary))
       true

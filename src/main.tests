@@ -1,6 +1,6 @@
 // These tests run the real main on a simulated machine, with the real Python.
 import server/scenarios { CommandResult, run_command, write_file }
-import ./samples { fixed_priority, parks_when_idle, round_robin, source_with }
+import ./samples { counter_overflow, fixed_priority, parks_when_idle, round_robin, source_with }
 
 fn with_tool(scene: fn()) {
   scenarios.run(main, autostart: false, () => {
@@ -18,7 +18,7 @@ test "a model that passes gets each requester's grants and longest wait" with sc
   with_tool(() => {
     write_file("a", "0 1 2\n1 2\n2\n")
     write_file("b", "-\n1\n")
-    expect run_command("good.py -n 3 --script a --script b") == CommandResult {
+    expect run_command("good.py -n 3 --runs 0 --script a --script b") == CommandResult {
       stdout: """
         PASS: the model gave the rule's grant in 74 cycles of 6 patterns.
         A requester may wait for at most 2 other grants.
@@ -59,6 +59,26 @@ test "the built-in scripts find a pointer that moves on an idle bus" with scenar
   })
 }
 
+test "random runs find a fault that the built-in scripts are too short for" with scenarios {
+  with_tool(() => {
+    write_file("counter.py", counter_overflow)
+    expect run_command("counter.py -n 3 --runs 0").exit_code == 0
+
+    found = run_command("counter.py -n 3 --seed 7")
+    expect found.exit_code == 1 and found.stdout.contains("of random run 1 with seed 7.")
+    expect run_command("counter.py -n 3 --seed 7") == found
+  })
+}
+
+test "a correct model passes on a bus of any width" with scenarios {
+  requesters = each(1, 11, 70)
+  with_tool(() => {
+    passed = run_command("good.py -n {requesters} --runs 3 --cycles 50")
+    (cycles, count) = if requesters == 1 { (161, 7) } else { (150 + 7 * requesters, 6) }
+    expect passed.exit_code == 0 and passed.stdout.contains("{cycles} cycles of {count} patterns")
+  })
+}
+
 test "the report of each kind of mistake replays as a script" with scenarios {
   (flaw, mistake) = each(
     ("grant = None", "grants no one"),
@@ -94,5 +114,7 @@ test "bad input gets no verdict" with scenarios {
       == refusal("the model can't start: SyntaxError at line 1: invalid syntax")
 
     expect run_command("good.py -n 0").exit_code == 2
+    expect run_command("good.py --cycles 0").exit_code == 2
+    expect run_command("good.py --runs -1").exit_code == 2
   })
 }

@@ -1,8 +1,12 @@
 // The request patterns that an audit tries. Each is run from reset.
 import ./reference { Requesters }
 import ./replay { History }
+import ./traffic
 
-pub type Pattern = script(file: Text, History) | built_in(BuiltIn)
+pub type Pattern =
+  | script(file: Text, History)
+  | built_in(BuiltIn)
+  | random(run: Int, seed: Int, cycles: Size)
 
 pub table BuiltIn | title: Str {
   all_hold        | "all hold"
@@ -20,10 +24,15 @@ pub fn built_ins(requesters: Requesters) -> List<Pattern> {
     .map(kind => Pattern.built_in(kind))
 }
 
+pub fn random_runs(runs: Size, seed: Int, cycles: Size) -> List<Pattern> {
+  List.filled_by(runs, index => Pattern.random(index + 1, seed, cycles))
+}
+
 pub fn Pattern.title(self) -> Text {
   match self {
     :script(file, _) => "the script {file}"
     :built_in(kind) => "the built-in script \"{kind.title}\""
+    :random(run, seed, _) => "random run {run} with seed {seed}"
   }
 }
 
@@ -31,6 +40,7 @@ pub fn Pattern.history(self, requesters: Requesters) -> History {
   match self {
     :script(_, history) => history
     :built_in(kind) => kind.history(requesters)
+    :random(run, seed, cycles) => traffic.generate(requesters, cycles, seed, run)
   }
 }
 

@@ -1,7 +1,7 @@
 // Follows the rule from cycle to cycle, and records how long each requester has been waiting.
 import ./rule { between, next_grant }
 
-pub type Requesters = Size where it >= 1
+pub type Requesters = Int where 1 <= it <= 1 << 56  // That is any Size but 0.
 
 // A wait is the number of grants that go to others while a requester holds its request. It ends
 // when the requester is granted or withdraws.

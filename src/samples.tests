@@ -6,6 +6,7 @@ import ./replay { History }
 pub const round_robin: [u8] = embed "../models/round_robin.py"
 pub const fixed_priority: [u8] = embed "../models/fixed_priority.py"
 pub const parks_when_idle: [u8] = embed "../models/parks_when_idle.py"
+pub const counter_overflow: [u8] = embed "../models/counter_overflow.py"
 
 // The source of a correct model that runs one more Python statement before it returns. That can
 // read `requests`, `self.cycle` (from 1) and `self.past` (earlier grants), and can set `grant`.

@@ -1,0 +1,50 @@
+// Makes up random request histories.
+import random
+import ./reference { Requesters }
+import ./replay { History }
+import ./rule
+
+// Each run has a character of its own, since some faults need a busy bus and others a quiet one.
+// The fields are a requester's chances in each cycle.
+data Habits {
+  raise: F64,     // of asserting, if it wasn't
+  hold: F64,      // of holding a request that wasn't granted
+  reassert: F64,  // of asking again straight after its grant
+}
+
+fn Habits.draw(edit rng: random.Rng, requesters: Requesters) -> Habits {
+  share = 1.0 / F64(requesters)
+  Habits {
+    raise: [share / 8.0, share / 2.0, share, 0.5, 0.9][rng.below(5)],
+    hold: [1.0, 1.0, 0.9, 0.5][rng.below(4)],
+    reassert: [0.0, 0.5, 0.9][rng.below(3)],
+  }
+}
+
+// The same seed and run always give the same history. Requesters react to the rule's grants, which
+// are also the model's for as long as a replay goes on.
+pub fn generate(requesters: Requesters, cycles: Size, seed: Int, run: Int) -> History {
+  var rng = random.stream(seed, run), history: History = []
+  habits = Habits.draw(edit rng, requesters)
+
+  var requests = List.filled(requesters, false), previous = requesters - 1
+  for _ in 0..cycles {
+    grant = rule.next_grant(previous, requests)
+    previous = grant else previous
+    for requester, edit is_asserted in requests {
+      chance = if grant == requester {
+        habits.reassert
+      } else if is_asserted {
+        habits.hold
+      } else {
+        habits.raise
+      }
+
+      is_asserted = rng.float() < chance
+    }
+
+    history.push(requests)
+  }
+
+  history
+}
