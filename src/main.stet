@@ -11,6 +11,7 @@ import ./reference { Requesters }
 import ./replay
 import ./report
 import ./script
+import ./shrink
 
 // Checks a Python model of a bus arbiter against the round-robin rule.
 data Options {
@@ -20,6 +21,7 @@ data Options {
   runs: Size = 100,            // how many random histories to try
   cycles: Cycles = 1000,       // how long each random history is
   seed: Int = 1,               // chooses the random histories
+  effort: Size = 2_000_000,    // how many cycles to spend on shrinking a counterexample
 }
 
 type Cycles = Int where 1 <= it <= 1 << 56
@@ -60,7 +62,8 @@ fn run(options: Options) -> Bool {
       true
     }
     :failed(pattern, finding) => {
-      io.write_stdout(report.failed(pattern, finding))
+      shrunk = shrink.run(model, finding, options.effort)
+      io.write_stdout(report.failed(pattern, finding, shrunk))
       false
     }
   }

@@ -1,5 +1,6 @@
 // These tests run the real main on a simulated machine, with the real Python.
 import server/scenarios { CommandResult, run_command, write_file }
+import ./model { Simulator }
 import ./samples { counter_overflow, fixed_priority, parks_when_idle, round_robin, source_with }
 
 fn with_tool(scene: fn()) {
@@ -33,7 +34,7 @@ test "a model that passes gets each requester's grants and longest wait" with sc
   })
 }
 
-test "a model that fails gets the history that shows it" with scenarios {
+test "a model that fails gets the shrunk history that shows it" with scenarios {
   with_tool(() => {
     write_file("a", "-\n0 1 3\n0 1 3\n2\n")
     expect run_command("unfair.py --script a") == CommandResult {
@@ -41,9 +42,9 @@ test "a model that fails gets the history that shows it" with scenarios {
       stdout: """
         # FAIL: the rule grants 1, but the model grants 0 out of turn.
         # Found in cycle 3 of the script a.
-        -      # cycle 1: both grant no one
-        0 1 3  # cycle 2: both grant 0
-        0 1 3  # cycle 3: the rule grants 1, but the model grants 0 out of turn
+        # Shrunk to 2 cycles, and confirmed on a fresh model.
+        0    # cycle 1: both grant 0
+        0 1  # cycle 2: the rule grants 1, but the model grants 0 out of turn
 
         """,
     }
@@ -64,9 +65,10 @@ test "random runs find a fault that the built-in scripts are too short for" with
     write_file("counter.py", counter_overflow)
     expect run_command("counter.py -n 3 --runs 0").exit_code == 0
 
-    found = run_command("counter.py -n 3 --seed 7")
+    found = run_command("counter.py -n 3 --seed 7 --effort 500")
+    expect found.stdout.contains("A shorter history may exist. Try a larger --effort.")
     expect found.exit_code == 1 and found.stdout.contains("of random run 1 with seed 7.")
-    expect run_command("counter.py -n 3 --seed 7") == found
+    expect run_command("counter.py -n 3 --seed 7 --effort 500") == found
   })
 }
 
@@ -96,6 +98,25 @@ test "the report of each kind of mistake replays as a script" with scenarios {
 
     write_file("a", first.stdout)
     expect run_command("bad.py --script a") == first
+  })
+}
+
+test "a model that doesn't repeat itself still fails, and the report says so" with scenarios {
+  with_tool(() => {
+    write_file("a", "-\n1\n")
+    Simulator.step.answer_next(:ok(none))
+    Simulator.step.answer_next(:ok(none))
+    expect run_command("good.py --script a") == CommandResult {
+      exit_code: 1,
+      stdout: """
+        # FAIL: the rule grants 1, but the model grants no one.
+        # Found in cycle 2 of the script a.
+        # The model didn't repeat itself on a replay, so this is the history as it was found.
+        -  # cycle 1: both grant no one
+        1  # cycle 2: the rule grants 1, but the model grants no one
+
+        """,
+    }
   })
 }
 

@@ -6,6 +6,7 @@ import ./model { Fault }
 import ./reference { Reference }
 import ./replay { Disagreement, Finding }
 import ./script
+import ./shrink { Shrunk }
 
 pub fn passed(summary: Summary) -> Text {
   var rows: List<List<Text>> = [["requester", "grants", "longest wait"]]
@@ -21,11 +22,29 @@ pub fn passed(summary: Summary) -> Text {
 }
 
 // The whole report is a script, so that it can be saved and replayed.
-pub fn failed(pattern: Str, finding: Finding) -> Text {
-  comment("FAIL: {describe(finding.disagreement)}.")
-    + exception_message(finding)
-    + comment("Found in cycle {finding.history.size.with_commas()} of {pattern}.")
-    + listing(finding)
+pub fn failed(pattern: Str, original: Finding, shrunk: Shrunk?) -> Text {
+  shown = shrunk?.finding else original
+  comment("FAIL: {describe(shown.disagreement)}.")
+    + exception_message(shown)
+    + comment("Found in cycle {original.history.size.with_commas()} of {pattern}.")
+    + shrinking_notes(shrunk).map(note => comment(note)).join("")
+    + listing(shown)
+}
+
+fn shrinking_notes(outcome: Shrunk?) -> List<Text> {
+  shrunk = outcome else return [
+    "The model didn't repeat itself on a replay, so this is the history as it was found.",
+  ]
+
+  size = counted(shrunk.finding.history.size, "cycle")
+  var notes: List<Text> = ["Shrunk to {size}, and confirmed on a fresh model."]
+  match shrunk.stop {
+    none => {}
+    some(:out_of_effort) => notes.push("A shorter history may exist. Try a larger --effort.")
+    some(:model_hung) => notes.push("A shorter history may exist. The model hung on a candidate.")
+  }
+
+  notes
 }
 
 pub fn describe_fault(fault: Fault) -> Text {
