@@ -43,6 +43,7 @@ test "a model that fails gets the shrunk history that shows it" with scenarios {
         # FAIL: the rule grants 1, but the model grants 0 out of turn.
         # Found in cycle 3 of the script a.
         # Shrunk to 2 cycles, and confirmed on a fresh model.
+        # No shorter history shows it.
         0    # cycle 1: both grant 0
         0 1  # cycle 2: the rule grants 1, but the model grants 0 out of turn
 
@@ -66,7 +67,9 @@ test "random runs find a fault that the built-in scripts are too short for" with
     expect run_command("counter.py -n 3 --runs 0").exit_code == 0
 
     found = run_command("counter.py -n 3 --seed 7 --effort 500")
-    expect found.stdout.contains("A shorter history may exist. Try a larger --effort.")
+    expect found.stdout.contains(
+      "A shorter history may exist, since trying them all would take more"
+    )
     expect found.exit_code == 1 and found.stdout.contains("of random run 1 with seed 7.")
     expect run_command("counter.py -n 3 --seed 7 --effort 500") == found
   })

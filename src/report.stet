@@ -37,11 +37,18 @@ fn shrinking_notes(outcome: Shrunk?) -> List<Text> {
   ]
 
   size = counted(shrunk.finding.history.size, "cycle")
-  var notes: List<Text> = ["Shrunk to {size}, and confirmed on a fresh model."]
-  match shrunk.stop {
-    none => {}
-    some(:out_of_effort) => notes.push("A shorter history may exist. Try a larger --effort.")
-    some(:model_hung) => notes.push("A shorter history may exist. The model hung on a candidate.")
+  confirmed = "Shrunk to {size}, and confirmed on a fresh model."
+  if shrunk.is_shortest() { return [confirmed, "No shorter history shows it."] }
+
+  reason = if shrunk.has_hung {
+    "the model hung on a candidate"
+  } else {
+    "trying them all would take more than --effort allows"
+  }
+
+  var notes: List<Text> = [confirmed, "A shorter history may exist, since {reason}."]
+  if shrunk.ruled_out > 0 {
+    notes.push("It would have more than {counted(shrunk.ruled_out, "cycle")}.")
   }
 
   notes

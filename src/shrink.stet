@@ -2,6 +2,7 @@
 // if it shows the same disagreement.
 import ./cuts { Cut }
 import ./model { Model }
+import ./reference { Reference }
 import ./replay { Finding, History, Hung }
 
 // Effort is counted in cycles and not in seconds, so that a report is the same on any machine.
@@ -9,11 +10,17 @@ import ./replay { Finding, History, Hung }
 const effort_to_start = 10
 
 // Why the shrinker stopped early.
-pub type Stop = out_of_effort | model_hung
+type Stop = out_of_effort | model_hung
 
-pub data Shrunk { finding: Finding, stop: Stop? }
+pub data Shrunk {
+  finding: Finding,
+  ruled_out: Size,  // No history of this many cycles or fewer shows the disagreement.
+  has_hung: Bool,   // The model hung on a candidate, which ended the search.
+}
 
-type Shrinker { best: Finding, effort_left: Size }
+pub fn Shrunk.is_shortest(self) -> Bool { @finding.history.size <= @ruled_out + 1 }
+
+type Shrinker { best: Finding, effort_left: Size, ruled_out: Size = 0 }
   claim every method {
     @best.disagreement == old @best.disagreement and @best.history.size <= old @best.history.size
   }
@@ -32,8 +39,13 @@ pub fn run(model: Model, original: Finding, effort: Size) -> Shrunk? {
       and again == shrunk.finding
   }
 
-  var shrinker = Shrinker { best: original, effort_left: effort }, stop: Stop? = none
-  shrinker.cut_down(model) catch Stop(reason) { stop = reason }
+  var shrinker = Shrinker { best: original, effort_left: effort }, has_hung = false
+  {
+    shrinker.cut_down(model)
+    if shrinker.search(model) { shrinker.cut_down(model) }
+  } catch Stop(reason) {
+    has_hung = reason is :model_hung
+  }
 
   outcome = replay.run(model, shrinker.best.history) catch Hung(_) { return none }
   :disagreed(finding) = outcome else return none
@@ -41,7 +53,7 @@ pub fn run(model: Model, original: Finding, effort: Size) -> Shrunk? {
     return none
   }
 
-  Shrunk { finding, stop }
+  Shrunk { finding, ruled_out: shrinker.ruled_out, has_hung }
 }
 
 // Goes on until no single cycle or request can be removed.
@@ -68,6 +80,63 @@ fn Shrinker.cut_with(edit self, model: Model, cut: Cut) {
 
     width /= 2
   }
+}
+
+// Removing parts can get stuck on a history that isn't the shortest, so this tries every shorter
+// one, in order of length. Returns whether it found one.
+fn Shrinker.search(edit self, model: Model) -> Bool {
+  everyone = List.filled_by(model.requesters, requester => requester)
+  involved = everyone.filter(requester => @best.history.any(requests => requests[requester]))
+  for length in 1..@best.history.size {
+    if @affordable_count(everyone.size, length) is some(count) {
+      if @try_all(model, everyone, length, count) { return true }
+      @ruled_out = length  // The shorter lengths cost less, so they were all tried too.
+    } else {
+      // This rules nothing out, but it's the likeliest place for a shorter history on a wide bus.
+      count = @affordable_count(involved.size, length) else fail Stop.out_of_effort
+      if @try_all(model, involved, length, count) { return true }
+    }
+  }
+
+  false
+}
+
+// How many histories of this length there are, or none if there isn't the effort to try them all.
+fn Shrinker.affordable_count(self, requesters: Size, length: Size) -> Int? {
+  count = try 2.checked_pow(try requesters.checked_mul(length))
+  if count <= @effort_left / (effort_to_start + length) { count } else { none }
+}
+
+fn Shrinker.try_all(edit self, model: Model, active: [Int], length: Size, count: Int) -> Bool {
+  for number in 0..count {
+    candidate = numbered_history(number, active, length, model.requesters)
+
+    // Most candidates can be dismissed without the model.
+    if last_grant(candidate) == @best.disagreement.expected and @attempt(model, candidate) {
+      return true
+    }
+  }
+
+  false
+}
+
+// The bits of `number` say which of the active requesters assert in each cycle.
+fn numbered_history(number: Int, active: [Int], length: Size, requesters: Size) -> History {
+  var history = List.filled(length, List.filled(requesters, false)), bits = number
+  for edit requests in history {
+    for requester in active {
+      requests[requester] = bits % 2 == 1
+      bits /= 2
+    }
+  }
+
+  history
+}
+
+fn last_grant(history: History) -> Size? {
+  var reference = Reference.new(history[0].size), grant: Size? = none
+  for requests in history { grant = reference.step(requests) }
+  grant
 }
 
 // Returns whether the candidate shows the disagreement, in which case it's the new best.

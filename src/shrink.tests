@@ -39,17 +39,74 @@ test "it doesn't slip to another disagreement that has a shorter history" {
   expect shrunk.finding.history == history_of(2, [[], [], [0]])
 }
 
+// It drops a grant once it has seen more than three requests in all.
+const counts_requests = "self.seen = vars(self).get('seen', 0) + sum(requests); "
+  + "grant = None if self.seen > 3 else grant"
+
+test "it finds a shorter history that no removal leads to" {
+  shrunk = shrink(model_with(counts_requests, 4), history_of(4, [[0], [1], [1], [0]]))
+  expect shrunk.finding.history == history_of(4, [[0, 1, 2, 3]]) and shrunk.is_shortest()
+}
+
+test "on a wide bus it searches among the requesters involved, and doesn't claim the shortest" {
+  // If both assert twice, the second grant is 50's. It takes a third cycle for it to be 7's.
+  (victim, cycles) = each((50, 2), (7, 3))
+  shrunk = shrink(model_with(counts_requests, 64), history_of(64, [[7], [50], [50], [victim]]))
+  expect shrunk.finding.history.size == cycles
+    and shrunk.ruled_out == 0
+    and not shrunk.is_shortest()
+}
+
+// A model for two requesters that folds them into a checksum, and drops its grant when that's 0.
+data Checksum { factor: Residue, weight: Residue, start: Residue }
+type Residue = Int where 0 <= it < 5
+
+fn Checksum.model(self) -> Model {
+  update =
+    "(vars(self).get('sum', {@start}) * {@factor} + requests[0] + {@weight} * requests[1]) % 5"
+  model_with("self.sum = {update}; grant = grant if self.sum else None", 2)
+}
+
+// Works out, without the shrinker or the Python, how soon it can first drop a grant to `victim`.
+fn Checksum.fewest_cycles(self, victim: Int) -> Int {
+  var states = Set.of([(Int(@start), 1)])
+  for cycles in 1..=10 {
+    var next = Set<(Int, Int)>()
+    for (sum, previous) in states {
+      for lines in [[0, 0], [0, 1], [1, 0], [1, 1]] {
+        new_sum = (sum * @factor + lines[0] + @weight * lines[1]) % 5
+        grant = [1 - previous, previous].first_where(requester => lines[requester] == 1)
+        if new_sum == 0 and grant == victim { return cycles }
+        if new_sum != 0 or grant is none { next.add((new_sum, grant else previous)) }
+      }
+    }
+
+    states = next
+  }
+
+  panic("it never drops that grant")
+}
+
+test "the result is as short as any history can be" (checksum: Checksum, seed: u8) {
+  model = checksum.model()
+  :disagreed(original) = replay.run(model, traffic.generate(2, 60, seed, 1)) else return
+  shrunk = run(model, original, plenty) else panic("the model didn't repeat itself")
+  victim = original.disagreement.expected else panic("it dropped no grant")
+  expect shrunk.is_shortest() and shrunk.finding.history.size == checksum.fewest_cycles(victim)
+  expect finding_in(checksum.model(), shrunk.finding.history).disagreement == original.disagreement
+}
+
 test "when its effort runs out, it keeps what it has" {
   history = history_of(2, [[], [0], [0, 1]])
   shrunk = shrink(Model.load(fixed_priority, 2), history, effort: 0)
-  expect shrunk.finding.history == history and shrunk.stop == :out_of_effort
+  expect shrunk.finding.history == history and not shrunk.is_shortest() and not shrunk.has_hung
 }
 
 test "when the model hangs on a candidate, it keeps what it has" {
   model = Model.load(fixed_priority, 2)
   original = finding_in(model, history_of(2, [[], [0], [0, 1]]))
   Simulator.step.answer_next(:timed_out)
-  expect run(model, original, plenty) == Shrunk { finding: original, stop: :model_hung }
+  expect run(model, original, plenty) == Shrunk { finding: original, ruled_out: 0, has_hung: true }
 }
 
 test "a model that doesn't repeat itself has no counterexample" {
