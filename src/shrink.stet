@@ -56,29 +56,43 @@ pub fn run(model: Model, original: Finding, effort: Size) -> Shrunk? {
   Shrunk { finding, ruled_out: shrinker.ruled_out, has_hung }
 }
 
-// Goes on until no single cycle or request can be removed.
+// Tries to remove everything, then halves, and so on down to single parts, and starts again until
+// nothing can be removed. The cuts take turns at each size, since one that has nothing to gain yet
+// would spend all of the effort on its way down.
 fn Shrinker.cut_down(edit self, model: Model) {
   loop {
     before = copy @best.history
-    for cut in Cut.all { @cut_with(model, cut) }
+    var pieces = 1
+    loop {
+      // The other cuts were down to single parts in an earlier round.
+      useful = Cut.all.filter(cut => cut.count(@best.history) > pieces / 2)
+      if useful.is_empty() { break }
+      for cut in useful { @remove_pieces(model, cut, pieces) }
+      pieces *= 2
+    }
+
+    @keep_shortest_tail(model)
     if @best.history == before { return }
   }
 }
 
-// Tries to remove all of the cut's parts, then each half of them, and so on down to single parts.
-fn Shrinker.cut_with(edit self, model: Model, cut: Cut) {
-  var count = cut.count(@best.history), width = count
-  while width > 0 {
-    var from = 0
-    while from < count {
-      if @attempt(model, cut.apply(@best.history, from, min(from + width, count))) {
-        count = cut.count(@best.history)
-      } else {
-        from += width
-      }
-    }
+// If a model's counter has gone round twice, only removing exactly one lap keeps the disagreement.
+fn Shrinker.keep_shortest_tail(edit self, model: Model) {
+  for from in reverse 1..@best.history.size {
+    if @attempt(model, Cut.cycles.apply(@best.history, 0, from)) { return }
+  }
+}
 
-    width /= 2
+// Splits the cut's parts into this many pieces, and tries to remove each in turn.
+fn Shrinker.remove_pieces(edit self, model: Model, cut: Cut, pieces: Int) {
+  var count = cut.count(@best.history), from = 0
+  width = count.ceil_div(pieces)
+  while from < count {
+    if @attempt(model, cut.apply(@best.history, from, min(from + width, count))) {
+      count = cut.count(@best.history)
+    } else {
+      from += width
+    }
   }
 }
 

@@ -32,6 +32,19 @@ test "a fault that takes 32 grants to one line shrinks to those and one more cyc
   expect shrink(model, history).finding.history.size == 33
 }
 
+test "a spare lap of a counter is removed, whatever its length" {
+  lap = each(7, 10, 13)
+  model = model_with("grant = None if self.cycle % {lap} == 0 and all(requests) else grant", 32)
+  history = List.filled(2 * lap - 1, List.filled(32, false)) + [List.filled(32, true)]
+  expect shrink(model, history).finding.history.size == lap
+}
+
+test "a busy history, from which no cycle can go at first, shrinks with little effort" {
+  model = model_with("grant = 0 if grant == 127 and requests[0] else grant", 128)
+  shrunk = shrink(model, List.filled(128, List.filled(128, true)), effort: 10_000)
+  expect shrunk.finding.history.size == 2
+}
+
 test "it doesn't slip to another disagreement that has a shorter history" {
   model = model_with("grant = None if self.cycle == 3 or requests == [False, True] else grant", 2)
   shrunk = shrink(model, history_of(2, [[0, 1], [0, 1], [0, 1]]))
