@@ -1,4 +1,6 @@
 // These tests run the real Python, in its sandbox.
+import sim
+import tasks
 import ./samples { model_with, round_robin, source_with }
 
 fn first_answer(flaw: Str) -> Simulator.step {
@@ -71,4 +73,10 @@ test "a model that can't start says why" {
 test "a model that hangs as it starts is given up on" {
   Simulator.reset.answer_next(:timed_out)
   expect Model.load(round_robin, 2).reset() fails :hung_at_start
+}
+
+test "a grant that's out of range can't get in, even if the glue lets it by" {
+  sim.allow_panics(1)
+  Simulator.step.answer_next(:ok(each(-1, 2)))
+  expect tasks.isolated(() => first_answer("pass") is :ok(_)) fails tasks.StopReport { .. }
 }
