@@ -3,6 +3,7 @@
 ## Open questions
 - **Is the bound on waiting N−1 grants, or fewer?** SPEC.md's first line says that nobody "waits longer than N−1 grants", and later that a grant comes "before N−1 other grants have gone by". Read strictly, the second can't hold for any arbiter: when all N assert together, one of them is served last, after exactly N−1 others. The audit takes the first reading, at most N−1.
 - **Who is first after reset?** There's no previous grantee then. The audit expects the search to start at requester 0.
+- **Is it enough to say when a counterexample may not be the shortest?** Being sure means trying every shorter history, which can't be done for a wide bus or a long counterexample. The audit goes as far as `--effort` allows, and the report says which case it is.
 
 ## Rules that must always hold
 1. The rule grants the first asserting requester after the previous grantee, in ring order. It grants no one only when no one asserts.
@@ -10,4 +11,17 @@
 3. A requester that holds its request waits for at most N−1 other grants.
 4. A model never passes if any of its answers differed from the rule's.
 5. A counterexample shows the same disagreement when I replay it on a fresh model.
-6. A counterexample is only called the shortest if no shorter history shows that disagreement.
+6. A counterexample is the shortest history that shows its disagreement, or else the report tells me that it may not be.
+
+## Other rules
+- A grant answers the requests of its own cycle, and lasts for that cycle. A request isn't remembered once it's withdrawn.
+- An idle cycle leaves the previous grantee as it was.
+- A wait is the number of grants to others while a request is held. It ends with a grant or a withdrawal, and both kinds count toward the longest wait.
+- Each pattern starts from reset, and the audit stops at the first disagreement. A model that fails gets no table of waits.
+- Two disagreements are the same if the rule's grant is the same and the model makes the same mistake: no grant, the same wrong grantee (asserting in both or in neither), the same bad value, or the same type of exception at the same line.
+- A model that raises an exception in `step`, or returns anything but None or an int in range, disagrees with the rule. A bool doesn't count as an int.
+- A model has 10 seconds to start, and 10 for each cycle. If it hangs, there's no verdict, and the message names the cycle. If it only hangs during shrinking, the best history so far is printed. Either way, the command takes up to 10 more seconds to exit.
+- A model that kills its own process ends the audit with code 101.
+- A fresh model runs its file again from the top. State that it keeps inside a library module, such as `random`'s, isn't reset. "No shorter history shows it" supposes that a fresh model always answers a history in the same way.
+- The built-in scripts are: all requesters holding, each one alone, and an idle cycle after each one's grant. With 10 requesters or fewer, another tries every set of requests after every grantee.
+- A script is refused if it has no cycles, or names a requester that's out of range. So is a number with a leading zero, which is likely to be a bit pattern.
