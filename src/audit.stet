@@ -19,6 +19,12 @@ pub fn run(model: Model, patterns: [Pattern]) -> Verdict {
       and every call in replay.run.calls { call.result is :agreed(_) }
   }
 
+  // Each replay is of the next pattern's whole history.
+  claim before replay.run(_, history) {
+    done = replay.run.calls.size
+    done < patterns.size and history == patterns[done].history(model.requesters)
+  }
+
   var services = List.filled(model.requesters, Service {}), cycles = 0
   for pattern in patterns {
     history = pattern.history(model.requesters)
