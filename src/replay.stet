@@ -23,6 +23,17 @@ pub fn compare(requests: [Bool], expected: Size?, answer: Answer) -> Disagreemen
   claim (result is none) == (answer == :granted(expected))
   claim if result is some(disagreement) { disagreement.expected == expected }
 
+  // It names the mistake that the model made.
+  claim if result is some(disagreement) {
+    match disagreement.mistake {
+      :no_grant => answer == :granted(none)
+      :out_of_turn(grantee) => answer == :granted(grantee) and requests.get(grantee) == true
+      :not_requested(grantee) => answer == :granted(grantee) and requests.get(grantee) == false
+      :returned(value) => answer is :faulted(:returned(given)) and given == value
+      :raised(exception) => answer is :faulted(:raised(given, _)) and given == exception
+    }
+  }
+
   if answer == :granted(expected) { return none }
   mistake: Mistake = match answer {
     :granted(none) => :no_grant
@@ -33,6 +44,27 @@ pub fn compare(requests: [Bool], expected: Size?, answer: Answer) -> Disagreemen
   }
 
   Disagreement { expected, mistake }
+}
+
+// One cycle in which a model was given `requests`, and the rule's grant was `expected`.
+pub data Trial { requests: List<Bool>, expected: Size?, answer: Answer }
+  where if answer is :granted(some(grantee)) { grantee < requests.size } else { true }
+
+// Says what "the same disagreement" means without naming a Mistake, so that merging two of those,
+// or dropping what one holds, can't let the shrinker slip from one fault to another.
+pub proof fn what_counts_as_the_same(a: Trial, b: Trial) {
+  claim if compare(a.requests, a.expected, a.answer) is some(disagreement) {
+    is_same_mistake = match a.answer {
+      :granted(none) | :faulted(:returned(_)) => b.answer == a.answer
+      :granted(some(grantee)) =>
+        b.answer == a.answer and b.requests.get(grantee) == a.requests.get(grantee)
+      :faulted(:raised(exception, _)) =>
+        b.answer is :faulted(:raised(other, _)) and other == exception
+    }
+
+    (compare(b.requests, b.expected, b.answer) == disagreement)
+      == (b.expected == a.expected and is_same_mistake)
+  }
 }
 
 // A history on which a fresh model agreed with the rule until the last cycle, where it gave
