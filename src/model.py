@@ -11,6 +11,13 @@ MODULE_NAME = "arbiter_model"
 FILE_NAME = "<model>"
 
 
+def message_of(error: BaseException) -> str:
+    try:
+        return str(error)
+    except BaseException:  # The model's own __str__ may be faulty too.
+        return ""
+
+
 def fault_from(error: BaseException) -> Fault:
     """Names an exception by its type, and by the innermost line of the model that it came through."""
     if isinstance(error, SyntaxError) and error.filename == FILE_NAME:
@@ -18,7 +25,7 @@ def fault_from(error: BaseException) -> Fault:
     else:
         frames = traceback.walk_tb(error.__traceback__)
         lines = [line for frame, line in frames if frame.f_code.co_filename == FILE_NAME]
-        line, message = lines[-1] if lines else None, str(error)
+        line, message = lines[-1] if lines else None, message_of(error)
 
     exception = type(error).__name__ + (f" at line {line}" if line else "")
     return Fault.raised(exception, message.encode(errors="backslashreplace").decode())
@@ -31,9 +38,17 @@ def call_model(function, *arguments):
         raise fault_from(error) from None
 
 
+def plain(value):
+    """Takes a number out of any subclass, so that judging it runs none of the model's code."""
+    kind = type(value)
+    if issubclass(kind, int) and kind is not bool:
+        return int.__int__(value)
+    return float.__float__(value) if issubclass(kind, float) else value
+
+
 def describe(value) -> str:
     """Leaves out an object's own repr, which may hold an address that differs on each replay."""
-    if isinstance(value, float) or isinstance(value, int) and value.bit_length() <= 64:
+    if type(value) in (bool, float) or type(value) is int and value.bit_length() <= 64:
         return repr(value)
     return f"a value of type {type(value).__name__}"
 
@@ -60,11 +75,11 @@ class Arbiter:
 
     def step(self, requests: list[bool]) -> int | None:
         requesters = len(requests)  # The model may change the list.
-        grant = call_model(self.step_model, requests)
+        grant = plain(call_model(self.step_model, requests))
         if grant is None:
             return None
 
         # Breaking the port's guarded claim would end the audit. As a Fault, a bad grant can be shrunk.
-        if isinstance(grant, bool) or not isinstance(grant, int) or not 0 <= grant < requesters:
+        if type(grant) is not int or not 0 <= grant < requesters:
             raise Fault.returned(describe(grant))
-        return int(grant)
+        return grant

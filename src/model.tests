@@ -59,6 +59,27 @@ test "an exception is a fault, which names its line" {
   expect first_answer(`raise OSError("\ud800")`) == :failed(:raised("OSError at line 9", `\ud800`))
 }
 
+test "an exception whose message can't be had is still a fault" {
+  broken = `type("Stall", (Exception,), dict(__str__=lambda self: 3))`
+  expect first_answer("raise {broken}()") == :failed(:raised("Stall at line 9", ""))
+}
+
+test "a grant is judged by its value, whatever its class overrides" {
+  expect first_answer(`grant = type("Line", (int,), dict(__int__=lambda self: 99))(1)`) == :ok(1)
+  expect first_answer(`grant = type("Line", (int,), dict(__lt__=lambda *_: True))(2)`)
+    == :failed(:returned("2"))
+
+  // An address would differ on each replay, so the disagreement would never be the same.
+  expect first_answer(`grant = type("Line", (int,), dict(__repr__=object.__repr__))(2)`)
+    == :failed(:returned("2"))
+
+  expect first_answer(`grant = type("Level", (float,), dict(__repr__=lambda self: 1 / 0))(2)`)
+    == :failed(:returned("2.0"))
+
+  expect first_answer(`grant = type("Wire", (), dict(__getattribute__=lambda *_: 1 / 0))()`)
+    == :failed(:returned("a value of type Wire"))
+}
+
 test "a model that can't start says why" {
   expect Model.load("\nclass", 2) fails :cannot_start(
     :raised("SyntaxError at line 2", "invalid syntax")
