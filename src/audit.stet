@@ -1,7 +1,8 @@
 // Tries a model on each pattern in turn, until one shows a disagreement.
-import ./model { Model }
+import ./model { Arbiter, Model }
 import ./patterns { Pattern }
-import ./replay { Finding, Hung }
+import ./reference { Record }
+import ./replay { Finding, Hung, Outcome }
 
 // How one requester fared, over all of the patterns.
 pub data Service { grants: Size = 0, longest_wait: Size = 0 }
@@ -11,6 +12,28 @@ pub data Summary { patterns: Size, cycles: Size, services: List<Service> }
 pub type Verdict = passed(Summary) | failed(pattern: Text, Finding)
 
 pub data HungIn { pattern: Text, hung: Hung }
+
+// What a replay recorded of one requester.
+spec fn record_in(outcome: Outcome?, requester: Int) -> Record {
+  if outcome is :agreed(reference) {
+    reference.records.get(requester) else Record {}
+  } else {
+    Record {}
+  }
+}
+
+// Whether this adds up a requester's grants in all of the replays so far, and has its longest wait
+// in any of them.
+spec fn is_total(service: Service, requester: Int) -> Bool {
+  replays = replay.run.calls
+  service.grants == replays.sum(call => record_in(call.result, requester).grants)
+    and (every call in replays {
+      record_in(call.result, requester).longest_wait <= service.longest_wait
+    })
+    and (service.longest_wait == 0 or any call in replays {
+      record_in(call.result, requester).longest_wait == service.longest_wait
+    })
+}
 
 pub fn run(model: Model, patterns: [Pattern]) -> Verdict {
   // A model only passes if it agreed with the rule on every pattern.
@@ -25,8 +48,23 @@ pub fn run(model: Model, patterns: [Pattern]) -> Verdict {
     done < patterns.size and history == patterns[done].history(model.requesters)
   }
 
+  // The summary counts what was run, and no wait in it is longer than N-1 grants.
+  claim if succeeds and result is :passed(summary) {
+    summary.patterns == replay.run.calls.size
+      and summary.cycles == Arbiter.step.calls.size
+      and summary.services.size == model.requesters
+      and every requester, service in summary.services {
+        is_total(service, requester) and service.longest_wait <= model.requesters - 1
+      }
+  }
+
   var services = List.filled(model.requesters, Service {}), cycles = 0
   for pattern in patterns {
+    invariant services.size == model.requesters and cycles == Arbiter.step.calls.size
+    invariant every requester, service in services {
+      is_total(service, requester) and service.longest_wait <= model.requesters - 1
+    }
+
     history = pattern.history(model.requesters)
     outcome = replay.run(model, history) catch Hung(hung) {
       fail HungIn { pattern: pattern.title(), hung }

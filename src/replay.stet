@@ -1,7 +1,7 @@
 // Steps a fresh model through a request history, and compares each answer with the rule's grant.
 import ./model { Arbiter, Fault, Model, Simulator }
 import ./reference { Reference }
-import ./rule { next_grant }
+import ./rule { grant_in, grants_to, longest_wait, previous_at, wait_after }
 
 // Each cycle's requests, starting from reset.
 pub type History = List<List<Bool>>
@@ -81,17 +81,6 @@ pub type Outcome = agreed(Reference) | disagreed(Finding)
 // The model didn't answer in time. Cycles are numbered from 1.
 pub data Hung { cycle: Size, requests: List<Bool> }
 
-// The rule's previous grantee as a cycle of `history` begins.
-spec fn previous_at(cycle: Int, history: [List<Bool>], requesters: Int) -> Int {
-  if not 0 < cycle <= history.size { return requesters - 1 }
-  previous = previous_at(cycle - 1, history, requesters)
-  rule_grant(previous, history[cycle - 1]) else previous
-}
-
-spec fn rule_grant(previous: Int, requests: List<Bool>) -> Size? {
-  if 0 <= previous < requests.size { next_grant(previous, requests) } else { none }
-}
-
 // Whether a call of the model returned this answer.
 spec fn is_answer(reply: Simulator.step?, answer: Answer) -> Bool {
   match answer {
@@ -113,8 +102,16 @@ pub fn run(model: Model, history: [List<Bool>]) -> Outcome {
   // A model only passes if it gave the rule's grant in every cycle.
   claim if succeeds and result is :agreed(_) {
     Arbiter.step.calls.size == history.size and every cycle, call in Arbiter.step.calls {
-      expected = rule_grant(previous_at(cycle, history, model.requesters), history[cycle])
+      expected = grant_in(cycle, history, model.requesters)
       call.result is :ok(grant) and grant == expected
+    }
+  }
+
+  // The records that it then returns are those of this history, for each requester.
+  claim if succeeds and result is :agreed(reference) {
+    reference.records.size == model.requesters and every requester, record in reference.records {
+      record.grants == grants_to(requester, history.size, history, model.requesters)
+        and record.longest_wait == longest_wait(requester, history.size, history, model.requesters)
     }
   }
 
@@ -122,7 +119,7 @@ pub fn run(model: Model, history: [List<Bool>]) -> Outcome {
   claim if succeeds and result is :disagreed(finding) {
     finding.history == history[..Arbiter.step.calls.size]
       and every cycle, call in Arbiter.step.calls {
-        expected = rule_grant(previous_at(cycle, history, model.requesters), history[cycle])
+        expected = grant_in(cycle, history, model.requesters)
         if cycle < finding.history.size - 1 {
           call.result is :ok(grant) and grant == expected
         } else {
@@ -136,8 +133,14 @@ pub fn run(model: Model, history: [List<Bool>]) -> Outcome {
   for cycle, requests in history {
     invariant reference.records.size == model.requesters
     invariant reference.previous == previous_at(cycle, history, model.requesters)
+    invariant every requester, record in reference.records {
+      record.grants == grants_to(requester, cycle, history, model.requesters)
+        and record.wait == wait_after(requester, cycle, history, model.requesters)
+        and record.longest_wait == longest_wait(requester, cycle, history, model.requesters)
+    }
+
     invariant Arbiter.step.calls.size == cycle and every earlier, call in Arbiter.step.calls {
-      due = rule_grant(previous_at(earlier, history, model.requesters), history[earlier])
+      due = grant_in(earlier, history, model.requesters)
       call.args.requests == history[earlier] and call.result is :ok(grant) and grant == due
     }
 

@@ -9,6 +9,20 @@ import ./script
 import ./shrink { Shrunk }
 
 pub fn passed(summary: Summary) -> Text {
+  // It ends with a table, whose headings are followed by each requester's own numbers.
+  claim any unicode.format_table(cells, _) returned laid_out {
+    result.ends_with(laid_out)
+      and cells.size == summary.services.size + 1
+      and cells[0] == ["requester", "grants", "longest wait"]
+      and every requester, service in summary.services {
+        cells[requester + 1] == [
+          signed_decimal(requester),
+          decimal_with_commas(service.grants),
+          decimal_with_commas(service.longest_wait),
+        ]
+      }
+  }
+
   var rows: List<List<Text>> = [["requester", "grants", "longest wait"]]
   for requester, service in summary.services {
     rows.push(["{requester}", service.grants.with_commas(), service.longest_wait.with_commas()])

@@ -40,6 +40,49 @@ pub fn next_grant(previous: Size, requests: [Bool]) -> Size? {
   none
 }
 
+// The rule's previous grantee as a cycle of `history` begins. Cycle 0 is the first after reset.
+pub spec fn previous_at(cycle: Int, history: [List<Bool>], requesters: Int) -> Int {
+  if not 0 < cycle <= history.size { return requesters - 1 }
+  previous = previous_at(cycle - 1, history, requesters)
+  rule_grant(previous, history[cycle - 1]) else previous
+}
+
+spec fn rule_grant(previous: Int, requests: List<Bool>) -> Size? {
+  if 0 <= previous < requests.size { next_grant(previous, requests) } else { none }
+}
+
+// The rule's grant in a cycle of `history`.
+pub spec fn grant_in(cycle: Int, history: [List<Bool>], requesters: Int) -> Size? {
+  if not 0 <= cycle < history.size { return none }
+  rule_grant(previous_at(cycle, history, requesters), history[cycle])
+}
+
+// How many grants a requester gets in the first `cycles` of `history`.
+pub spec fn grants_to(requester: Int, cycles: Int, history: [List<Bool>], requesters: Int) -> Int {
+  range_list(0, cycles).count(cycle => grant_in(cycle, history, requesters) == requester)
+}
+
+// For how many of those cycles, counting back from the last, it has asked without being granted.
+// Each of them had a grant to another, since the bus is only idle if nobody asks.
+pub spec fn wait_after(requester: Int, cycles: Int, history: [List<Bool>], requesters: Int) -> Int {
+  if not 0 < cycles <= history.size { return 0 }
+  is_asserted = history[cycles - 1].get(requester) == true
+  if not is_asserted or grant_in(cycles - 1, history, requesters) == requester { return 0 }
+  1 + wait_after(requester, cycles - 1, history, requesters)
+}
+
+// The longest that its wait has been, after any of those cycles.
+pub spec fn longest_wait(
+  requester: Int,
+  cycles: Int,
+  history: [List<Bool>],
+  requesters: Int,
+) -> Int {
+  if cycles <= 0 { return 0 }
+  earlier = longest_wait(requester, cycles - 1, history, requesters)
+  max(earlier, wait_after(requester, cycles, history, requesters))
+}
+
 // How many cycles of `history` go by before the rule first grants `requester`, or all of them if it
 // never does.
 pub spec fn cycles_until_granted(requester: Size, previous: Size, history: [List<Bool>]) -> Int {
