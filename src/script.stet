@@ -5,9 +5,43 @@ import ./replay { History }
 
 pub data NotARequester { line_number: Int, word: Text }
 
+// The lines that stand for cycles, without their comments.
+spec fn cycle_lines(lines: [[u8]]) -> List<List<u8>> {
+  lines.map(line => line.cut('#').0).filter(content => not is_blank(content))
+}
+
+spec fn is_blank(content: [u8]) -> Bool {
+  every point in utf8_chars(content) { is_blank_char(point) }
+}
+
+spec fn is_requester(word: [u8], requesters: Int) -> Bool {
+  parsed_int(word) is some(number) and 0 <= number < requesters and word == signed_decimal(number)
+}
+
+spec fn is_cycle(content: [u8], requesters: Int) -> Bool {
+  content.trim() == "-" or every word in content.word_list() { is_requester(word, requesters) }
+}
+
+spec fn requests_in(content: [u8], requesters: Int) -> List<Bool> {
+  range_list(0, requesters)
+    .map(requester => content.trim() != "-" and content.word_list().has(signed_decimal(requester)))
+}
+
+pub spec fn is_script(lines: [[u8]], requesters: Int) -> Bool {
+  every content in cycle_lines(lines) { is_cycle(content, requesters) }
+}
+
+// The history that a script's lines stand for.
+pub spec fn history_in(lines: [[u8]], requesters: Int) -> List<List<Bool>> {
+  cycle_lines(lines).map(content => requests_in(content, requesters))
+}
+
 pub fn parse(text: Str, requesters: Requesters) -> History {
+  claim succeeds == is_script(text.lines(), requesters)
+  claim if succeeds { result == history_in(text.lines(), requesters) }
+
   var history: History = []
-  for index, line in text.trim_prefix("\u{feff}").lines() {
+  for index, line in text.lines() {
     (content, _comment) = line.cut('#')
     if not content.is_blank() { history.push(parse_cycle(content, requesters, index + 1)) }
   }
@@ -16,10 +50,22 @@ pub fn parse(text: Str, requesters: Requesters) -> History {
 }
 
 fn parse_cycle(content: Str, requesters: Requesters, line_number: Int) -> List<Bool> {
+  claim succeeds == is_cycle(content, requesters)
+  claim if succeeds { result == requests_in(content, requesters) }
+
   var requests = List.filled(requesters, false)
   if content.trim() == "-" { return requests }
 
   for word in content.words() {
+    spec words = content.bytes.word_list()
+    spec done = words.size - _rest.remaining().size
+
+    invariant 0 <= done and _rest.remaining() == words[done..]
+    invariant every earlier in words[..done] { is_requester(earlier, requesters) }
+    invariant requests.size == requesters and every number, is_asserted in requests {
+      is_asserted == words[..done].has(signed_decimal(number))
+    }
+
     requester = parse_requester(word, requesters) else fail NotARequester { line_number, word }
     requests[requester] = true
   }
