@@ -75,6 +75,7 @@ pub type Finding {
   pub readonly disagreement: Disagreement,
 }
   claim @history.size >= 1
+  claim every requests in @history { requests.size == @history[0].size >= 1 }
 
 pub type Outcome = agreed(Reference) | disagreed(Finding)
 

@@ -1,5 +1,4 @@
 // Words an audit's verdict.
-import printf
 import unicode
 import ./audit { Summary }
 import ./model { Fault }
@@ -37,12 +36,17 @@ pub fn passed(summary: Summary) -> Text {
 
 // The whole report is a script, so that it can be saved and replayed.
 pub fn failed(pattern: Str, original: Finding, shrunk: Shrunk?) -> Text {
+  // It reads back as the shrunk history, or as the original if there's none.
+  spec history = (shrunk?.finding else original).history
+  claim script.parse(result, history[0].size) == history
+
   shown = shrunk?.finding else original
-  comment("FAIL: {describe(shown.disagreement)}.")
+  heading = ["FAIL: {describe(shown.disagreement)}."]
     + exception_message(shown)
-    + comment("Found in cycle {original.history.size.with_commas()} of {pattern}.")
-    + shrinking_notes(shrunk).map(note => comment(note)).join("")
-    + listing(shown)
+    + ["Found in cycle {original.history.size.with_commas()} of {pattern}."]
+    + shrinking_notes(shrunk)
+
+  script.format(heading, shown.history, remarks(shown))
 }
 
 fn shrinking_notes(outcome: Shrunk?) -> List<Text> {
@@ -87,18 +91,17 @@ fn describe(disagreement: Disagreement) -> Text {
   "the rule grants {name_of(disagreement.expected)}, but the model {action}"
 }
 
-fn exception_message(finding: Finding) -> Text {
+fn exception_message(finding: Finding) -> List<Text> {
   if finding.answer is :faulted(:raised(_, message)) and not message.is_empty() {
-    comment("The exception says: {message}")
+    ["The exception says: {message}"]
   } else {
-    ""
+    []
   }
 }
 
-// A line for each cycle. The model's grant is the rule's in all but the last.
-fn listing(finding: Finding) -> Text {
-  requesters = finding.history[0].size
-  var reference = Reference.new(requesters), rows = List<List<Text>>()
+// What happens in each cycle. The model's grant is the rule's in all but the last.
+fn remarks(finding: Finding) -> List<Text> {
+  var reference = Reference.new(finding.history[0].size), texts = List<Text>()
   for index, requests in finding.history {
     expected = name_of(reference.step(requests))
     outcome = if index < finding.history.size - 1 {
@@ -107,14 +110,11 @@ fn listing(finding: Finding) -> Text {
       describe(finding.disagreement)
     }
 
-    rows.push([script.format_cycle(requests), "# cycle {index + 1}: {outcome}"])
+    texts.push("cycle {index + 1}: {outcome}")
   }
 
-  unicode.format_table(rows, [])
+  texts
 }
-
-// A line break in a file's name or in a model's message mustn't end the comment.
-fn comment(text: Str) -> Text { "# {printf.replace_control_chars(text)}\n" }
 
 fn name_of(grant: Size?) -> Text {
   if grant is some(grantee) { "{grantee}" } else { "no one" }

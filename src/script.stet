@@ -1,5 +1,8 @@
 // The text form of a request history. Each line is a cycle, and lists the requesters that assert in
 // it, or is a `-` if none does. A `#` starts a comment, and blank lines are skipped.
+part proofs/script
+
+import printf
 import ./reference { Requesters }
 import ./replay { History }
 
@@ -79,9 +82,51 @@ fn parse_requester(word: Str, requesters: Requesters) -> Size? {
   if 0 <= number < requesters and word == "{number}" { number } else { none }
 }
 
+// Writes a script that has the lines of `heading` as comments, and a remark beside each cycle.
+pub fn format(heading: [Text], history: History, remarks: [Text]) -> Text {
+  require remarks.size == history.size
+
+  // It reads back as the same history, whatever the comments hold.
+  claim every requesters: Requesters {
+    if every requests in history { requests.size == requesters } {
+      is_script(result.lines(), requesters) and history_in(result.lines(), requesters) == history
+    }
+  }
+
+  cycles = history.map(requests => format_cycle(requests))
+  width = cycles.map(cycle => cycle.size).max() else 0
+  var lines = heading.map(line => comment(line))
+  for index, cycle in cycles {
+    invariant every line in lines { is_plain(line) }
+    invariant cycle_lines(lines).size == index
+    invariant every at, content in cycle_lines(lines) { spells(content, history[at]) }
+
+    content = cycle.pad_end(width + 2)
+    proof cycle_reads_back(history[index], width + 2)
+    lines.push(content + comment(remarks[index]))
+  }
+
+  var text = ""
+  for index, line in lines {
+    invariant text == lines[..index].flat_map(done => done.bytes + "\n")
+
+    text.add("{line}\n")
+  }
+
+  proof lines_read_back(lines)
+  text
+}
+
+// A line break in a file's name or in a model's message mustn't end the comment.
+fn comment(text: Str) -> Text { "# {printf.replace_control_chars(text)}" }
+
 pub fn format_cycle(requests: [Bool]) -> Text {
+  claim result == cycle_text(requests)
+
   var words = List<Text>()
   for requester, is_asserted in requests {
+    invariant words == words_for(requests[..requester])
+
     if is_asserted { words.push("{requester}") }
   }
 
