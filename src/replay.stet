@@ -1,7 +1,9 @@
 // Steps a fresh model through a request history, and compares each answer with the rule's grant.
 import ./model { Arbiter, Fault, Model, Simulator }
 import ./reference { Reference }
-import ./rule { grant_in, grants_to, longest_wait, previous_at, wait_after }
+import ./rule {
+  grant_in, later_cycles_are_ignored, grants_to, longest_wait, previous_at, wait_after,
+}
 
 // Each cycle's requests, starting from reset.
 pub type History = List<List<Bool>>
@@ -76,6 +78,7 @@ pub type Finding {
 }
   claim @history.size >= 1
   claim every requests in @history { requests.size == @history[0].size >= 1 }
+  claim @disagreement.expected == grant_in(@history.size - 1, @history, @history[0].size)
 
 pub type Outcome = agreed(Reference) | disagreed(Finding)
 
@@ -155,6 +158,7 @@ pub fn run(model: Model, history: [List<Bool>]) -> Outcome {
     }
 
     if compare(requests, expected, answer) is some(disagreement) {
+      proof later_cycles_are_ignored(cycle, cycle + 1, history, model.requesters)
       return :disagreed(Finding { history: history[..cycle + 1], answer, disagreement })
     }
   }

@@ -57,6 +57,22 @@ pub spec fn grant_in(cycle: Int, history: [List<Bool>], requesters: Int) -> Size
   rule_grant(previous_at(cycle, history, requesters), history[cycle])
 }
 
+// So cutting a history short changes none of the grants that are left.
+pub proof fn later_cycles_are_ignored(
+  cycle: Int,
+  kept: Int,
+  history: [List<Bool>],
+  requesters: Int,
+) {
+  require 0 <= cycle < kept <= history.size
+  claim previous_at(cycle, history[..kept], requesters) == previous_at(cycle, history, requesters)
+  claim grant_in(cycle, history[..kept], requesters) == grant_in(cycle, history, requesters)
+
+  if cycle > 0 {
+    later_cycles_are_ignored(cycle - 1, kept, history, requesters)
+  }
+}
+
 // How many grants a requester gets in the first `cycles` of `history`.
 pub spec fn grants_to(requester: Int, cycles: Int, history: [List<Bool>], requesters: Int) -> Int {
   range_list(0, cycles).count(cycle => grant_in(cycle, history, requesters) == requester)

@@ -1,9 +1,12 @@
 // Shrinks the history of a finding. Every candidate is replayed on a fresh model, and is only kept
 // if it shows the same disagreement.
+part proofs/shrink
+
 import ./cuts { Cut }
 import ./model { Model }
 import ./reference { Reference }
-import ./replay { Finding, History, Hung }
+import ./replay { Disagreement, Finding, History, Hung }
+import ./rule { grant_in, previous_at }
 
 // Effort is counted in cycles and not in seconds, so that a report is the same on any machine.
 // Starting a fresh model takes about as long as this many.
@@ -20,10 +23,32 @@ pub data Shrunk {
 
 pub fn Shrunk.is_shortest(self) -> Bool { @finding.history.size <= @ruled_out + 1 }
 
+// Whether this history has been replayed on a fresh model, and didn't show the disagreement.
+pub spec fn was_tried_in_vain(history: [List<Bool>], disagreement: Disagreement) -> Bool {
+  any replay.run(_, tried) returned outcome {
+    tried == history
+      and not (outcome is :disagreed(finding) and finding.disagreement == disagreement)
+  }
+}
+
+// Whether that's so of every history, of this many cycles or fewer, on which any model at all could
+// show the disagreement.
+pub spec fn is_ruled_out(cycles: Int, requesters: Int, disagreement: Disagreement) -> Bool {
+  every other: Finding {
+    if other.disagreement == disagreement
+        and other.history.size <= cycles
+        and other.history[0].size == requesters {
+      was_tried_in_vain(other.history, disagreement)
+    }
+  }
+}
+
 type Shrinker { best: Finding, effort_left: Size, ruled_out: Size = 0 }
   claim every method {
     @best.disagreement == old @best.disagreement and @best.history.size <= old @best.history.size
   }
+
+  claim every method { @effort_left <= old @effort_left }
 
 // Returns none if the model doesn't repeat itself, since no history is then sure to show anything.
 pub fn run(model: Model, original: Finding, effort: Size) -> Shrunk? {
@@ -37,6 +62,15 @@ pub fn run(model: Model, original: Finding, effort: Size) -> Shrunk? {
   claim if succeeds and result is some(shrunk) {
     last replay.run(history: shrunk.finding.history) returned :disagreed(again)
       and again == shrunk.finding
+  }
+
+  // No length is ruled out until all of its histories, and all shorter ones, have been tried.
+  claim if succeeds and result is some(shrunk) {
+    is_ruled_out(shrunk.ruled_out, model.requesters, original.disagreement)
+  }
+
+  claim if succeeds and result is some(shrunk) and shrunk.is_shortest() {
+    is_ruled_out(shrunk.finding.history.size - 1, model.requesters, original.disagreement)
   }
 
   var shrinker = Shrinker { best: original, effort_left: effort }, has_hung = false
@@ -99,11 +133,19 @@ fn Shrinker.remove_pieces(edit self, model: Model, cut: Cut, pieces: Int) {
 // Removing parts can get stuck on a history that isn't the shortest, so this tries every shorter
 // one, in order of length. Returns whether it found one.
 fn Shrinker.search(edit self, model: Model) -> Bool {
+  proved require @ruled_out == 0
+  claim is_ruled_out(@ruled_out, model.requesters, @best.disagreement)
+
   everyone = List.filled_by(model.requesters, requester => requester)
   involved = everyone.filter(requester => @best.history.any(requests => requests[requester]))
   for length in 1..@best.history.size {
+    invariant is_ruled_out(@ruled_out, model.requesters, @best.disagreement)
+    invariant @ruled_out == length - 1 or effort_for_all(model.requesters, length) > @effort_left
+
+    proof longer_costs_more(model.requesters, length)
     if @affordable_count(everyone.size, length) is some(count) {
       if @try_all(model, everyone, length, count) { return true }
+      proof all_are_numbered(length, model.requesters)
       @ruled_out = length  // The shorter lengths cost less, so they were all tried too.
     } else {
       // This rules nothing out, but it's the likeliest place for a shorter history on a wide bus.
@@ -117,12 +159,25 @@ fn Shrinker.search(edit self, model: Model) -> Bool {
 
 // How many histories of this length there are, or none if there isn't the effort to try them all.
 fn Shrinker.affordable_count(self, requesters: Size, length: Size) -> Int? {
+  claim (result is not none) == (effort_for_all(requesters, length) <= @effort_left)
+  claim if result is some(count) { count == Int(2).power(requesters * length) }
+
+  proof if requesters * length >= 63 { power_grows_with_exponent(2, 63, requesters * length) }
   count = try 2.checked_pow(try requesters.checked_mul(length))
   if count <= @effort_left / (effort_to_start + length) { count } else { none }
 }
 
 fn Shrinker.try_all(edit self, model: Model, active: [Int], length: Size, count: Int) -> Bool {
+  spec is_everyone = active == range_list(0, model.requesters)
+  claim if succeeds and not result and is_everyone {
+    were_tried_below(count, length, model.requesters, @best.disagreement)
+  }
+
   for number in 0..count {
+    invariant if is_everyone {
+      were_tried_below(number, length, model.requesters, @best.disagreement)
+    }
+
     candidate = numbered_history(number, active, length, model.requesters)
 
     // Most candidates can be dismissed without the model.
@@ -136,9 +191,29 @@ fn Shrinker.try_all(edit self, model: Model, active: [Int], length: Size, count:
 
 // The bits of `number` say which of the active requesters assert in each cycle.
 fn numbered_history(number: Int, active: [Int], length: Size, requesters: Size) -> History {
+  // If all of them are active, every history is made from its own number.
+  spec is_everyone = active == range_list(0, requesters)
+  claim every wanted: History {
+    if is_everyone and has_number(wanted, number, length, requesters) { result == wanted }
+  }
+
   var history = List.filled(length, List.filled(requesters, false)), bits = number
-  for edit requests in history {
-    for requester in active {
+  for cycle, edit requests in history {
+    invariant has_shape(history, length, requesters)
+    invariant every wanted: History {
+      if is_everyone and has_number(wanted, number, length, requesters) {
+        bits == number_of(wanted, cycle, 0) and history[..cycle] == wanted[..cycle]
+      }
+    }
+
+    for place, requester in active {
+      invariant requests.size == requesters
+      invariant every wanted: History {
+        if is_everyone and has_number(wanted, number, length, requesters) {
+          bits == number_of(wanted, cycle, place) and requests[..place] == wanted[cycle][..place]
+        }
+      }
+
       requests[requester] = bits % 2 == 1
       bits /= 2
     }
@@ -148,14 +223,24 @@ fn numbered_history(number: Int, active: [Int], length: Size, requesters: Size) 
 }
 
 fn last_grant(history: History) -> Size? {
+  claim history.size > 0 and result == grant_in(history.size - 1, history, history[0].size)
+
   var reference = Reference.new(history[0].size), grant: Size? = none
-  for requests in history { grant = reference.step(requests) }
+  for cycle, requests in history {
+    invariant reference.records.size == history[0].size
+    invariant reference.previous == previous_at(cycle, history, history[0].size)
+    invariant grant == grant_in(cycle - 1, history, history[0].size)
+
+    grant = reference.step(requests)
+  }
+
   grant
 }
 
 // Returns whether the candidate shows the disagreement, in which case it's the new best.
 fn Shrinker.attempt(edit self, model: Model, candidate: History) -> Bool {
   require candidate.size <= @best.history.size
+  claim if succeeds and not result { was_tried_in_vain(candidate, @best.disagreement) }
 
   @effort_left =
     Size.of(@effort_left - effort_to_start - candidate.size) else fail Stop.out_of_effort

@@ -127,3 +127,25 @@ test "a model that doesn't repeat itself has no counterexample" {
   Simulator.step.answer_next(:ok(none))
   expect run(model, finding_in(model, history_of(2, [[0]])), plenty) is none
 }
+
+test "it rules out just the lengths that it had the effort to try in full" {
+  // It starts on the histories of 1, 2 and 3 cycles if it has 44, 192 and 832 left. Those of 1
+  // cycle use up just 22, since two of the four are dismissed without the model.
+  (effort, ruled_out) = each((43, 0), (44, 1), (213, 1), (214, 2), (2000, 3))
+  model = model_with("grant = None if self.cycle == 4 else grant", 2)
+  var shrinker = Shrinker {
+    best: finding_in(model, history_of(2, [[], [], [], [0]])),
+    effort_left: effort,
+  }
+
+  has_found = shrinker.search(model) catch :out_of_effort { false }
+  expect not has_found and shrinker.ruled_out == ruled_out
+}
+
+test "a last replay that hangs, stops early or makes another mistake confirms nothing" {
+  model = model_with("grant = None if self.cycle == 2 else grant", 2)
+  original = finding_in(model, history_of(2, [[0], [0]]))
+  replies: List<Simulator.step> = each([:timed_out], [:ok(none)], [:ok(0), :ok(1)])
+  for reply in replies { Simulator.step.answer_next(reply) }
+  expect run(model, original, 0) is none
+}
