@@ -34,11 +34,35 @@ pub fn passed(summary: Summary) -> Text {
     + unicode.format_table(rows, [:right, :right, :right])
 }
 
+// Whether these lines say what the shrinker established about shorter histories, and no more.
+spec fn says_how_short(heading: [Text], outcome: Shrunk?) -> Bool {
+  is_settled = outcome is some(shrunk) and shrunk.finding.history.size - 1 <= shrunk.ruled_out
+  warning = if outcome is none {
+    "The model didn't repeat itself"
+  } else {
+    "A shorter history may exist"
+  }
+
+  bound = "It would have more than "
+  heading.has("No shorter history shows it.") == is_settled
+    and (is_settled or any line in heading { line.starts_with(warning) })
+    and every line in heading {
+      if line.starts_with(bound) {
+        outcome is some(shrunk)
+          and line.bytes.starts_with(bound + decimal_with_commas(shrunk.ruled_out) + " cycle")
+      }
+    }
+}
+
 // The whole report is a script, so that it can be saved and replayed.
 pub fn failed(pattern: Str, original: Finding, shrunk: Shrunk?) -> Text {
   // It reads back as the shrunk history, or as the original if there's none.
   spec history = (shrunk?.finding else original).history
   claim script.parse(result, history[0].size) == history
+
+  claim any script.format(lines, _, _) returned text {
+    result == text and says_how_short(lines, shrunk)
+  }
 
   shown = shrunk?.finding else original
   heading = ["FAIL: {describe(shown.disagreement)}."]
@@ -50,6 +74,8 @@ pub fn failed(pattern: Str, original: Finding, shrunk: Shrunk?) -> Text {
 }
 
 fn shrinking_notes(outcome: Shrunk?) -> List<Text> {
+  claim says_how_short(result, outcome)
+
   shrunk = outcome else return [
     "The model didn't repeat itself on a replay, so this is the history as it was found.",
   ]

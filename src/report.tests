@@ -1,0 +1,20 @@
+import ./replay
+import ./samples { history_of, model_with }
+
+// The lines that follow "Shrunk to", in the report of a counterexample that has 4 cycles.
+fn notes_for(ruled_out: Size, has_hung: Bool) -> List<Text> {
+  model = model_with("grant = None", 2)
+  :disagreed(finding) = replay.run(model, history_of(2, [[], [], [], [1]])) else panic("it agreed")
+  text = failed("a test", finding, Shrunk { finding, ruled_out, has_hung })
+  text.lines()[3..].filter(line => line.starts_with("#")).map(line => "{line}")
+}
+
+test "the report says how far the shorter histories were ruled out" {
+  costly =
+    "# A shorter history may exist, since trying them all would take more than --effort allows."
+  hung = "# A shorter history may exist, since the model hung on a candidate."
+  expect notes_for(0, false) == [costly]
+  expect notes_for(1, true) == [hung, "# It would have more than 1 cycle."]
+  expect notes_for(2, false) == [costly, "# It would have more than 2 cycles."]
+  expect notes_for(3, each(false, true)) == ["# No shorter history shows it."]
+}
