@@ -42,6 +42,10 @@ pub fn run(model: Model, patterns: [Pattern]) -> Verdict {
       and every call in replay.run.calls { call.result is :agreed(_) }
   }
 
+  claim if succeeds and result is :passed(_) {
+    every pattern in patterns { replay.was_passed(pattern.history(model.requesters)) }
+  }
+
   // Each replay is of the next pattern's whole history.
   claim before replay.run(_, history) {
     done = replay.run.calls.size
@@ -59,7 +63,11 @@ pub fn run(model: Model, patterns: [Pattern]) -> Verdict {
   }
 
   var services = List.filled(model.requesters, Service {}), cycles = 0
-  for pattern in patterns {
+  for index, pattern in patterns {
+    invariant every earlier in patterns[..index] {
+      replay.was_passed(earlier.history(model.requesters))
+    }
+
     invariant services.size == model.requesters and cycles == Arbiter.step.calls.size
     invariant every requester, service in services {
       is_total(service, requester) and service.longest_wait <= model.requesters - 1

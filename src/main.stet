@@ -5,13 +5,14 @@ import cli
 import io
 import system
 import ./audit { HungIn }
-import ./model { Model, ModelError }
-import ./patterns { Pattern }
+import ./model { Design, Model, ModelError }
+import ./patterns { BuiltIn, Pattern }
 import ./reference { Requesters }
-import ./replay
+import ./replay { was_passed }
 import ./report
 import ./script
 import ./shrink
+import ./traffic
 
 // Checks a Python model of a bus arbiter against the round-robin rule.
 data Options {
@@ -32,7 +33,16 @@ Options is cli.Cli {
 
 type BadScript { message: Text }
 
+// Whether the pattern is the script that was read from this file.
+spec fn is_read_from(pattern: Pattern, file: cli.File, requesters: Int) -> Bool {
+  pattern is :script(_, history) and any io.read_text(path, _) returned text {
+    path == file.path() and history == script.history_in(text.lines(), requesters)
+  }
+}
+
 fn read_script(file: cli.File, requesters: Requesters) -> Pattern {
+  claim if succeeds { is_read_from(result, file, requesters) }
+
   history = script.parse(io.read_text(file.path()), requesters) catch script.NotARequester(e) {
     place = "{file.text()}, line {e.line_number}"
     fail BadScript { message: "{place}: \"{e.word}\" isn't a requester from 0 to {requesters - 1}" }
@@ -43,6 +53,16 @@ fn read_script(file: cli.File, requesters: Requesters) -> Pattern {
 }
 
 fn patterns_for(options: Options) -> List<Pattern> {
+  claim if succeeds {
+    made_up = patterns.built_ins(options.requesters)
+      + patterns.random_runs(options.runs, options.seed, options.cycles)
+    result.size >= options.scripts.size
+      and result[options.scripts.size..] == made_up
+      and every index, file in options.scripts {
+        is_read_from(result[index], file, options.requesters)
+      }
+  }
+
   options.scripts.map(file => read_script(file, options.requesters))
     + patterns.built_ins(options.requesters)
     + patterns.random_runs(options.runs, options.seed, options.cycles)
@@ -54,6 +74,37 @@ fn run(options: Options) -> Bool {
   claim if succeeds and result {
     every call in replay.run.calls { call.result is :agreed(_) }
   }
+
+  // Those include each of the user's scripts, as it was read from its file.
+  claim if succeeds and result {
+    every file in options.scripts {
+      any io.read_text(path, _) returned text {
+        path == file.path() and was_passed(script.history_in(text.lines(), options.requesters))
+      }
+    }
+  }
+
+  // They also include the built-in scripts, and all of the random runs.
+  claim if succeeds and result {
+    every kind: BuiltIn {
+      if kind != :every_case or options.requesters <= 10 {
+        was_passed(kind.history(options.requesters))
+      }
+    }
+  }
+
+  claim if succeeds and result {
+    every number in 1..=options.runs {
+      was_passed(traffic.generate(options.requesters, options.cycles, options.seed, number))
+    }
+  }
+
+  // Every replay is of the model that was named, on a bus of the width that was asked for.
+  claim before Design.compile(source) {
+    any io.read(path, _) returned contents { path == options.model.path() and contents == source }
+  }
+
+  claim before Design.reset(_, requesters) { requesters == options.requesters }
 
   model = Model.load(io.read(options.model.path()), options.requesters)
   match audit.run(model, patterns_for(options)) {

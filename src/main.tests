@@ -142,3 +142,18 @@ test "bad input gets no verdict" with scenarios {
     expect run_command("good.py --runs -1").exit_code == 2
   })
 }
+
+test "a fault that only the last script shows, on a wider bus, isn't passed" with scenarios {
+  with_tool(() => {
+    write_file(
+      "bad.py",
+      source_with("grant = None if requests[10] and sum(requests) == 2 else grant"),
+    )
+    write_file("a", "0\n")
+    write_file("b", "3 10\n")
+    expect run_command("bad.py -n 11 --runs 0 --script a").exit_code == 0
+
+    found = run_command("bad.py -n 11 --runs 0 --script a --script b")
+    expect found.exit_code == 1 and found.stdout.contains("# Found in cycle 1 of the script b.")
+  })
+}

@@ -28,6 +28,8 @@ pub type Model { design: Design, pub readonly requesters: Requesters }
 pub type ModelError = cannot_start(Fault) | hung_at_start
 
 pub fn Model.load(source: [u8], requesters: Requesters) -> Model {
+  claim if succeeds { result.requesters == requesters }
+
   match Design.compile(source) {
     :ok(design) => Model { design, requesters }
     :failed(fault) => fail ModelError.cannot_start(fault)
@@ -38,6 +40,9 @@ pub fn Model.load(source: [u8], requesters: Requesters) -> Model {
 
 // Returns a fresh arbiter, which has seen no requests.
 pub fn Model.reset(self) -> Arbiter {
+  claim before Design.reset(_, requesters) { requesters == @requesters }
+  claim if succeeds { Design.reset.calls.size == 1 }
+
   match @design.reset(@requesters) {
     :ok(arbiter) => arbiter
     :failed(fault) => fail ModelError.cannot_start(fault)

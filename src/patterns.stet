@@ -19,12 +19,19 @@ pub table BuiltIn | title: Str {
 const max_requesters_for_every_case = 10
 
 pub fn built_ins(requesters: Requesters) -> List<Pattern> {
+  claim every kind: BuiltIn {
+    result.has(:built_in(kind)) == (kind != :every_case or requesters <= 10)
+  }
+
   BuiltIn.all
     .filter(kind => kind != :every_case or requesters <= max_requesters_for_every_case)
     .map(kind => Pattern.built_in(kind))
 }
 
 pub fn random_runs(runs: Size, seed: Int, cycles: Size) -> List<Pattern> {
+  claim result.size == runs
+    and every run in 1..=runs { result[run - 1] == :random(run, seed, cycles) }
+
   List.filled_by(runs, index => Pattern.random(index + 1, seed, cycles))
 }
 
@@ -44,7 +51,9 @@ pub fn Pattern.history(self, requesters: Requesters) -> History {
   }
 }
 
-fn BuiltIn.history(self, requesters: Requesters) -> History {
+pub fn BuiltIn.history(self, requesters: Requesters) -> History {
+  claim result.size >= 2 * requesters and every requests in result { requests.size == requesters }
+
   nobody = List.filled(requesters, false)
   everybody = List.filled(requesters, true)
 

@@ -1,5 +1,5 @@
 // Steps a fresh model through a request history, and compares each answer with the rule's grant.
-import ./model { Arbiter, Fault, Model, Simulator }
+import ./model { Arbiter, Design, Fault, Model, Simulator }
 import ./reference { Reference }
 import ./rule {
   grant_in, later_cycles_are_ignored, grants_to, longest_wait, previous_at, wait_after,
@@ -93,10 +93,16 @@ spec fn is_answer(reply: Simulator.step?, answer: Answer) -> Bool {
   }
 }
 
+// Whether a fresh model has been given this whole history, and agreed with the rule throughout.
+pub spec fn was_passed(history: [List<Bool>]) -> Bool {
+  any run(_, tried) returned :agreed(_) { tried == history }
+}
+
 // Stops at the first disagreement, since the model's pointer and the rule's may differ from then
 // on.
 pub fn run(model: Model, history: [List<Bool>]) -> Outcome {
   // It starts one fresh model, and gives it the history's cycles in order.
+  claim before Design.reset(_, requesters) { requesters == model.requesters }
   claim if succeeds {
     Model.reset.calls.size == 1
       and Arbiter.step.calls.size <= history.size

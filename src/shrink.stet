@@ -3,7 +3,7 @@
 part proofs/shrink
 
 import ./cuts { Cut }
-import ./model { Model }
+import ./model { Design, Model }
 import ./reference { Reference }
 import ./replay { Disagreement, Finding, History, Hung }
 import ./rule { grant_in, previous_at }
@@ -72,6 +72,9 @@ pub fn run(model: Model, original: Finding, effort: Size) -> Shrunk? {
   claim if succeeds and result is some(shrunk) and shrunk.is_shortest() {
     is_ruled_out(shrunk.finding.history.size - 1, model.requesters, original.disagreement)
   }
+
+  // Every candidate is tried on a bus of the model's width.
+  claim before Design.reset(_, requesters) { requesters == model.requesters }
 
   var shrinker = Shrinker { best: original, effort_left: effort }, has_hung = false
   {

@@ -24,6 +24,8 @@ fn Habits.draw(edit rng: random.Rng, requesters: Requesters) -> Habits {
 // The same seed and run always give the same history. Requesters react to the rule's grants, which
 // are also the model's for as long as a replay goes on.
 pub fn generate(requesters: Requesters, cycles: Size, seed: Int, run: Int) -> History {
+  claim result.size == cycles and every requests in result { requests.size == requesters }
+
   var rng = random.stream(seed, run), history: History = []
   habits = Habits.draw(edit rng, requesters)
 
