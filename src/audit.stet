@@ -46,6 +46,12 @@ pub fn run(model: Model, patterns: [Pattern]) -> Verdict {
     every pattern in patterns { replay.was_passed(pattern.history(model.requesters)) }
   }
 
+  // A model only fails on what a replay found.
+  claim if succeeds and result is :failed(_, finding) {
+    finding.history[0].size == model.requesters
+      and any replay.run(_, _) returned :disagreed(found) { found == finding }
+  }
+
   // Each replay is of the next pattern's whole history.
   claim before replay.run(_, history) {
     done = replay.run.calls.size

@@ -106,6 +106,36 @@ fn run(options: Options) -> Bool {
 
   claim before Design.reset(_, requesters) { requesters == options.requesters }
 
+  // All that a pass prints is the report of the audit's own summary.
+  claim if succeeds and result {
+    any audit.run(_, _) returned :passed(summary) {
+      any report.passed(given) returned text { given == summary and io.printed() == text.bytes }
+    }
+  }
+
+  // All that a failure prints is the report of the audit's finding, and of what that shrank to.
+  claim if succeeds and not result {
+    any report.failed(_, original, shrunk) returned text {
+      io.printed() == text.bytes
+        and (any audit.run(_, _) returned :failed(_, found) { found == original })
+        and any shrink.run(_, given, _) returned outcome { given == original and outcome == shrunk }
+    }
+  }
+
+  // Read as a script, it's a history that showed the audit's disagreement on a fresh model.
+  claim if succeeds and not result {
+    any report.failed(_, original, _) returned text {
+      io.printed() == text.bytes
+        and script.is_script(text.lines(), options.requesters)
+        and any replay.run(_, _) returned :disagreed(finding) {
+          finding.disagreement == original.disagreement
+            and finding.history == script.history_in(text.lines(), options.requesters)
+        }
+    }
+  }
+
+  claim never uses files except [files.read]
+
   model = Model.load(io.read(options.model.path()), options.requesters)
   match audit.run(model, patterns_for(options)) {
     :passed(summary) => {
@@ -121,6 +151,13 @@ fn run(options: Options) -> Bool {
 }
 
 fn main() -> u8 {
+  // The codes 0 and 1 are only given for a verdict, on the options that were read.
+  claim if result <= 1 {
+    any cli.read<Options>(_, _, _, _, _) returned options {
+      any run(given) returned verdict { given == options and verdict == (result == 0) }
+    }
+  }
+
   options = cli.read<Options>("bus-audit") catch e { return cli.report(e) }
   has_passed = run(options) catch failure {
     message = match failure {

@@ -157,3 +157,16 @@ test "a fault that only the last script shows, on a wider bus, isn't passed" wit
     expect found.exit_code == 1 and found.stdout.contains("# Found in cycle 1 of the script b.")
   })
 }
+
+test "a model that hangs gets no verdict" with scenarios {
+  with_tool(() => {
+    Simulator.compile.answer_next(:timed_out)
+    expect run_command("good.py") == refusal("the model didn't start in time")
+
+    Simulator.step.answer_next(:ok(0))
+    Simulator.step.answer_next(:timed_out)
+    place = `cycle 2 of the built-in script "all hold"`
+    expect run_command("good.py -n 2")
+      == refusal("the model didn't answer in time, in {place}, whose requests are: 0 1")
+  })
+}

@@ -139,6 +139,10 @@ pub fn run(model: Model, history: [List<Bool>]) -> Outcome {
       }
   }
 
+  claim if succeeds and result is :disagreed(finding) {
+    finding.history[0].size == model.requesters
+  }
+
   var arbiter = model.reset(), reference = Reference.new(model.requesters)
   for cycle, requests in history {
     invariant reference.records.size == model.requesters

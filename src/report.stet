@@ -59,6 +59,8 @@ pub fn failed(pattern: Str, original: Finding, shrunk: Shrunk?) -> Text {
   // It reads back as the shrunk history, or as the original if there's none.
   spec history = (shrunk?.finding else original).history
   claim script.parse(result, history[0].size) == history
+  claim script.is_script(result.lines(), history[0].size)
+    and script.history_in(result.lines(), history[0].size) == history
 
   claim any script.format(lines, _, _) returned text {
     result == text and says_how_short(lines, shrunk)

@@ -56,6 +56,7 @@ pub fn run(model: Model, original: Finding, effort: Size) -> Shrunk? {
   claim if succeeds and result is some(shrunk) {
     shrunk.finding.disagreement == original.disagreement
       and shrunk.finding.history.size <= original.history.size
+      and shrunk.finding.history[0].size == model.requesters
   }
 
   // It has just been replayed once more, exactly as it's returned.
