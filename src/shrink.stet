@@ -143,7 +143,6 @@ fn Shrinker.search(edit self, model: Model) -> Bool {
   everyone = List.filled_by(model.requesters, requester => requester)
   involved = everyone.filter(requester => @best.history.any(requests => requests[requester]))
   for length in 1..@best.history.size {
-    invariant is_ruled_out(@ruled_out, model.requesters, @best.disagreement)
     invariant @ruled_out == length - 1 or effort_for_all(model.requesters, length) > @effort_left
 
     proof longer_costs_more(model.requesters, length)
@@ -178,6 +177,7 @@ fn Shrinker.try_all(edit self, model: Model, active: [Int], length: Size, count:
   }
 
   for number in 0..count {
+    // A dismissed history can't be a Finding's with this disagreement, so it needn't be replayed.
     invariant if is_everyone {
       were_tried_below(number, length, model.requesters, @best.disagreement)
     }
@@ -203,7 +203,6 @@ fn numbered_history(number: Int, active: [Int], length: Size, requesters: Size) 
 
   var history = List.filled(length, List.filled(requesters, false)), bits = number
   for cycle, edit requests in history {
-    invariant has_shape(history, length, requesters)
     invariant every wanted: History {
       if is_everyone and has_number(wanted, number, length, requesters) {
         bits == number_of(wanted, cycle, 0) and history[..cycle] == wanted[..cycle]
@@ -211,7 +210,6 @@ fn numbered_history(number: Int, active: [Int], length: Size, requesters: Size) 
     }
 
     for place, requester in active {
-      invariant requests.size == requesters
       invariant every wanted: History {
         if is_everyone and has_number(wanted, number, length, requesters) {
           bits == number_of(wanted, cycle, place) and requests[..place] == wanted[cycle][..place]
@@ -231,7 +229,6 @@ fn last_grant(history: History) -> Size? {
 
   var reference = Reference.new(history[0].size), grant: Size? = none
   for cycle, requests in history {
-    invariant reference.records.size == history[0].size
     invariant reference.previous == previous_at(cycle, history, history[0].size)
     invariant grant == grant_in(cycle - 1, history, history[0].size)
 

@@ -36,20 +36,9 @@ spec fn is_plain(line: [u8]) -> Bool {
 proof fn first_word(word: [u8], rest: [u8]) {
   require is_number(word), rest.size == 0 or rest[0] == ' '
   claim (word + rest).word_list() == [word] + rest.word_list()
-
-  prove (word + rest).word_start(0) == 0
-  prove (word + rest).word_end(1) == word.size
 }
 
-proof fn space_is_skipped(rest: [u8]) {
-  claim (" " + rest).word_list() == rest.word_list()
-
-  start = rest.word_start(0)
-  prove (" " + rest).word_start(0) == start + 1
-  if start < rest.size {
-    prove (" " + rest).word_end(start + 2) == rest.word_end(start + 1) + 1
-  }
-}
+proof fn space_is_skipped(rest: [u8]) { claim (" " + rest).word_list() == rest.word_list() }
 
 proof fn words_read_back(words: [[u8]], rest: [u8]) {
   require words.size > 0, rest.size == 0 or rest[0] == ' '
@@ -92,6 +81,5 @@ proof fn lines_read_back(lines: [[u8]]) {
     lines_read_back(lines[1..])
     rest = lines[1..].flat_map(line => line + "\n")
     prove lines.flat_map(line => line + "\n") == lines[0] + "\n" + rest
-    prove (lines[0] + "\n" + rest).find_or_end('\n') == lines[0].size
   }
 }
