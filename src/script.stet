@@ -93,6 +93,11 @@ pub fn format(heading: [Text], history: History, remarks: [Text]) -> Text {
     }
   }
 
+  claim result.lines().size == heading.size + history.size
+  claim every index, line in heading {
+    result.lines()[index] == "# " + printf.replace_control_chars(line)
+  }
+
   cycles = history.map(requests => format_cycle(requests))
   width = cycles.map(cycle => cycle.size).max() else 0
   var lines = heading.map(line => comment(line))
