@@ -27,7 +27,7 @@ The other files in models/ are faulty on purpose.
     -    # cycle 2: both grant no one
     0 1  # cycle 3: the rule grants 1, but the model grants 0 out of turn
 
-That report is itself a script. Each line is a cycle, and lists the requesters that assert in it, or is a `-` if none does. A `#` starts a comment. So you can save it, and replay it as you mend the model:
+That report is itself a script. Each line is a cycle, and lists the requesters that assert in it, or is a `-` if none does. A `#` starts a comment. So you can save it, and replay it with the same `-n` as you mend the model:
 
     $ tmp/main models/parks_when_idle.py > tmp/found.txt
     $ tmp/main models/parks_when_idle.py --script tmp/found.txt
@@ -57,14 +57,28 @@ A model is one Python file, which may import the standard library. It runs in a 
 
 ## What's proved
 
-These hold for any number of requesters, and any history.
+These hold for any number of requesters, and any history. They're about runs that end in a verdict, and not about one that crashes or runs out of memory.
 
-- The rule grants the first asserting requester after the previous grantee. It never grants one that isn't asserting, and grants no one only if no one asserts.
-- Under the rule, a requester that holds its request waits for at most N−1 other grants, and each wait is counted exactly within a history.
-- A model only passes if every pattern was run to its end on a newly started model, which gave the rule's grant in every cycle.
-- A counterexample holds just the cycles that such a model was given, up to its first answer that wasn't the rule's. Shrinking never makes it longer, or changes its disagreement.
+**The rule**
+- It grants the first asserting requester after the previous grantee. It never grants one that isn't asserting, and grants no one only if no one asserts.
+- Under it, a requester that holds its request waits for at most N−1 other grants.
 
-Nothing is proved about the Python. A pass is evidence about the histories that were tried, and a model may still go wrong on another.
+**A pass**
+- The model that you named was run on each of your scripts, each built-in script and all of the random runs, on a bus of the width that you asked for. Each random run had the length that you asked for.
+- Each was run to its end on a newly started model, which gave the rule's grant in every cycle.
+- The table has each requester's total of grants in those histories, and its longest wait in any of them. The proof stops at the table's cells, which a library lays out.
+
+**A failure**
+- A counterexample holds just the cycles that a newly started model was given, up to its first answer that wasn't the rule's.
+- Shrinking never makes it longer, or changes its disagreement. That means the same grant from the rule, and the same mistake from the model, as NOTES.md defines it.
+- All that's printed is the report. Read as a script with the same `-n`, it's exactly a history on which the model showed that disagreement, whatever a file's name or an exception's message holds.
+- The report only says "No shorter history shows it", or "It would have more than K cycles", once every history that this rules out has been replayed without showing the disagreement. The only ones that are skipped end in a cycle where the rule's grant is another, so no model could show it there. If a shorter history may exist, the report says so.
+
+**The command**
+- It only exits with 0 after a pass (or for `--help`), and only with 1 after a failure.
+- A script is read as the requests that its lines list. Its text is refused just if a line is neither blank, nor a `-`, nor a list of requesters in range.
+
+Nothing is proved about the Python. A pass is evidence about the histories that were tried, and a model may still go wrong on another. Each shorter history is tried once, so ruling it out supposes that a newly started model always answers it in the same way.
 
 ## What's checked on every run
 
@@ -73,6 +87,8 @@ Nothing is proved about the Python. A pass is evidence about the histories that 
 
 ## What's only tested
 
-- That no shorter history exists when the report says so. It's compared with a separate search, on generated faulty models.
-- That a newly started model keeps nothing from the one before, and the rest of the Python that calls it.
-- Reading scripts, making up patterns, adding up the table, printing the report and choosing the exit code.
+- That a newly started model keeps nothing from the one before, and the rest of the Python that calls it. That includes how it names a bad value or an exception, on which "the same mistake" depends.
+- That a correct model gets as far as a pass, and that a hang or a bad file gets its message and the exit code 2.
+- Which requests the built-in scripts and the random runs hold.
+- How much the shrinker removes, and how far it searches for a given `--effort`.
+- Reading the command line, the layout of the table, and the rest of the report's words, such as the lines above the table and the remark beside each cycle.
