@@ -158,6 +158,15 @@ test "a fault that only the last script shows, on a wider bus, isn't passed" wit
   })
 }
 
+test "a model that swaps its step for a faulty one isn't passed" with scenarios {
+  with_tool(() => {
+    write_file("sleeps.py", source_with("if grant is None: self.step = lambda requests: None"))
+    found = run_command("sleeps.py --runs 0")
+    expect found.exit_code == 1
+    expect found.stdout.starts_with("# FAIL: the rule grants 1, but the model grants no one.")
+  })
+}
+
 test "a model that hangs gets no verdict" with scenarios {
   with_tool(() => {
     Simulator.compile.answer_next(:timed_out)
