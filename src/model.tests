@@ -17,6 +17,35 @@ test "each arbiter keeps its own pointer from cycle to cycle" {
   expect first.step([true, true, true]) == :ok(1)
 }
 
+// Python's ways for an object to make the function `following` its `step` from now on.
+const changes_of_state: List<Text> = [
+  "self.step = following.__get__(self)",
+  "self.__class__ = type('State', (), dict(step=following))",
+  "Arbiter.step = following",
+  "Arbiter.step = property(following.__get__)",
+  "self.__class__ = type('Proxy', (), dict(__getattr__=lambda it, _: following.__get__(it)))",
+]
+
+test "each cycle is answered by the state that the model is in by then" (grants: [u8; 6]) {
+  source = """
+    def state(grants):
+        def step(self, requests):
+            following = state(grants[1:])
+            {changes_of_state[each(0..changes_of_state.size)]}
+            return grants[0]
+        return step
+
+    class Arbiter:
+        def __init__(self, requesters): pass
+        step = state({grants.map(grant => Int(grant))})
+    """
+
+  var arbiter = Model.load(source, 256).reset()
+  for grant in grants {
+    expect arbiter.step(List.filled(256, true)) == :ok(Int(grant))
+  }
+}
+
 test "a fresh arbiter doesn't see an earlier one's globals" {
   model = Model.load("seen = []\n" + source_with("grant = len(seen); seen.append(0)"), 2)
   for _ in 0..2 {
