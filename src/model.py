@@ -66,16 +66,20 @@ class Design:
         # Parts of the standard library, such as dataclasses, look a class's module up by its name.
         module = sys.modules[MODULE_NAME] = types.ModuleType(MODULE_NAME)
         call_model(exec, self.code, vars(module))
-        return Arbiter(call_model(lambda: module.Arbiter(requesters).step))
+        model = call_model(lambda: module.Arbiter(requesters))
+        call_model(lambda: model.step)  # A model without one can't start.
+        return Arbiter(model)
 
 
 class Arbiter:
-    def __init__(self, step_model):
-        self.step_model = step_model
+    def __init__(self, model):
+        self.model = model
 
     def step(self, requests: list[bool]) -> int | None:
         requesters = len(requests)  # The model may change the list.
-        grant = plain(call_model(self.step_model, requests))
+
+        # It may also change its own `step`, so that's looked up in each cycle.
+        grant = plain(call_model(lambda: self.model.step(requests)))
         if grant is None:
             return None
 

@@ -115,6 +115,7 @@ test "a model that can't start says why" {
   )
 
   expect Model.load("", 2).reset() fails :cannot_start(:raised("AttributeError", _))
+  expect Model.load("Arbiter = int", 2).reset() fails :cannot_start(:raised("AttributeError", _))
   expect Model.load("import no_such_module", 2).reset() fails :cannot_start(
     :raised("ModuleNotFoundError at line 1", _)
   )
