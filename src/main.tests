@@ -167,6 +167,24 @@ test "a model that swaps its step for a faulty one isn't passed" with scenarios 
   })
 }
 
+test "a correct model that keeps count through its own log handler passes" with scenarios {
+  monitor = """
+    import logging
+    class Monitor(logging.Handler):
+        def emit(self, record): record.msg.past.append("logged")
+    log = logging.getLogger("bus")
+    log.addHandler(Monitor())
+
+    """
+
+  with_tool(() => {
+    flaw = "log.error(self); assert self.past.count('logged') == self.cycle"
+    write_file("logs.py", monitor + source_with(flaw))
+    passed = run_command("logs.py --runs 0")
+    expect passed.stdout.starts_with("PASS") and passed.exit_code == 0
+  })
+}
+
 test "a model that hangs gets no verdict" with scenarios {
   with_tool(() => {
     Simulator.compile.answer_next(:timed_out)
