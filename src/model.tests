@@ -55,6 +55,38 @@ test "a fresh arbiter doesn't see an earlier one's globals" {
   }
 }
 
+table LogSetup   | python: Str {
+  handler        | "log.addHandler(logging.NullHandler())"
+  filter         | "log.addFilter(bool)"
+  level          | "log.setLevel(logging.DEBUG)"
+  no_propagation | "log.propagate = False"
+  disabled       | "log.disabled = True"
+  basic_config   | "logging.basicConfig()"
+  all_disabled   | "logging.disable()"
+  logger_class   | "logging.setLoggerClass(type('Own', (logging.Logger,), dict()))"
+  record_factory | "logging.setLogRecordFactory(dict)"
+}
+
+test "a fresh arbiter finds logging as a new Python would" (setups: List<LogSetup>) {
+  name = each("", "bus", "bus.arbiter")
+  top = """
+    import logging
+    log = logging.getLogger("{name}")
+    assert not (log.hasHandlers() or log.filters or log.disabled) and log.propagate
+    assert log.isEnabledFor(logging.WARNING) and not log.isEnabledFor(logging.INFO)
+    assert logging.getLoggerClass() is logging.Logger
+    assert logging.getLogRecordFactory() is logging.LogRecord
+    {setups.map(setup => "{setup.python}").join("\n")}
+
+    """
+
+  model = Model.load(top + source_with("pass"), 2)
+  for _ in 0..2 {
+    var arbiter = model.reset()
+    expect arbiter.step([true, true]) == :ok(0)
+  }
+}
+
 test "a model can be a dataclass" {
   source = """
     from __future__ import annotations
