@@ -23,6 +23,6 @@
 - If an exception's own `__str__` fails, it's reported without a message.
 - A model has 10 seconds to start, and 10 for each cycle. If it hangs, there's no verdict, and the message names the cycle. If it only hangs during shrinking, the best history so far is printed. Either way, the command takes up to 10 more seconds to exit.
 - A model that kills its own process ends the audit with code 101.
-- A fresh model runs its file again from the top. State that it keeps inside a library module, such as `random`'s, isn't reset. "No shorter history shows it" supposes that a fresh model always answers a history in the same way.
+- A fresh model runs its file again from the top, with none of an earlier one's loggers or log handlers. Other state that it keeps inside a library module, such as `random`'s, isn't reset. "No shorter history shows it" supposes that a fresh model always answers a history in the same way.
 - The built-in scripts are: all requesters holding, each one alone, and an idle cycle after each one's grant. With 10 requesters or fewer, another tries every set of requests after every grantee.
 - A script is refused if it has no cycles, or names a requester that's out of range. So is a number with a leading zero, which is likely to be a bit pattern.

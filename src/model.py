@@ -1,6 +1,7 @@
 """The Python side of model.stet."""
 from __future__ import annotations
 
+import logging
 import sys
 import traceback
 import types
@@ -53,6 +54,21 @@ def describe(value) -> str:
     return f"a value of type {type(value).__name__}"
 
 
+def reset_logging():
+    """Models set logging up as they start, so each would add its handlers to all the earlier ones'.
+
+    Importing the standard library afresh would reset the rest of it too, but takes far too long
+    for the many thousands of starts that shrinking needs.
+    """
+    root = logging.root
+    root.manager.loggerDict.clear()
+    root.handlers, root.filters, root.propagate, root.disabled = [], [], True, False
+    root.setLevel(logging.WARNING)
+    logging.disable(logging.NOTSET)
+    logging.setLoggerClass(logging.Logger)
+    logging.setLogRecordFactory(logging.LogRecord)
+
+
 class Design:
     def __init__(self, code: types.CodeType):
         self.code = code
@@ -63,6 +79,8 @@ class Design:
         return Design(call_model(lambda: compile(source, FILE_NAME, "exec", dont_inherit=True)))
 
     def reset(self, requesters: int) -> Arbiter:
+        reset_logging()
+
         # Parts of the standard library, such as dataclasses, look a class's module up by its name.
         module = sys.modules[MODULE_NAME] = types.ModuleType(MODULE_NAME)
         call_model(exec, self.code, vars(module))
