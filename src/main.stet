@@ -134,6 +134,11 @@ fn run(options: Options) -> Bool {
     }
   }
 
+  // Once a disagreement is found, only a failure to print the report can keep it from the user.
+  claim if fails {
+    after audit.run(_, _) returned :failed(_, _) { io.write_stdout failed }
+  }
+
   claim never uses files except [files.read]
 
   model = Model.load(io.read(options.model.path()), options.requesters)
@@ -156,6 +161,11 @@ fn main() -> u8 {
     any cli.read<Options>(_, _, _, _, _) returned options {
       any run(given) returned verdict { given == options and verdict == (result == 0) }
     }
+  }
+
+  // Every verdict gets its code.
+  claim every run(_) returned verdict {
+    result == (if verdict { 0 } else { 1 })
   }
 
   options = cli.read<Options>("bus-audit") catch e { return cli.report(e) }

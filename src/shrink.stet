@@ -52,6 +52,9 @@ type Shrinker { best: Finding, effort_left: Size, ruled_out: Size = 0 }
 
 // Returns none if the model doesn't repeat itself, since no history is then sure to show anything.
 pub fn run(model: Model, original: Finding, effort: Size) -> Shrunk? {
+  // Nothing that the model does here can cost the audit its verdict.
+  claim succeeds
+
   // The result is no longer than the original, and shows the same disagreement.
   claim if succeeds and result is some(shrunk) {
     shrunk.finding.disagreement == original.disagreement
