@@ -76,6 +76,7 @@ These hold for any number of requesters, and any history. They're about runs tha
 
 **The command**
 - It only exits with 0 after a pass (or for `--help`), and only with 1 after a failure.
+- Once it has found a disagreement, it prints the report and exits with 1, unless it can't write its output. That's so even if the model hangs or won't start during shrinking.
 - A script is read as the requests that its lines list. Its text is refused just if a line is neither blank, nor a `-`, nor a list of requesters in range.
 
 Nothing is proved about the Python. A pass is evidence about the histories that were tried, and a model may still go wrong on another. Each shorter history is tried once, so ruling it out supposes that a newly started model always answers it in the same way.
@@ -83,7 +84,7 @@ Nothing is proved about the Python. A pass is evidence about the histories that 
 ## What's checked on every run
 
 - Each grant that comes in from Python is none, or one requester's number in range.
-- A shrunk counterexample is replayed once more on a fresh model. If that doesn't show the same disagreement, the report says so, and gives the history as it was found.
+- A shrunk counterexample is replayed once more on a fresh model. If that doesn't show the same disagreement, the report says so, and gives the history as it was found. If the model hung during shrinking and that blocks this replay, the report says that the history isn't confirmed.
 
 ## What's only tested
 

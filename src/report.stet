@@ -83,8 +83,13 @@ fn shrinking_notes(outcome: Shrunk?) -> List<Text> {
   ]
 
   size = counted(shrunk.finding.history.size, "cycle")
-  confirmed = "Shrunk to {size}, and confirmed on a fresh model."
-  if shrunk.is_shortest() { return [confirmed, "No shorter history shows it."] }
+  extent = if shrunk.is_confirmed {
+    "Shrunk to {size}, and confirmed on a fresh model."
+  } else {
+    "Shrunk to {size}, but a hang kept it from being confirmed."
+  }
+
+  if shrunk.is_shortest() { return [extent, "No shorter history shows it."] }
 
   reason = if shrunk.has_hung {
     "the model hung on a candidate"
@@ -92,7 +97,7 @@ fn shrinking_notes(outcome: Shrunk?) -> List<Text> {
     "trying them all would take more than --effort allows"
   }
 
-  var notes: List<Text> = [confirmed, "A shorter history may exist, since {reason}."]
+  var notes: List<Text> = [extent, "A shorter history may exist, since {reason}."]
   if shrunk.ruled_out > 0 {
     notes.push("It would have more than {counted(shrunk.ruled_out, "cycle")}.")
   }

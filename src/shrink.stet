@@ -3,7 +3,7 @@
 part proofs/shrink
 
 import ./cuts { Cut }
-import ./model { Design, Model }
+import ./model { Design, Model, ModelError }
 import ./reference { Reference }
 import ./replay { Disagreement, Finding, History, Hung }
 import ./rule { grant_in, previous_at }
@@ -13,15 +13,23 @@ import ./rule { grant_in, previous_at }
 const effort_to_start = 10
 
 // Why the shrinker stopped early.
-type Stop = out_of_effort | model_hung
+type Stop = out_of_effort | model_hung | model_cannot_start
 
 pub data Shrunk {
   finding: Finding,
   ruled_out: Size,  // No history of this many cycles or fewer shows the disagreement.
   has_hung: Bool,   // The model hung on a candidate, which ended the search.
+
+  // It was replayed once more. A model that's still stuck in a candidate can prevent that.
+  is_confirmed: Bool = true,
 }
 
 pub fn Shrunk.is_shortest(self) -> Bool { @finding.history.size <= @ruled_out + 1 }
+
+// Whether a fresh model has been replayed, with this as the result.
+pub spec fn was_found(finding: Finding) -> Bool {
+  any replay.run(_, _) returned :disagreed(found) { found == finding }
+}
 
 // Whether this history has been replayed on a fresh model, and didn't show the disagreement.
 pub spec fn was_tried_in_vain(history: [List<Bool>], disagreement: Disagreement) -> Bool {
@@ -48,10 +56,14 @@ type Shrinker { best: Finding, effort_left: Size, ruled_out: Size = 0 }
     @best.disagreement == old @best.disagreement and @best.history.size <= old @best.history.size
   }
 
+  claim every method { @best.history[0].size == old @best.history[0].size }
+  claim every method { @best == old @best or was_found(@best) }
   claim every method { @effort_left <= old @effort_left }
 
 // Returns none if the model doesn't repeat itself, since no history is then sure to show anything.
 pub fn run(model: Model, original: Finding, effort: Size) -> Shrunk? {
+  require original.history[0].size == model.requesters
+
   // Nothing that the model does here can cost the audit its verdict.
   claim succeeds
 
@@ -62,10 +74,14 @@ pub fn run(model: Model, original: Finding, effort: Size) -> Shrunk? {
       and shrunk.finding.history[0].size == model.requesters
   }
 
-  // It has just been replayed once more, exactly as it's returned.
+  // It has just been replayed once more, exactly as it's returned, unless a hang prevented that.
   claim if succeeds and result is some(shrunk) {
-    last replay.run(history: shrunk.finding.history) returned :disagreed(again)
-      and again == shrunk.finding
+    if shrunk.is_confirmed {
+      last replay.run(history: shrunk.finding.history) returned :disagreed(again)
+        and again == shrunk.finding
+    } else {
+      shrunk.has_hung and (shrunk.finding == original or was_found(shrunk.finding))
+    }
   }
 
   // No length is ruled out until all of its histories, and all shorter ones, have been tried.
@@ -85,10 +101,20 @@ pub fn run(model: Model, original: Finding, effort: Size) -> Shrunk? {
     shrinker.cut_down(model)
     if shrinker.search(model) { shrinker.cut_down(model) }
   } catch Stop(reason) {
+    if reason is :model_cannot_start { return none }
     has_hung = reason is :model_hung
   }
 
-  outcome = replay.run(model, shrinker.best.history) catch Hung(_) { return none }
+  outcome = replay.run(model, shrinker.best.history) catch _ {
+    if not has_hung { return none }
+    return Shrunk {
+      finding: shrinker.best,
+      ruled_out: shrinker.ruled_out,
+      has_hung,
+      is_confirmed: false,
+    }
+  }
+
   :disagreed(finding) = outcome else return none
   if finding.history != shrinker.best.history or finding.disagreement != original.disagreement {
     return none
@@ -243,12 +269,18 @@ fn last_grant(history: History) -> Size? {
 
 // Returns whether the candidate shows the disagreement, in which case it's the new best.
 fn Shrinker.attempt(edit self, model: Model, candidate: History) -> Bool {
-  require candidate.size <= @best.history.size
+  require candidate.size <= @best.history.size, @best.history[0].size == model.requesters
   claim if succeeds and not result { was_tried_in_vain(candidate, @best.disagreement) }
 
   @effort_left =
     Size.of(@effort_left - effort_to_start - candidate.size) else fail Stop.out_of_effort
-  outcome = replay.run(model, candidate) catch Hung(_) { fail Stop.model_hung }
+  outcome = replay.run(model, candidate) catch failure {
+    match failure {
+      Hung(_) | ModelError(:hung_at_start) => fail Stop.model_hung
+      ModelError(:cannot_start(_)) => fail Stop.model_cannot_start
+    }
+  }
+
   :disagreed(finding) = outcome else return false
   if finding.disagreement != @best.disagreement { return false }
 

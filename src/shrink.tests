@@ -122,6 +122,28 @@ test "when the model hangs on a candidate, it keeps what it has" {
   expect run(model, original, plenty) == Shrunk { finding: original, ruled_out: 0, has_hung: true }
 }
 
+test "when a hang also keeps the last replay from ending, it keeps what it has, unconfirmed" {
+  model = Model.load(fixed_priority, 2)
+  original = finding_in(model, history_of(2, [[], [0], [0, 1]]))
+  for _ in 0..2 {
+    if each(true, false) {
+      Simulator.reset.answer_next(:timed_out)
+    } else {
+      Simulator.step.answer_next(:timed_out)
+    }
+  }
+
+  expect run(model, original, plenty)
+    == Shrunk { finding: original, ruled_out: 0, has_hung: true, is_confirmed: false }
+}
+
+test "a model that can't start again hasn't repeated itself" {
+  model = Model.load(fixed_priority, 2)
+  original = finding_in(model, history_of(2, [[0], [0, 1]]))
+  Simulator.reset.answer_next(:failed(:raised("RuntimeError at line 1", "already set up")))
+  expect run(model, original, each(0, plenty)) is none
+}
+
 test "a model that doesn't repeat itself has no counterexample" {
   model = model_with("pass", 2)
   Simulator.step.answer_next(:ok(none))

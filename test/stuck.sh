@@ -18,3 +18,4 @@ code=0
 "$PROGRAM" stuck.py > found || code=$?
 test "$code" = 1
 grep -qF '# FAIL: the rule grants 1, but the model grants 0 out of turn.' found
+grep -qF '# Shrunk to 2 cycles, but a hang kept it from being confirmed.' found
