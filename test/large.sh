@@ -10,6 +10,15 @@ test "$(grep -c ' 1,023$' out)" = 1024
 "$PROGRAM" "$models/round_robin.py" --runs 1 --cycles 1000000 > out
 grep -qF "PASS: the model gave the rule's grant in 1,000,156 cycles of 5 patterns." out
 
+# This model only goes wrong when all four assert, which first happens at the end of a long trace.
+sed 's/if not self.latches:/if self.latches in (0, 15):/' "$models/round_robin.py" > drops.py
+awk 'BEGIN { for (i = 0; i < 700000; i++) print "2 3"; print "0 1 2 3" }' > trace
+code=0
+"$PROGRAM" drops.py --script trace > found || code=$?
+test "$code" = 1
+grep -qF 'Found in cycle 700,001' found
+grep -qF 'Shrunk to 1 cycle,' found
+
 # This model wraps round one line early, which first shows after 1,023 busy cycles.
 sed 's/(grant + 1) % len(requests)/(grant + 1) % (len(requests) - 1)/' "$models/round_robin.py" > wraps.py
 code=0
