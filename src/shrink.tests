@@ -109,6 +109,26 @@ test "the result is as short as any history can be" (checksum: Checksum, seed: u
   expect finding_in(checksum.model(), shrunk.finding.history).disagreement == original.disagreement
 }
 
+// The longest of these costs more than `little` to replay just once.
+type Padding = Int where 0 <= it <= 1500
+const little = 1000
+
+test "on a narrow bus, a short counterexample is found however far apart its cycles were" (
+  padding: Padding,
+) {
+  model = model_with("grant = None if grant == 1 and 0 in self.past[:1] else grant", 2)
+  history = history_of(2, [[0]]) + List.filled(padding, [false, false]) + history_of(2, [[1]])
+  shrunk = shrink(model, history, effort: little)
+  expect shrunk.finding.history == history_of(2, [[0], [1]]) and shrunk.is_shortest()
+}
+
+test "on a wide bus, whatever came before a fault is dropped" (padding: Padding, seed: u8) {
+  model = model_with("grant = None if grant == 15 else grant", 16)
+  others = traffic.generate(15, padding, seed, 1).map(requests => requests + [false])
+  last = history_of(16, [[15]])
+  expect shrink(model, others + last, effort: little).finding.history == last
+}
+
 test "when its effort runs out, it keeps what it has" {
   history = history_of(2, [[], [0], [0, 1]])
   shrunk = shrink(Model.load(fixed_priority, 2), history, effort: 0)
