@@ -38,11 +38,11 @@ That report is itself a script. Each line is a cycle, and lists the requesters t
 | `--script FILE` | | A history to try before the built-in and random ones. It can be repeated. |
 | `--runs`, `--cycles` | 100, 1000 | How many random histories to try, and how long each is. |
 | `--seed` | 1 | Chooses the random histories. |
-| `--effort` | 2000000 | How many cycles to spend on shrinking. The default takes up to about 10 seconds with a simple model. |
+| `--effort` | 2000000 | How many cycles to spend on each of the two stages of shrinking. With a simple model, the default takes up to about 20 seconds, or 40 for 1,000 requesters. A model that's slow to start takes longer, since it's started tens of thousands of times. |
 
 It exits with 0 if the model passes, 1 if it disagrees with the rule, and 2 if there's no verdict, as when a file is missing or the model hangs.
 
-The shrinker removes cycles and requests, and then tries all of the shorter histories, as far as `--effort` allows. Their number doubles with each requester in each cycle. By default it can settle the shortest up to 5 cycles for 4 requesters, or 3 cycles for 8. Beyond that, the report says that a shorter history may exist.
+The shrinker first removes cycles and requests, and then tries all of the shorter histories, as far as `--effort` allows. Their number doubles with each requester in each cycle. By default it tries those of up to 4 cycles for 4 requesters, or 2 cycles for 8. If that doesn't settle the shortest, the report says that a shorter history may exist.
 
 ## Writing a model
 

@@ -22,7 +22,7 @@ data Options {
   runs: Size = 100,            // how many random histories to try
   cycles: Cycles = 1000,       // how long each random history is
   seed: Int = 1,               // chooses the random histories
-  effort: Size = 2_000_000,    // how many cycles to spend on shrinking a counterexample
+  effort: Size = 2_000_000,    // how many cycles to spend on each of shrinking's two stages
 }
 
 type Cycles = Int where 1 <= it <= 1 << 56

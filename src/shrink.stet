@@ -98,7 +98,14 @@ pub fn run(model: Model, original: Finding, effort: Size) -> Shrunk? {
 
   var shrinker = Shrinker { best: original, effort_left: effort }, has_hung = false
   {
-    shrinker.cut_down(model)
+    {
+      // Most faults only need the last few cycles. These tails cost about one replay in all.
+      shrinker.keep_shortest_tail(model, original.history.size.isqrt())
+      shrinker.cut_down(model)
+    } catch :out_of_effort {}
+
+    // Cutting a long history can use up any amount of effort, so the search has its own.
+    shrinker.effort_left = effort
     if shrinker.search(model) { shrinker.cut_down(model) }
   } catch Stop(reason) {
     if reason is :model_cannot_start { return none }
@@ -138,15 +145,17 @@ fn Shrinker.cut_down(edit self, model: Model) {
       pieces *= 2
     }
 
-    @keep_shortest_tail(model)
+    // If a model's counter has gone round twice, only removing exactly one lap keeps the
+    // disagreement.
+    @keep_shortest_tail(model, @best.history.size)
     if @best.history == before { return }
   }
 }
 
-// If a model's counter has gone round twice, only removing exactly one lap keeps the disagreement.
-fn Shrinker.keep_shortest_tail(edit self, model: Model) {
-  for from in reverse 1..@best.history.size {
-    if @attempt(model, Cut.cycles.apply(@best.history, 0, from)) { return }
+// Tries the history's last cycle alone, then its last two, and so on below `limit`.
+fn Shrinker.keep_shortest_tail(edit self, model: Model, limit: Size) {
+  for length in 1..limit {
+    if @attempt(model, @best.history.last_items(length)) { return }
   }
 }
 
