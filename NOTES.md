@@ -3,7 +3,11 @@
 ## Open questions
 - **Is the bound on waiting N−1 grants, or fewer?** SPEC.md's first line says that nobody "waits longer than N−1 grants", and later that a grant comes "before N−1 other grants have gone by". Read strictly, the second can't hold for any arbiter: when all N assert together, one of them is served last, after exactly N−1 others. The audit takes the first reading, at most N−1.
 - **Who is first after reset?** There's no previous grantee then. The audit expects the search to start at requester 0.
-- **Is it enough to say when a counterexample may not be the shortest?** Being sure means trying every shorter history, which can't be done for a wide bus or a long counterexample. The audit goes as far as `--effort` allows, and the report says which case it is.
+- **Is it enough to say when a counterexample may not be the shortest?** Being sure means trying every shorter history, which can't be done for a wide bus or a long counterexample. The audit goes as far as `--effort` allows, and the report says which case it is. A fault that takes hundreds of cycles may be left several times too long, and a hang on one of the shrinker's histories ends the shrinking.
+- **Should a report carry its `-n`?** It doesn't, and a replay uses the default of 4 unless it's told otherwise. So the report of a fault that only shows at `-n 8` can replay as a PASS for 4 requesters. The alternative is a line in the script that sets the width, or refuses another.
+- **Should a script refuse a line that repeats a requester?** It doesn't, so the bit pattern `1 0 1 1` is read as requesters 0 and 1, with no warning. Likewise a lone CR is a space, so a file with only those as line ends is one cycle.
+- **Is it enough that a fresh model shares its Python with the earlier ones?** Library state other than logging's carries over, and can fail a correct model or stop it from starting again. The order of a set of strings is fixed for one audit but not for the next, so a model that depends on it can get a confirmed counterexample that then replays differently. A model that kills its process during shrinking loses its verdict. Old models are only freed in batches, so one with a 12 MB table took 1 GB. The alternative is a new process for each history, which would make shrinking over a hundred times slower.
+- **Are two bad values of one type the same mistake?** They are, unless they're numbers. So a model that returns "overflow" may be shrunk to a history where it returns "busy", and both are reported as "a value of type str". Telling them apart would shrink less.
 
 ## Rules that must always hold
 1. The rule grants the first asserting requester after the previous grantee, in ring order. It grants no one only when no one asserts.
@@ -18,7 +22,7 @@
 - An idle cycle leaves the previous grantee as it was.
 - A wait is the number of grants to others while a request is held. It ends with a grant or a withdrawal, and both kinds count toward the longest wait.
 - Each pattern starts from reset, and the audit stops at the first disagreement. A model that fails gets no table of waits.
-- Two disagreements are the same if the rule's grant is the same and the model makes the same mistake: no grant, the same wrong grantee (asserting in both or in neither), the same bad value, or the same type of exception at the same line.
+- Two disagreements are the same if the rule's grant is the same and the model makes the same mistake: no grant, the same wrong grantee (asserting in both or in neither), the same bad value, or the same type of exception at the same line. Bad values are compared by their type alone, except for a bool, a float or an int of up to 64 bits.
 - A model that raises an exception in `step`, or returns anything but None or an int in range, disagrees with the rule. A bool doesn't count as an int. Any other subclass of int, such as an IntEnum, is judged and shown by its plain value.
 - If an exception's own `__str__` fails, it's reported without a message.
 - A model has 10 seconds to start, and 10 for each cycle. If it hangs, there's no verdict, and the message names the cycle. If it only hangs during shrinking, the best history so far is printed. Either way, the command takes up to 30 more seconds to exit.

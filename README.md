@@ -46,7 +46,7 @@ The shrinker first removes cycles and requests, and then tries all of the shorte
 
 ## Writing a model
 
-A model is one Python file, which may import the standard library. It runs in a sandbox, without your files or the network, and what it prints goes to standard error.
+A model is one Python file, which may import the standard library. It runs in a sandbox, without your files or the network, and what it prints goes to standard error, up to 1,000 lines a second. It isn't run as a script, so it has no `__file__` or `exit`, and isn't on the main thread. It should answer a history in the same way each time, so seed any `random` as it starts, and don't rely on the order of a set of strings.
 
     class Arbiter:
         def __init__(self, requesters):
@@ -79,7 +79,7 @@ These hold for any number of requesters, and any history. They're about runs tha
 - Once it has found a disagreement, it prints the report and exits with 1, unless it can't write its output. That's so even if the model hangs or won't start during shrinking.
 - A script is read as the requests that its lines list. Its text is refused just if a line is neither blank, nor a `-`, nor a list of requesters in range.
 
-Nothing is proved about the Python. A pass is evidence about the histories that were tried, and a model may still go wrong on another. Each shorter history is tried once, so ruling it out supposes that a newly started model always answers it in the same way.
+Nothing is proved about the Python, and a newly started model shares the standard library's state with the earlier ones, apart from logging's. A pass is evidence about the histories that were tried, and a model may still go wrong on another. Each shorter history is tried once, so ruling it out supposes that a newly started model always answers it in the same way.
 
 ## What's checked on every run
 
@@ -88,7 +88,7 @@ Nothing is proved about the Python. A pass is evidence about the histories that 
 
 ## What's only tested
 
-- That a newly started model keeps nothing from the one before, and the rest of the Python that calls it. That includes how it names a bad value or an exception, on which "the same mistake" depends.
+- That a newly started model keeps neither the globals nor the logging setup of the one before, and the rest of the Python that calls it. That includes how it names a bad value or an exception, on which "the same mistake" depends.
 - That a correct model gets as far as a pass, and that a hang or a bad file gets its message and the exit code 2.
 - Which requests the built-in scripts and the random runs hold.
 - How much the shrinker removes, and how far it searches for a given `--effort`.
