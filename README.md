@@ -57,7 +57,7 @@ A model is one Python file, which may import the standard library. It runs in a 
 
 ## What's proved
 
-These hold for any number of requesters, and any history. They're about runs that end in a verdict, and not about one that crashes or runs out of memory.
+These hold for any number of requesters, and any history. They don't cover a run that crashes or runs out of memory.
 
 **The rule**
 - It grants the first asserting requester after the previous grantee. It never grants one that isn't asserting, and grants no one only if no one asserts.
