@@ -143,6 +143,14 @@ test "bad input gets no verdict" with scenarios {
   })
 }
 
+test "a bit pattern isn't taken for a list of requesters" with scenarios {
+  with_tool(() => {
+    write_file("bits.txt", "0 1\n1 0 1 1\n")
+    expect run_command("good.py --script bits.txt")
+      == refusal("bits.txt, line 2: requester 1 is listed twice")
+  })
+}
+
 test "a fault that only the last script shows, on a wider bus, isn't passed" with scenarios {
   with_tool(() => {
     write_file(
