@@ -56,6 +56,11 @@ fn parse_cycle(content: Str, requesters: Requesters, line_number: Int) -> List<B
   claim succeeds == is_cycle(content, requesters)
   claim if succeeds { result == requests_in(content, requesters) }
 
+  // No word is lost: each one stands for a request of its own.
+  claim if succeeds and content.trim() != "-" {
+    result.count(is_asserted => is_asserted) == content.bytes.word_list().size
+  }
+
   var requests = List.filled(requesters, false)
   if content.trim() == "-" { return requests }
 

@@ -11,6 +11,14 @@ test "a word that isn't a requester is refused, with its line" {
   expect parse("# one\n0\n1 {word}\n", 12) fails NotARequester { line_number: 3, word }
 }
 
+type Number = Int where 0 <= it < 4
+
+test "a cycle has a request for each number on its line, or is refused" (numbers: List<Number>) {
+  history = parse(numbers.map(number => "{number}").join(" "), 4) catch _ { return }
+  asserting = history.flat_map(requests => [0, 1, 2, 3].filter(requester => requests[requester]))
+  expect asserting == numbers.map(number => Int(number)).sorted()
+}
+
 test "what's written reads back the same" (cycles: List<[Bool; 12]>) {
   history = cycles.map(requests => copy requests[..])
   expect parse(history.map(requests => format_cycle(requests)).join("\n"), 12) == history
