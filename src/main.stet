@@ -43,9 +43,8 @@ spec fn is_read_from(pattern: Pattern, file: cli.File, requesters: Int) -> Bool 
 fn read_script(file: cli.File, requesters: Requesters) -> Pattern {
   claim if succeeds { is_read_from(result, file, requesters) }
 
-  history = script.parse(io.read_text(file.path()), requesters) catch script.NotARequester(e) {
-    place = "{file.text()}, line {e.line_number}"
-    fail BadScript { message: "{place}: \"{e.word}\" isn't a requester from 0 to {requesters - 1}" }
+  history = script.parse(io.read_text(file.path()), requesters) catch script.BadLine(e) {
+    fail BadScript { message: "{file.text()}, line {e.line_number}: {e.problem.describe()}" }
   }
 
   if history.is_empty() { fail BadScript { message: "{file.text()} has no cycles" } }

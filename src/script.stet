@@ -6,7 +6,18 @@ import printf
 import ./reference { Requesters }
 import ./replay { History }
 
-pub data NotARequester { line_number: Int, word: Text }
+pub data BadLine { line_number: Int, problem: Problem }
+
+pub type Problem =
+  | not_a_requester(word: Text, requesters: Requesters)
+  | listed_twice(requester: Size)
+
+pub fn Problem.describe(self) -> Text {
+  match self {
+    :not_a_requester(word, requesters) => "\"{word}\" isn't a requester from 0 to {requesters - 1}"
+    :listed_twice(requester) => "requester {requester} is listed twice"
+  }
+}
 
 // The lines that stand for cycles, without their comments.
 spec fn cycle_lines(lines: [[u8]]) -> List<List<u8>> {
@@ -22,7 +33,13 @@ spec fn is_requester(word: [u8], requesters: Int) -> Bool {
 }
 
 spec fn is_cycle(content: [u8], requesters: Int) -> Bool {
-  content.trim() == "-" or every word in content.word_list() { is_requester(word, requesters) }
+  content.trim() == "-" or is_list(content.word_list(), requesters)
+}
+
+spec fn is_list(words: [[u8]], requesters: Int) -> Bool {
+  every index, word in words {
+    is_requester(word, requesters) and not words[..index].has(word)
+  }
 }
 
 spec fn requests_in(content: [u8], requesters: Int) -> List<Bool> {
@@ -69,12 +86,20 @@ fn parse_cycle(content: Str, requesters: Requesters, line_number: Int) -> List<B
     spec done = words.size - _rest.remaining().size
 
     invariant 0 <= done and _rest.remaining() == words[done..]
-    invariant every earlier in words[..done] { is_requester(earlier, requesters) }
+    invariant is_list(words[..done], requesters)
+    invariant requests.count(is_asserted => is_asserted) == done
     invariant requests.size == requesters and every number, is_asserted in requests {
       is_asserted == words[..done].has(signed_decimal(number))
     }
 
-    requester = parse_requester(word, requesters) else fail NotARequester { line_number, word }
+    requester = parse_requester(word, requesters)
+      else fail BadLine { line_number, problem: :not_a_requester(word, requesters) }
+
+    // A line with a repeat is likely to be a bit pattern, such as 1 0 1 1.
+    if requests[requester] {
+      fail BadLine { line_number, problem: :listed_twice(requester) }
+    }
+
     requests[requester] = true
   }
 

@@ -1,15 +1,21 @@
 import ./samples { history_of }
 
 expect parse("", 3) == []
-expect parse("# setup\n2 0  # both\r\n\n - \n\t1 1", 3) == history_of(3, [[0, 2], [], [1]])
+expect parse("# setup\n2 0  # both\r\n\n - \n\t1", 3) == history_of(3, [[0, 2], [], [1]])
 expect parse("\u{feff}1\n", 2) == history_of(2, [[1]])
 expect format_cycle([true, false, true]) == "0 2"
 expect format_cycle([false, false]) == "-"
 
 test "a word that isn't a requester is refused, with its line" {
   word = each("12", "-1", "+1", "x", "-", "0,1", "0010", "99999999999999999999")
-  expect parse("# one\n0\n1 {word}\n", 12) fails NotARequester { line_number: 3, word }
+  expect parse("# one\n0\n1 {word}\n", 12) fails BadLine {
+    line_number: 3,
+    problem: :not_a_requester(word, 12),
+  }
 }
+
+expect parse("1\n\t1 1", 3) fails BadLine { line_number: 2, problem: :listed_twice(1) }
+expect parse("0 2 1 0", 3) fails BadLine { line_number: 1, problem: :listed_twice(0) }
 
 type Number = Int where 0 <= it < 4
 

@@ -4,6 +4,7 @@ part of script
 // The numbers of the requesters that assert.
 spec fn words_for(requests: [Bool]) -> List<List<u8>> {
   claim every word in result { is_number(word) and is_requester(word, requests.size) }
+  claim is_list(result, requests.size)
   claim every requester, is_asserted in requests {
     result.has(signed_decimal(requester)) == is_asserted
   }
