@@ -151,6 +151,14 @@ test "a bit pattern isn't taken for a list of requesters" with scenarios {
   })
 }
 
+test "lone carriage returns don't merge cycles" with scenarios {
+  with_tool(() => {
+    write_file("old.txt", each("0\r1\r2\r", "0 # first\r1\r2\r"))
+    expect run_command("good.py --runs 0 --script old.txt")
+      == refusal("old.txt, line 1: a carriage return has no line feed after it")
+  })
+}
+
 test "a fault that only the last script shows, on a wider bus, isn't passed" with scenarios {
   with_tool(() => {
     write_file(
