@@ -25,6 +25,29 @@ test "a cycle has a request for each number on its line, or is refused" (numbers
   expect asserting == numbers.map(number => Int(number)).sorted()
 }
 
+table Ending | characters: Str | is_allowed: Bool {
+  unix       | "\n"            | true
+  windows    | "\r\n"          | true
+  old_mac    | "\r"            | false
+  doubled    | "\r\r\n"        | false
+  swapped    | "\n\r"          | false
+}
+
+data Line { number: Number, has_comment: Bool, ending: Ending }
+
+test "however its lines end, a script has a cycle for each, or is refused" (lines: List<Line>) {
+  var text = ""
+  for line in lines {
+    text.add("{line.number}{if line.has_comment { " # note" } else { "" }}{line.ending.characters}")
+  }
+
+  if lines.all(line => line.ending.is_allowed) {
+    expect parse(text, 4) == history_of(4, lines.map(line => [Int(line.number)]))
+  } else {
+    expect parse(text, 4) fails BadLine { .. }
+  }
+}
+
 test "what's written reads back the same" (cycles: List<[Bool; 12]>) {
   history = cycles.map(requests => copy requests[..])
   expect parse(history.map(requests => format_cycle(requests)).join("\n"), 12) == history
