@@ -5,7 +5,6 @@
 - **Who is first after reset?** There's no previous grantee then. The audit expects the search to start at requester 0.
 - **Is it enough to say when a counterexample may not be the shortest?** Being sure means trying every shorter history, which can't be done for a wide bus or a long counterexample. The audit goes as far as `--effort` allows, and the report says which case it is. A fault that takes hundreds of cycles may be left several times too long, and a hang on one of the shrinker's histories ends the shrinking.
 - **Should a report carry its `-n`?** It doesn't, and a replay uses the default of 4 unless it's told otherwise. So the report of a fault that only shows at `-n 8` can replay as a PASS for 4 requesters. The alternative is a line in the script that sets the width, or refuses another.
-- **Should a script refuse a lone CR?** It's a space, so a file with only those as line ends is one cycle.
 - **Is it enough that a fresh model shares its Python with the earlier ones?** Library state other than logging's carries over, and can fail a correct model or stop it from starting again. The order of a set of strings is fixed for one audit but not for the next, so a model that depends on it can get a confirmed counterexample that then replays differently. A model that kills its process during shrinking loses its verdict. Old models are only freed in batches, so one with a 12 MB table took 1 GB. The alternative is a new process for each history, which would make shrinking over a hundred times slower.
 - **Are two bad values of one type the same mistake?** They are, unless they're numbers. So a model that returns "overflow" may be shrunk to a history where it returns "busy", and both are reported as "a value of type str". Telling them apart would shrink less.
 

@@ -32,7 +32,7 @@ That report is itself a script. Each line is a cycle, and lists the requesters t
     $ tmp/main models/parks_when_idle.py > tmp/found.txt
     $ tmp/main models/parks_when_idle.py --script tmp/found.txt
 
-A line that lists a requester twice is refused, which catches most bit patterns, such as `1 0 1 1`. But a pattern such as `1 0` can't be told from a list, and is read as requesters 1 and 0.
+A line that lists a requester twice is refused, which catches most bit patterns, such as `1 0 1 1`. But a pattern such as `1 0` can't be told from a list, and is read as requesters 1 and 0. Lines end in LF or CR LF, and any other carriage return is refused, even in a comment.
 
 | Option | Default | |
 |-|-|-|
@@ -79,7 +79,7 @@ These hold for any number of requesters, and any history. They don't cover a run
 **The command**
 - It only exits with 0 after a pass (or for `--help`), and only with 1 after a failure.
 - Once it has found a disagreement, it prints the report and exits with 1, unless it can't write its output. That's so even if the model hangs or won't start during shrinking.
-- A script is read as the requests that its lines list. Its text is refused just if a line is neither blank, nor a `-`, nor a list of different requesters in range.
+- A script is read as the requests that its lines list. Its text is refused just if a line has a lone carriage return, or is neither blank, nor a `-`, nor a list of different requesters in range.
 
 Nothing is proved about the Python, and a newly started model shares the standard library's state with the earlier ones, apart from logging's. A pass is evidence about the histories that were tried, and a model may still go wrong on another. Each shorter history is tried once, so ruling it out supposes that a newly started model always answers it in the same way.
 

@@ -11,11 +11,13 @@ pub data BadLine { line_number: Int, problem: Problem }
 pub type Problem =
   | not_a_requester(word: Text, requesters: Requesters)
   | listed_twice(requester: Size)
+  | lone_carriage_return
 
 pub fn Problem.describe(self) -> Text {
   match self {
     :not_a_requester(word, requesters) => "\"{word}\" isn't a requester from 0 to {requesters - 1}"
     :listed_twice(requester) => "requester {requester} is listed twice"
+    :lone_carriage_return => "a carriage return has no line feed after it"
   }
 }
 
@@ -47,8 +49,14 @@ spec fn requests_in(content: [u8], requesters: Int) -> List<Bool> {
     .map(requester => content.trim() != "-" and content.word_list().has(signed_decimal(requester)))
 }
 
+// Splitting a text into lines takes away each CR LF, so any CR that's left was alone.
+spec fn has_no_carriage_return(lines: [[u8]]) -> Bool {
+  every line in lines { not line.has('\r') }
+}
+
 pub spec fn is_script(lines: [[u8]], requesters: Int) -> Bool {
-  every content in cycle_lines(lines) { is_cycle(content, requesters) }
+  has_no_carriage_return(lines)
+    and every content in cycle_lines(lines) { is_cycle(content, requesters) }
 }
 
 // The history that a script's lines stand for.
@@ -62,6 +70,10 @@ pub fn parse(text: Str, requesters: Requesters) -> History {
 
   var history: History = []
   for index, line in text.lines() {
+    if line.has('\r') {
+      fail BadLine { line_number: index + 1, problem: :lone_carriage_return }
+    }
+
     (content, _comment) = line.cut('#')
     if not content.is_blank() { history.push(parse_cycle(content, requesters, index + 1)) }
   }

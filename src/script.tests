@@ -17,6 +17,9 @@ test "a word that isn't a requester is refused, with its line" {
 expect parse("1\n\t1 1", 3) fails BadLine { line_number: 2, problem: :listed_twice(1) }
 expect parse("0 2 1 0", 3) fails BadLine { line_number: 1, problem: :listed_twice(0) }
 
+expect parse("0\r\n# a\r1\n", 3) fails BadLine { line_number: 2, problem: :lone_carriage_return }
+expect parse("0\r0\r", 3) fails BadLine { line_number: 1, problem: :lone_carriage_return }
+
 type Number = Int where 0 <= it < 4
 
 test "a cycle has a request for each number on its line, or is refused" (numbers: List<Number>) {
