@@ -16,6 +16,7 @@
 5. A counterexample shows the same disagreement when I replay it on a fresh model.
 6. A counterexample is the shortest history that shows its disagreement, or else the report tells me that it may not be.
 7. A script is either run as just the cycles that its lines list, or refused.
+8. A script that gives its width is never run at another.
 
 ## Other rules
 - A grant answers the requests of its own cycle, and lasts for that cycle. A request isn't remembered once it's withdrawn.
@@ -30,4 +31,7 @@
 - A model that kills its own process ends the audit with code 101.
 - A fresh model runs its file again from the top, with none of an earlier one's loggers or log handlers. Other state that it keeps inside a library module, such as `random`'s, isn't reset. "No shorter history shows it" supposes that a fresh model always answers a history in the same way.
 - The built-in scripts are: all requesters holding, each one alone, and an idle cycle after each one's grant. With 10 requesters or fewer, another tries every set of requests after every grantee.
-- A script is refused if it has no cycles, or names a requester that's out of range. So is a number with a leading zero, which is likely to be a bit pattern.
+- A script is refused if it has no cycles, even if it gives a width, or if it names a requester that's out of range. So is a number with a leading zero, which is likely to be a bit pattern.
+- A second width line, one after a cycle, or one whose width isn't a single number from 1 up, is refused with its file and line. Spaces and comments are as on any other line.
+- Widths that differ are refused, even if one of them is `-n 4`. The message names the script and both widths.
+- Lone carriage returns and widths are checked in all of the scripts before any of their cycles are read, so those faults are reported first.

@@ -32,11 +32,13 @@ That report is itself a script. Each line is a cycle, and lists the requesters t
     $ tmp/main models/parks_when_idle.py > tmp/found.txt
     $ tmp/main models/parks_when_idle.py --script tmp/found.txt
 
+A script may give the width of its bus in one line, such as `requesters 3`, before its first cycle. The whole audit then runs at that width, and so do any scripts that don't give one. If another script or `-n` gives a different width, the audit is refused.
+
 A line that lists a requester twice is refused, which catches most bit patterns, such as `1 0 1 1`. But a pattern such as `1 0` can't be told from a list, and is read as requesters 1 and 0. Lines end in LF or CR LF, and any other carriage return is refused, even in a comment.
 
 | Option | Default | |
 |-|-|-|
-| `-n`, `--requesters` | 4 | How many requesters share the bus. They're numbered from 0. |
+| `-n`, `--requesters` | A script's width, or else 4 | How many requesters share the bus. They're numbered from 0. |
 | `--script FILE` | | A history to try before the built-in and random ones. It can be repeated. |
 | `--runs`, `--cycles` | 100, 1000 | How many random histories to try, and how long each is. |
 | `--seed` | 1 | Chooses the random histories. |

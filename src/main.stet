@@ -10,19 +10,19 @@ import ./patterns { BuiltIn, Pattern }
 import ./reference { Requesters }
 import ./replay { was_passed }
 import ./report
-import ./script
+import ./script { BadLine, Script }
 import ./shrink
 import ./traffic
 
 // Checks a Python model of a bus arbiter against the round-robin rule.
 data Options {
-  model: cli.File,             // a Python file that defines the class Arbiter
-  requesters: Requesters = 4,  // how many requesters share the bus
-  scripts: List<cli.File>,     // a request history to try first, with a line for each cycle
-  runs: Size = 100,            // how many random histories to try
-  cycles: Cycles = 1000,       // how long each random history is
-  seed: Int = 1,               // chooses the random histories
-  effort: Size = 2_000_000,    // how many cycles to spend on each of shrinking's two stages
+  model: cli.File,           // a Python file that defines the class Arbiter
+  requesters: Requesters?,   // how many requesters share the bus (a script's width, or else 4)
+  scripts: List<cli.File>,   // a request history to try first, with a line for each cycle
+  runs: Size = 100,          // how many random histories to try
+  cycles: Cycles = 1000,     // how long each random history is
+  seed: Int = 1,             // chooses the random histories
+  effort: Size = 2_000_000,  // how many cycles to spend on each of shrinking's two stages
 }
 
 type Cycles = Int where 1 <= it <= 1 << 56
@@ -31,40 +31,94 @@ Options is cli.Cli {
   model as "MODEL", requesters as "-n --requesters N", scripts as "--script FILE"
 }
 
+const default_requesters = 4
+
+data ScriptFile { name: Text, script: Script }
+
 type BadScript { message: Text }
 
-// Whether the pattern is the script that was read from this file.
-spec fn is_read_from(pattern: Pattern, file: cli.File, requesters: Int) -> Bool {
-  pattern is :script(_, history) and any io.read_text(path, _) returned text {
-    path == file.path() and history == script.history_in(text.lines(), requesters)
-  }
+fn bad_line(name: Str, line: BadLine) -> BadScript {
+  BadScript { message: "{name}, line {line.line_number}: {line.problem.describe()}" }
 }
 
-fn read_script(file: cli.File, requesters: Requesters) -> Pattern {
-  claim if succeeds { is_read_from(result, file, requesters) }
-
-  history = script.parse(io.read_text(file.path()), requesters) catch script.BadLine(e) {
-    fail BadScript { message: "{file.text()}, line {e.line_number}: {e.problem.describe()}" }
-  }
-
-  if history.is_empty() { fail BadScript { message: "{file.text()} has no cycles" } }
-  :script(file.text(), history)
-}
-
-fn patterns_for(options: Options) -> List<Pattern> {
+// Each file is read just once, since it may be a pipe.
+fn read_script(file: cli.File) -> ScriptFile {
   claim if succeeds {
-    made_up = patterns.built_ins(options.requesters)
-      + patterns.random_runs(options.runs, options.seed, options.cycles)
-    result.size >= options.scripts.size
-      and result[options.scripts.size..] == made_up
-      and every index, file in options.scripts {
-        is_read_from(result[index], file, options.requesters)
-      }
+    any io.read_text(path, _) returned text { path == file.path() and text == result.script.text }
   }
 
-  options.scripts.map(file => read_script(file, options.requesters))
-    + patterns.built_ins(options.requesters)
+  parsed = Script(io.read_text(file.path())) catch BadLine(e) { fail bad_line(file.text(), e) }
+  ScriptFile { name: file.text(), script: parsed }
+}
+
+// The width of the whole audit, on which -n and all of the scripts that give one have to agree.
+fn choose_width(option: Requesters?, files: [ScriptFile]) -> Requesters {
+  spec given = [option] + files.map(file => file.script.width)
+  claim succeeds == every a in given {
+    every b in given { a is none or b is none or a == b }
+  }
+
+  claim if succeeds {
+    (option else result) == result
+      and every file in files { (file.script.width else result) == result }
+  }
+
+  claim if succeeds {
+    result == (option else 4) or any file in files { file.script.width == result }
+  }
+
+  var chosen = option, source: Str = "-n"
+  for file in files {
+    width = file.script.width else continue
+    if chosen is none {
+      chosen = width
+      source = file.name
+    } else if chosen is some(other) and other != width {
+      fail BadScript { message: "{file.name} gives a width of {width}, but {source} gives {other}" }
+    }
+  }
+
+  chosen else default_requesters
+}
+
+// Whether the pattern has the cycles of this file.
+spec fn is_read_from(pattern: Pattern, file: ScriptFile, requesters: Int) -> Bool {
+  lines = file.script.text.lines()
+  script.is_script(lines, requesters)
+    and pattern is :script(_, history)
+    and history == script.history_in(lines, requesters)
+}
+
+fn ScriptFile.pattern(self, requesters: Requesters) -> Pattern {
+  claim if succeeds { is_read_from(result, self, requesters) }
+
+  history = @script.history(requesters) catch BadLine(e) { fail bad_line(@name, e) }
+  if history.is_empty() { fail BadScript { message: "{@name} has no cycles" } }
+  :script(@name, history)
+}
+
+fn patterns_for(options: Options, files: [ScriptFile], requesters: Requesters) -> List<Pattern> {
+  claim if succeeds {
+    made_up = patterns.built_ins(requesters)
+      + patterns.random_runs(options.runs, options.seed, options.cycles)
+    result.size >= files.size
+      and result[files.size..] == made_up
+      and every index, file in files { is_read_from(result[index], file, requesters) }
+  }
+
+  files.map(file => file.pattern(requesters))
+    + patterns.built_ins(requesters)
     + patterns.random_runs(options.runs, options.seed, options.cycles)
+}
+
+// Whether this is the width that -n gives, and that each script gives. If none does, it's 4.
+spec fn is_asked_for(requesters: Int, options: Options) -> Bool {
+  (options.requesters else requesters) == requesters
+    and (every io.read_text(_, _) returned text {
+      (script.width_in(text.lines()) else requesters) == requesters
+    })
+    and (requesters == (options.requesters else 4)
+      or any io.read_text(_, _) returned text { script.width_in(text.lines()) == requesters })
 }
 
 // Prints the verdict, and returns whether the model passed.
@@ -76,25 +130,31 @@ fn run(options: Options) -> Bool {
 
   // Those include each of the user's scripts, as it was read from its file.
   claim if succeeds and result {
-    every file in options.scripts {
-      any io.read_text(path, _) returned text {
-        path == file.path() and was_passed(script.history_in(text.lines(), options.requesters))
+    any Model.load(_, requesters) returned _ {
+      is_asked_for(requesters, options) and every file in options.scripts {
+        any io.read_text(path, _) returned text {
+          path == file.path()
+            and script.is_script(text.lines(), requesters)
+            and was_passed(script.history_in(text.lines(), requesters))
+        }
       }
     }
   }
 
   // They also include the built-in scripts, and all of the random runs.
   claim if succeeds and result {
-    every kind: BuiltIn {
-      if kind != :every_case or options.requesters <= 10 {
-        was_passed(kind.history(options.requesters))
+    any Model.load(_, requesters) returned _ {
+      is_asked_for(requesters, options) and every kind: BuiltIn {
+        if kind != :every_case or requesters <= 10 { was_passed(kind.history(requesters)) }
       }
     }
   }
 
   claim if succeeds and result {
-    every number in 1..=options.runs {
-      was_passed(traffic.generate(options.requesters, options.cycles, options.seed, number))
+    any Model.load(_, requesters) returned _ {
+      is_asked_for(requesters, options) and every number in 1..=options.runs {
+        was_passed(traffic.generate(requesters, options.cycles, options.seed, number))
+      }
     }
   }
 
@@ -103,7 +163,10 @@ fn run(options: Options) -> Bool {
     any io.read(path, _) returned contents { path == options.model.path() and contents == source }
   }
 
-  claim before Design.reset(_, requesters) { requesters == options.requesters }
+  claim before Design.reset(_, requesters) { is_asked_for(requesters, options) }
+
+  // That width is settled by all of the scripts, before the model is ever started.
+  claim before io.read_text(_, _) { Design.reset never called }
 
   // All that a pass prints is the report of the audit's own summary.
   claim if succeeds and result {
@@ -124,12 +187,13 @@ fn run(options: Options) -> Bool {
   // Read as a script, it's a history that showed the audit's disagreement on a fresh model.
   claim if succeeds and not result {
     any report.failed(_, original, _) returned text {
-      io.printed() == text.bytes
-        and script.is_script(text.lines(), options.requesters)
-        and any replay.run(_, _) returned :disagreed(finding) {
-          finding.disagreement == original.disagreement
-            and finding.history == script.history_in(text.lines(), options.requesters)
-        }
+      io.printed() == text.bytes and any replay.run(_, _) returned :disagreed(finding) {
+        requesters = finding.history[0].size
+        is_asked_for(requesters, options)
+          and finding.disagreement == original.disagreement
+          and script.is_script(text.lines(), requesters)
+          and finding.history == script.history_in(text.lines(), requesters)
+      }
     }
   }
 
@@ -140,8 +204,10 @@ fn run(options: Options) -> Bool {
 
   claim never uses files except [files.read]
 
-  model = Model.load(io.read(options.model.path()), options.requesters)
-  match audit.run(model, patterns_for(options)) {
+  source = io.read(options.model.path())
+  files = options.scripts.map(file => read_script(file))
+  model = Model.load(source, choose_width(options.requesters, files))
+  match audit.run(model, patterns_for(options, files, model.requesters)) {
     :passed(summary) => {
       io.write_stdout(report.passed(summary))
       true

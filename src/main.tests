@@ -143,6 +143,88 @@ test "bad input gets no verdict" with scenarios {
   })
 }
 
+test "the whole audit runs at the width that any of its scripts gives" with scenarios {
+  with_tool(() => {
+    write_file("plain.txt", "0 5\n5\n")
+    write_file(
+      "six.txt",
+      "# From the bench\r\n\r\n  requesters  6  # the main bus\r\n2 1\r\n-\r\n2 4\r\n",
+    )
+    expect run_command("good.py --runs 0 --script plain.txt --script six.txt") == CommandResult {
+      stdout: """
+        PASS: the model gave the rule's grant in 815 cycles of 6 patterns.
+        A requester may wait for at most 5 other grants.
+
+        requester  grants  longest wait
+                0     134             5
+                1     134             5
+                2     134             5
+                3     133             5
+                4     133             5
+                5     134             5
+
+        """,
+    }
+  })
+}
+
+type Width = Int where 2 <= it <= 4
+
+test "an audit has the one width that's given, or 4, and is refused if there are two" (
+  option: Width?,
+  widths: [Width?; 2],
+) with scenarios {
+  with_tool(() => {
+    var command = "good.py --runs 0"
+    if option is some(width) { command.add(" -n {width}") }
+    for index, width in widths {
+      script_text = if width is some(own) { "requesters {own}\n0 1\n" } else { "0 1\n" }
+      write_file("s{index}", script_text)
+      command.add(" --script s{index}")
+    }
+
+    given = Set.of([option, widths[0], widths[1]].filter_map(width => width)).keys()
+    outcome = run_command(command)
+    if given.size > 1 {
+      expect outcome.exit_code == 2 and outcome.stdout == ""
+    } else {
+      expect outcome.exit_code == 0
+      expect outcome.stdout.contains("at most {(given.first() else 4) - 1} other grant")
+    }
+  })
+}
+
+test "a width that's in conflict, or out of place, gets no verdict" with scenarios {
+  with_tool(() => {
+    write_file("three.txt", "requesters 3\n0 1\n")
+    write_file("five.txt", "requesters 5\n0 1\n")
+    write_file("plain.txt", "4\n")
+    write_file("late.txt", "0 1\nrequesters 4\n2\n")
+    write_file("again.txt", "requesters 3\nrequesters 3\n2\n")
+    write_file("zero.txt", "requesters 03\n2\n")
+    write_file("bare.txt", "requesters 3\n")
+    expect run_command("good.py -n 4 --script three.txt")
+      == refusal("three.txt gives a width of 3, but -n gives 4")
+
+    expect run_command("good.py --script plain.txt --script three.txt --script five.txt")
+      == refusal("five.txt gives a width of 5, but three.txt gives 3")
+
+    expect run_command("good.py --script plain.txt --script three.txt")
+      == refusal(`plain.txt, line 1: "4" isn't a requester from 0 to 2`)
+
+    expect run_command("good.py --script late.txt")
+      == refusal("late.txt, line 2: the width must come before the first cycle")
+
+    expect run_command("good.py --script again.txt")
+      == refusal("again.txt, line 2: the script has already given its width")
+
+    expect run_command("good.py --script zero.txt")
+      == refusal("zero.txt, line 1: the width must be one number from 1 up, without a leading zero")
+
+    expect run_command("good.py --script bare.txt") == refusal("bare.txt has no cycles")
+  })
+}
+
 test "a bit pattern isn't taken for a list of requesters" with scenarios {
   with_tool(() => {
     write_file("bits.txt", "0 1\n1 0 1 1\n")

@@ -58,7 +58,7 @@ spec fn says_how_short(heading: [Text], outcome: Shrunk?) -> Bool {
 pub fn failed(pattern: Str, original: Finding, shrunk: Shrunk?) -> Text {
   // It reads back as the shrunk history, or as the original if there's none.
   spec history = (shrunk?.finding else original).history
-  claim script.parse(result, history[0].size) == history
+  claim script.Script(result).history(history[0].size) == history
   claim script.is_script(result.lines(), history[0].size)
     and script.history_in(result.lines(), history[0].size) == history
 

@@ -1,5 +1,6 @@
 // The text form of a request history. Each line is a cycle, and lists the requesters that assert in
-// it, or is a `-` if none does. A `#` starts a comment, and blank lines are skipped.
+// it, or is a `-` if none does. A line such as `requesters 3` may come first, and gives the width
+// of the bus. A `#` starts a comment, and blank lines are skipped.
 part proofs/script
 
 import printf
@@ -12,18 +13,46 @@ pub type Problem =
   | not_a_requester(word: Text, requesters: Requesters)
   | listed_twice(requester: Size)
   | lone_carriage_return
+  | not_a_width
+  | second_width
+  | width_after_cycle
 
 pub fn Problem.describe(self) -> Text {
   match self {
     :not_a_requester(word, requesters) => "\"{word}\" isn't a requester from 0 to {requesters - 1}"
     :listed_twice(requester) => "requester {requester} is listed twice"
     :lone_carriage_return => "a carriage return has no line feed after it"
+    :not_a_width => "the width must be one number from 1 up, without a leading zero"
+    :second_width => "the script has already given its width"
+    :width_after_cycle => "the width must come before the first cycle"
   }
 }
 
-// The lines that stand for cycles, without their comments.
-spec fn cycle_lines(lines: [[u8]]) -> List<List<u8>> {
+// The lines that say something, without their comments.
+spec fn contents(lines: [[u8]]) -> List<List<u8>> {
   lines.map(line => line.cut('#').0).filter(content => not is_blank(content))
+}
+
+spec fn cycle_lines(lines: [[u8]]) -> List<List<u8>> {
+  contents(lines).filter(content => not is_width_line(content))
+}
+
+spec fn is_width_line(content: [u8]) -> Bool {
+  content.word_list().size > 0 and content.word_list()[0] == "requesters"
+}
+
+// The width that such a line gives, or none if it's badly written.
+spec fn width_on(content: [u8]) -> Int? {
+  words = content.word_list()
+  if words.size != 2 { return none }
+  number = try parsed_int(words[1])
+  if 1 <= number <= 1 << 56 and words[1] == signed_decimal(number) { number } else { none }
+}
+
+// The width that a script gives, if any.
+pub spec fn width_in(lines: [[u8]]) -> Int? {
+  first = try contents(lines).first()
+  if is_width_line(first) { width_on(first) } else { none }
 }
 
 spec fn is_blank(content: [u8]) -> Bool {
@@ -54,8 +83,17 @@ spec fn has_no_carriage_return(lines: [[u8]]) -> Bool {
   every line in lines { not line.has('\r') }
 }
 
+// All that can be checked before the audit's width is known.
+spec fn is_well_formed(lines: [[u8]]) -> Bool {
+  has_no_carriage_return(lines) and every index, content in contents(lines) {
+    if is_width_line(content) { index == 0 and width_on(content) is not none }
+  }
+}
+
+// Whether these lines are a script for a bus of this width.
 pub spec fn is_script(lines: [[u8]], requesters: Int) -> Bool {
-  has_no_carriage_return(lines)
+  is_well_formed(lines)
+    and (width_in(lines) else requesters) == requesters
     and every content in cycle_lines(lines) { is_cycle(content, requesters) }
 }
 
@@ -64,21 +102,67 @@ pub spec fn history_in(lines: [[u8]], requesters: Int) -> List<List<Bool>> {
   cycle_lines(lines).map(content => requests_in(content, requesters))
 }
 
-pub fn parse(text: Str, requesters: Requesters) -> History {
-  claim succeeds == is_script(text.lines(), requesters)
-  claim if succeeds { result == history_in(text.lines(), requesters) }
+// A script whose cycles haven't been read yet, since another script may give their width.
+pub type Script { pub readonly text: Text, pub readonly width: Requesters? }
+  claim is_well_formed(@text.lines()) and @width == width_in(@text.lines())
 
-  var history: History = []
+pub fn Script.new(text: Str) -> Script {
+  claim succeeds == is_well_formed(text.lines())
+  claim if succeeds { result.text == text }
+
+  var width: Requesters? = none, has_cycle = false
   for index, line in text.lines() {
-    if line.has('\r') {
-      fail BadLine { line_number: index + 1, problem: :lone_carriage_return }
-    }
+    spec done = text.lines()[..index]
+
+    invariant is_well_formed(done) and width == width_in(done)
+    invariant (width is not none or has_cycle) == (contents(done).size > 0)
+
+    line_number = index + 1
+    if line.has('\r') { fail BadLine { line_number, problem: :lone_carriage_return } }
 
     (content, _comment) = line.cut('#')
-    if not content.is_blank() { history.push(parse_cycle(content, requesters, index + 1)) }
+    if content.is_blank() { continue }
+    if gives_width(content) {
+      if width is not none { fail BadLine { line_number, problem: :second_width } }
+      if has_cycle { fail BadLine { line_number, problem: :width_after_cycle } }
+      given = parse_width(content) else fail BadLine { line_number, problem: :not_a_width }
+      width = given
+    } else {
+      has_cycle = true
+    }
+  }
+
+  Script { text, width }
+}
+
+pub fn Script.history(self, requesters: Requesters) -> History {
+  require (@width else requesters) == requesters
+
+  claim succeeds == is_script(@text.lines(), requesters)
+  claim if succeeds { result == history_in(@text.lines(), requesters) }
+
+  var history: History = []
+  for index, line in @text.lines() {
+    (content, _comment) = line.cut('#')
+    if not content.is_blank() and not gives_width(content) {
+      history.push(parse_cycle(content, requesters, index + 1))
+    }
   }
 
   history
+}
+
+fn gives_width(content: Str) -> Bool {
+  claim result == is_width_line(content)
+
+  content.words().first() == "requesters"
+}
+
+fn parse_width(content: Str) -> Requesters? {
+  claim result == width_on(content)
+
+  [_, word] = content.words().list() else return none
+  Requesters.of(try parse_number(word))
 }
 
 fn parse_cycle(content: Str, requesters: Requesters, line_number: Int) -> List<Bool> {
@@ -118,10 +202,15 @@ fn parse_cycle(content: Str, requesters: Requesters, line_number: Int) -> List<B
   requests
 }
 
-// Leading zeros are refused, so that a bit pattern such as 0010 can't pass for requester 10.
 fn parse_requester(word: Str, requesters: Requesters) -> Size? {
+  number = try parse_number(word)
+  if 0 <= number < requesters { number } else { none }
+}
+
+// Leading zeros are refused, so that a bit pattern such as 0010 can't pass for 10.
+fn parse_number(word: Str) -> Int? {
   number = try word.to_int()
-  if 0 <= number < requesters and word == "{number}" { number } else { none }
+  if word == "{number}" { number } else { none }
 }
 
 // Writes a script that has the lines of `heading` as comments, and a remark beside each cycle.

@@ -1,5 +1,7 @@
 import ./samples { history_of }
 
+fn parse(text: Str, requesters: Requesters) -> History { Script(text).history(requesters) }
+
 expect parse("", 3) == []
 expect parse("# setup\n2 0  # both\r\n\n - \n\t1", 3) == history_of(3, [[0, 2], [], [1]])
 expect parse("\u{feff}1\n", 2) == history_of(2, [[1]])
@@ -19,6 +21,30 @@ expect parse("0 2 1 0", 3) fails BadLine { line_number: 1, problem: :listed_twic
 
 expect parse("0\r\n# a\r1\n", 3) fails BadLine { line_number: 2, problem: :lone_carriage_return }
 expect parse("0\r0\r", 3) fails BadLine { line_number: 1, problem: :lone_carriage_return }
+
+expect Script("# requesters 3\n0").width is none
+expect Script("\u{feff}requesters 1").width == 1
+expect Script("# a\r\n\r\n\t requesters \t12  # b\r\n0\r\n").width == 12
+expect parse("requesters 3#\n2\n-", 3) == history_of(3, [[2], []])
+expect parse("requesters3", 3) fails BadLine { problem: :not_a_requester("requesters3", 3), .. }
+
+test "a width that isn't one plain number from 1 up is refused, with its line" {
+  width = each("", "0", "03", "+3", "-3", "3 3", "3.0", "x", "# 3", "99999999999999999999")
+  expect Script("# one\nrequesters {width}\n0\n") fails BadLine {
+    line_number: 2,
+    problem: :not_a_width,
+  }
+}
+
+test "a width can only come once, and before the cycles" {
+  (first, problem) = each(
+    ("requesters 3", Problem.second_width),
+    ("0 1", Problem.width_after_cycle),
+    ("-", Problem.width_after_cycle),
+  )
+
+  expect Script("{first}\n\nrequesters 3\n0\n") fails BadLine { line_number: 3, problem }
+}
 
 type Number = Int where 0 <= it < 4
 
