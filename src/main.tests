@@ -104,6 +104,51 @@ test "the report of each kind of mistake replays as a script" with scenarios {
   })
 }
 
+// It wraps its pointer with a bit mask, so it's only right if N is a power of two.
+const masks_its_pointer: Str = """
+  class Arbiter:
+      def __init__(self, n):
+          self.n, self.p = n, 0
+
+      def step(self, q):
+          for k in range(self.n):
+              r = (self.p + k) & (self.n - 1)
+              if q[r]:
+                  self.p = (r + 1) % self.n
+                  return r
+  """
+
+test "a report that was found with -n still fails when it's replayed without" with scenarios {
+  with_tool(() => {
+    write_file("mask.py", masks_its_pointer)
+    found = run_command("mask.py -n 3")
+    write_file("found.txt", found.stdout)
+    replayed = run_command("mask.py --script found.txt")
+    expect replayed == CommandResult {
+      exit_code: 1,
+      stdout: """
+        # FAIL: the rule grants 1, but the model grants 0 out of turn.
+        # Found in cycle 2 of the script found.txt.
+        # Shrunk to 2 cycles, and confirmed on a fresh model.
+        # No shorter history shows it.
+        requesters 3
+        0    # cycle 1: both grant 0
+        0 1  # cycle 2: the rule grants 1, but the model grants 0 out of turn
+
+        """,
+    }
+
+    expect found == CommandResult {
+      exit_code: 1,
+      stdout: replayed.stdout.replace("the script found.txt", `the built-in script "all hold"`),
+    }
+
+    expect run_command("mask.py -n 3 --script found.txt") == replayed
+    expect run_command("mask.py -n 4 --script found.txt")
+      == refusal("found.txt gives a width of 3, but -n gives 4")
+  })
+}
+
 test "a model that doesn't repeat itself still fails, and the report says so" with scenarios {
   with_tool(() => {
     write_file("a", "-\n1\n")
