@@ -184,13 +184,15 @@ fn run(options: Options) -> Bool {
     }
   }
 
-  // Read as a script, it's a history that showed the audit's disagreement on a fresh model.
+  // Read as a script, it's a history that showed the audit's disagreement on a fresh model, and it
+  // gives the width of that model's bus.
   claim if succeeds and not result {
     any report.failed(_, original, _) returned text {
       io.printed() == text.bytes and any replay.run(_, _) returned :disagreed(finding) {
         requesters = finding.history[0].size
         is_asked_for(requesters, options)
           and finding.disagreement == original.disagreement
+          and script.width_in(text.lines()) == requesters
           and script.is_script(text.lines(), requesters)
           and finding.history == script.history_in(text.lines(), requesters)
       }

@@ -149,6 +149,24 @@ test "a report that was found with -n still fails when it's replayed without" wi
   })
 }
 
+type AnyWidth = Int where 1 <= it <= 12
+
+test "a fault that only shows at one width is shown again by its report alone" (
+  width: AnyWidth,
+  victim: u8,
+) with scenarios {
+  with_tool(() => {
+    flaw = "if len(requests) == {width} and grant == {Int(victim) % width}: grant = None"
+    write_file("bad.py", source_with(flaw))
+    found = run_command("bad.py -n {width}")
+    write_file("found", found.stdout)
+    replayed = run_command("bad.py --script found")
+    expect found.exit_code == 1 and replayed.exit_code == 1
+    expect replayed.stdout.lines()[0] == found.stdout.lines()[0]
+    expect replayed.stdout.lines()[1] == "# Found in cycle 1 of the script found."
+  })
+}
+
 test "a model that doesn't repeat itself still fails, and the report says so" with scenarios {
   with_tool(() => {
     write_file("a", "-\n1\n")

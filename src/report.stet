@@ -62,6 +62,9 @@ pub fn failed(pattern: Str, original: Finding, shrunk: Shrunk?) -> Text {
   claim script.is_script(result.lines(), history[0].size)
     and script.history_in(result.lines(), history[0].size) == history
 
+  // It can't be read at any other width.
+  claim script.width_in(result.lines()) == history[0].size
+
   claim any script.format(lines, _, _) returned text {
     result == text and says_how_short(lines, shrunk)
   }
