@@ -4,7 +4,6 @@
 - **Is the bound on waiting N−1 grants, or fewer?** SPEC.md's first line says that nobody "waits longer than N−1 grants", and later that a grant comes "before N−1 other grants have gone by". Read strictly, the second can't hold for any arbiter: when all N assert together, one of them is served last, after exactly N−1 others. The audit takes the first reading, at most N−1.
 - **Who is first after reset?** There's no previous grantee then. The audit expects the search to start at requester 0.
 - **Is it enough to say when a counterexample may not be the shortest?** Being sure means trying every shorter history, which can't be done for a wide bus or a long counterexample. The audit goes as far as `--effort` allows, and the report says which case it is. A fault that takes hundreds of cycles may be left several times too long, and a hang on one of the shrinker's histories ends the shrinking.
-- **Should a report carry its `-n`?** It doesn't, and a replay uses the default of 4 unless it's told otherwise. So the report of a fault that only shows at `-n 8` can replay as a PASS for 4 requesters. The alternative is a line in the script that sets the width, or refuses another.
 - **Is it enough that a fresh model shares its Python with the earlier ones?** Library state other than logging's carries over, and can fail a correct model or stop it from starting again. The order of a set of strings is fixed for one audit but not for the next, so a model that depends on it can get a confirmed counterexample that then replays differently. A model that kills its process during shrinking loses its verdict. Old models are only freed in batches, so one with a 12 MB table took 1 GB. The alternative is a new process for each history, which would make shrinking over a hundred times slower.
 - **Are two bad values of one type the same mistake?** They are, unless they're numbers. So a model that returns "overflow" may be shrunk to a history where it returns "busy", and both are reported as "a value of type str". Telling them apart would shrink less.
 
@@ -17,6 +16,7 @@
 6. A counterexample is the shortest history that shows its disagreement, or else the report tells me that it may not be.
 7. A script is either run as just the cycles that its lines list, or refused.
 8. A script that gives its width is never run at another.
+9. A saved report, replayed with no option but `--script`, runs on a bus of the width that it was found on, and shows the same disagreement.
 
 ## Other rules
 - A grant answers the requests of its own cycle, and lasts for that cycle. A request isn't remembered once it's withdrawn.

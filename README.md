@@ -23,11 +23,12 @@ The other files in models/ are faulty on purpose.
     # Found in cycle 3 of the built-in script "idle gaps".
     # Shrunk to 3 cycles, and confirmed on a fresh model.
     # No shorter history shows it.
+    requesters 4
     0    # cycle 1: both grant 0
     -    # cycle 2: both grant no one
     0 1  # cycle 3: the rule grants 1, but the model grants 0 out of turn
 
-That report is itself a script. Each line is a cycle, and lists the requesters that assert in it, or is a `-` if none does. A `#` starts a comment. So you can save it, and replay it with the same `-n` as you mend the model:
+That report is itself a script. After the width of the bus, each line is a cycle, and lists the requesters that assert in it, or is a `-` if none does. A `#` starts a comment. So you can save it, and replay it with no other option as you mend the model:
 
     $ tmp/main models/parks_when_idle.py > tmp/found.txt
     $ tmp/main models/parks_when_idle.py --script tmp/found.txt

@@ -44,6 +44,7 @@ test "a model that fails gets the shrunk history that shows it" with scenarios {
         # Found in cycle 3 of the script a.
         # Shrunk to 2 cycles, and confirmed on a fresh model.
         # No shorter history shows it.
+        requesters 4
         0    # cycle 1: both grant 0
         0 1  # cycle 2: the rule grants 1, but the model grants 0 out of turn
 
@@ -178,6 +179,7 @@ test "a model that doesn't repeat itself still fails, and the report says so" wi
         # FAIL: the rule grants 1, but the model grants no one.
         # Found in cycle 2 of the script a.
         # The model didn't repeat itself on a replay, so this is the history as it was found.
+        requesters 4
         -  # cycle 1: both grant no one
         1  # cycle 2: the rule grants 1, but the model grants no one
 

@@ -65,7 +65,7 @@ pub fn failed(pattern: Str, original: Finding, shrunk: Shrunk?) -> Text {
   // It can't be read at any other width.
   claim script.width_in(result.lines()) == history[0].size
 
-  claim any script.format(lines, _, _) returned text {
+  claim any script.format(lines, _, _, _) returned text {
     result == text and says_how_short(lines, shrunk)
   }
 
@@ -75,7 +75,7 @@ pub fn failed(pattern: Str, original: Finding, shrunk: Shrunk?) -> Text {
     + ["Found in cycle {original.history.size.with_commas()} of {pattern}."]
     + shrinking_notes(shrunk)
 
-  script.format(heading, shown.history, remarks(shown))
+  script.format(heading, shown.history[0].size, shown.history, remarks(shown))
 }
 
 fn shrinking_notes(outcome: Shrunk?) -> List<Text> {

@@ -213,32 +213,31 @@ fn parse_number(word: Str) -> Int? {
   if word == "{number}" { number } else { none }
 }
 
-// Writes a script that has the lines of `heading` as comments, and a remark beside each cycle.
-pub fn format(heading: [Text], history: History, remarks: [Text]) -> Text {
-  require remarks.size == history.size
+// Writes a script that has the lines of `heading` as comments, then its width, and then its cycles,
+// with a remark beside each.
+pub fn format(heading: [Text], requesters: Requesters, history: History, remarks: [Text]) -> Text {
+  require remarks.size == history.size, every requests in history { requests.size == requesters }
 
-  // It reads back as the same history, whatever the comments hold.
-  claim every requesters: Requesters {
-    if every requests in history { requests.size == requesters } {
-      is_script(result.lines(), requesters) and history_in(result.lines(), requesters) == history
-    }
-  }
+  // It reads back as the same width and history, whatever the comments hold.
+  claim width_in(result.lines()) == requesters
+  claim is_script(result.lines(), requesters) and history_in(result.lines(), requesters) == history
 
-  claim result.lines().size == heading.size + history.size
+  claim result.lines().size == heading.size + 1 + history.size
   claim every index, line in heading {
     result.lines()[index] == "# " + printf.replace_control_chars(line)
   }
 
   cycles = history.map(requests => format_cycle(requests))
-  width = cycles.map(cycle => cycle.size).max() else 0
+  longest = cycles.map(cycle => cycle.size).max() else 0
   var lines = heading.map(line => comment(line))
+  lines.push("requesters {requesters}")
   for index, cycle in cycles {
     invariant every line in lines { is_plain(line) }
     invariant cycle_lines(lines).size == index
     invariant every at, content in cycle_lines(lines) { spells(content, history[at]) }
 
-    content = cycle.pad_end(width + 2)
-    proof cycle_reads_back(history[index], width + 2)
+    content = cycle.pad_end(longest + 2)
+    proof cycle_reads_back(history[index], longest + 2)
     lines.push(content + comment(remarks[index]))
   }
 

@@ -84,7 +84,7 @@ test "what's written reads back the same" (cycles: List<[Bool; 12]>) {
 
 test "comments line up, and nothing in one can add a cycle" {
   history = history_of(12, [[0, 11], []])
-  text = format(["a\n3", "b\r"], history, ["c\n4", ""])
-  expect text == "# a\u{fffd}3\n# b\u{fffd}\n0 11  # c\u{fffd}4\n-     # \n"
+  text = format(["a\n3", "b\r"], 12, history, ["c\n4", ""])
+  expect text == "# a\u{fffd}3\n# b\u{fffd}\nrequesters 12\n0 11  # c\u{fffd}4\n-     # \n"
   expect parse(text, 12) == history
 }

@@ -27,9 +27,9 @@ test "$code" = 1
 grep -qF 'Found in cycle 1,024' found
 grep -qF 'Shrunk to 2 cycles' found
 
-# A new process shows the same disagreement, at the end of the printed history.
+# A new process shows the same disagreement, at the end of the printed history, and needs no -n.
 code=0
-"$PROGRAM" wraps.py -n 1024 --script found > again || code=$?
+"$PROGRAM" wraps.py --script found > again || code=$?
 test "$code" = 1
 test "$(head -n 1 again)" = "$(head -n 1 found)"
 grep -qF 'Found in cycle 2 of the script found.' again
