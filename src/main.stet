@@ -51,24 +51,49 @@ fn read_script(file: cli.File) -> ScriptFile {
   ScriptFile { name: file.text(), script: parsed }
 }
 
+fn read_scripts(named: [cli.File]) -> List<ScriptFile> {
+  claim if succeeds {
+    result.size == named.size and every index, file in named {
+      any io.read_text(path, _) returned text {
+        path == file.path() and text == result[index].script.text
+      }
+    }
+  }
+
+  claim if succeeds {
+    every io.read_text(_, _) returned text {
+      any file in result { file.script.text == text }
+    }
+  }
+
+  named.map(file => read_script(file))
+}
+
 // The width of the whole audit, on which -n and all of the scripts that give one have to agree.
 fn choose_width(option: Requesters?, files: [ScriptFile]) -> Requesters {
-  spec given = [option] + files.map(file => file.script.width)
-  claim succeeds == every a in given {
-    every b in given { a is none or b is none or a == b }
-  }
-
   claim if succeeds {
     (option else result) == result
-      and every file in files { (file.script.width else result) == result }
+      and (every file in files { (file.script.width else result) == result })
+      and (result == (option else 4) or any file in files { file.script.width == result })
   }
 
-  claim if succeeds {
-    result == (option else 4) or any file in files { file.script.width == result }
+  // It only refuses if no width would do.
+  claim every width: Requesters {
+    if (option else width) == width
+        and every file in files { (file.script.width else width) == width } {
+      succeeds
+    }
   }
 
   var chosen = option, source: Str = "-n"
-  for file in files {
+  for index, file in files {
+    invariant option is none or chosen == option
+    invariant every earlier in files[..index] {
+      earlier.script.width is none or earlier.script.width == chosen
+    }
+
+    invariant chosen == option or any earlier in files[..index] { earlier.script.width == chosen }
+
     width = file.script.width else continue
     if chosen is none {
       chosen = width
@@ -104,6 +129,10 @@ fn patterns_for(options: Options, files: [ScriptFile], requesters: Requesters) -
     result.size >= files.size
       and result[files.size..] == made_up
       and every index, file in files { is_read_from(result[index], file, requesters) }
+  }
+
+  claim if succeeds {
+    every number in 1..=options.runs { result.has(:random(number, options.seed, options.cycles)) }
   }
 
   files.map(file => file.pattern(requesters))
@@ -207,10 +236,15 @@ fn run(options: Options) -> Bool {
   claim never uses files except [files.read]
 
   source = io.read(options.model.path())
-  files = options.scripts.map(file => read_script(file))
+  files = read_scripts(options.scripts)
   model = Model.load(source, choose_width(options.requesters, files))
+  prove is_asked_for(model.requesters, options)
   match audit.run(model, patterns_for(options, files, model.requesters)) {
     :passed(summary) => {
+      prove every number in 1..=options.runs {
+        was_passed(traffic.generate(model.requesters, options.cycles, options.seed, number))
+      }
+
       io.write_stdout(report.passed(summary))
       true
     }

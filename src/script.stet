@@ -38,11 +38,13 @@ spec fn cycle_lines(lines: [[u8]]) -> List<List<u8>> {
 }
 
 spec fn is_width_line(content: [u8]) -> Bool {
+  opaque
   content.word_list().size > 0 and content.word_list()[0] == "requesters"
 }
 
 // The width that such a line gives, or none if it's badly written.
 spec fn width_on(content: [u8]) -> Int? {
+  opaque
   words = content.word_list()
   if words.size != 2 { return none }
   number = try parsed_int(words[1])
@@ -64,6 +66,7 @@ spec fn is_requester(word: [u8], requesters: Int) -> Bool {
 }
 
 spec fn is_cycle(content: [u8], requesters: Int) -> Bool {
+  opaque
   content.trim() == "-" or is_list(content.word_list(), requesters)
 }
 
@@ -143,8 +146,15 @@ pub fn Script.history(self, requesters: Requesters) -> History {
 
   var history: History = []
   for index, line in @text.lines() {
+    spec done = @text.lines()[..index]
+
+    invariant every earlier in cycle_lines(done) { is_cycle(earlier, requesters) }
+    invariant history == history_in(done, requesters)
+
     (content, _comment) = line.cut('#')
     if not content.is_blank() and not gives_width(content) {
+      prove contents(@text.lines()).has(content)
+      prove cycle_lines(@text.lines()).has(content)
       history.push(parse_cycle(content, requesters, index + 1))
     }
   }
@@ -230,11 +240,13 @@ pub fn format(heading: [Text], requesters: Requesters, history: History, remarks
   cycles = history.map(requests => format_cycle(requests))
   longest = cycles.map(cycle => cycle.size).max() else 0
   var lines = heading.map(line => comment(line))
+  prove contents(lines) == []
+  proof width_reads_back(requesters)
   lines.push("requesters {requesters}")
   for index, cycle in cycles {
     invariant every line in lines { is_plain(line) }
-    invariant cycle_lines(lines).size == index
-    invariant every at, content in cycle_lines(lines) { spells(content, history[at]) }
+    invariant contents(lines).size == index + 1 and contents(lines)[0] == width_text(requesters)
+    invariant every at, content in contents(lines)[1..] { spells(content, history[at]) }
 
     content = cycle.pad_end(longest + 2)
     proof cycle_reads_back(history[index], longest + 2)
@@ -249,6 +261,7 @@ pub fn format(heading: [Text], requesters: Requesters, history: History, remarks
   }
 
   proof lines_read_back(lines)
+  proof script_reads_back(lines, requesters, history)
   text
 }
 

@@ -26,8 +26,12 @@ spec fn cycle_text(requests: [Bool]) -> List<u8> {
 
 // Whether this part of a line is read as a cycle with just these requests.
 spec fn spells(content: [u8], requests: [Bool]) -> Bool {
-  is_cycle(content, requests.size) and requests_in(content, requests.size) == requests
+  not is_width_line(content)
+    and is_cycle(content, requests.size)
+    and requests_in(content, requests.size) == requests
 }
+
+spec fn width_text(requesters: Int) -> List<u8> { "requesters " + signed_decimal(requesters) }
 
 // Whether a line has no control characters, and can't be taken to start with a byte order mark.
 spec fn is_plain(line: [u8]) -> Bool {
@@ -35,7 +39,8 @@ spec fn is_plain(line: [u8]) -> Bool {
 }
 
 proof fn first_word(word: [u8], rest: [u8]) {
-  require is_number(word), rest.size == 0 or rest[0] == ' '
+  require word.size > 0, every byte in word { byte > ' ' }
+  require rest.size == 0 or rest[0] == ' '
   claim (word + rest).word_list() == [word] + rest.word_list()
 }
 
@@ -72,6 +77,39 @@ proof fn cycle_reads_back(requests: [Bool], width: Int) {
   }
 
   prove utf8_chars(content)[0] == content[0]
+}
+
+proof fn width_reads_back(requesters: Requesters) {
+  line = width_text(requesters)
+  claim is_width_line(line) and width_on(line) == requesters
+  claim is_plain(line) and not line.has('#') and not is_blank(line)
+
+  digits = signed_decimal(requesters)
+  int_reads_back(requesters, 0)
+  prove is_number(digits)
+  first_word(digits, [])
+  space_is_skipped(digits)
+  first_word("requesters", " " + digits)
+  prove line == "requesters" + (" " + digits)
+  prove line.word_list() == ["requesters", digits]
+  prove utf8_chars(line)[0] == line[0]
+}
+
+proof fn script_reads_back(lines: [[u8]], requesters: Requesters, history: [List<Bool>]) {
+  require every line in lines { is_plain(line) }
+  require every requests in history { requests.size == requesters }
+  require contents(lines).size == history.size + 1, contents(lines)[0] == width_text(requesters)
+  require every at, content in contents(lines)[1..] { spells(content, history[at]) }
+  claim width_in(lines) == requesters
+  claim is_script(lines, requesters) and history_in(lines, requesters) == history
+
+  width_reads_back(requesters)
+  rest = contents(lines)[1..]
+  prove contents(lines) == [width_text(requesters)] + rest
+  prove every content in rest { not is_width_line(content) }
+  prove rest.filter(content => not is_width_line(content)) == rest
+  prove cycle_lines(lines) == rest
+  prove is_well_formed(lines)
 }
 
 proof fn lines_read_back(lines: [[u8]]) {
