@@ -55,6 +55,34 @@ test "a fresh arbiter doesn't see an earlier one's globals" {
   }
 }
 
+// Python that makes tables of 12 MB, and won't start if the earlier models' would fill 150 MB.
+fn counts_its_tables(test_name: Str) -> Text {
+  """
+    import sys, weakref
+    class Table(bytearray):
+        __hash__ = object.__hash__
+
+    def table():
+        alive = vars(sys).setdefault("tables of {test_name}", weakref.WeakSet())
+        assert len(alive) <= 12, "old tables fill memory"
+        alive.add(made := Table(12_000_000))
+        return made
+
+    """
+}
+
+fn start_many_times(source: Str, starts: Size) {
+  model = Model.load(source, 2)
+  for _ in 0..starts {
+    var arbiter = model.reset()
+    expect arbiter.step([true, true]) == :ok(0)
+  }
+}
+
+test "old models' global tables don't pile up" {
+  start_many_times(counts_its_tables("globals") + "ROM = table()\n" + source_with("pass"), 104)
+}
+
 table LogSetup   | python: Str {
   handler        | "log.addHandler(logging.NullHandler())"
   filter         | "log.addFilter(bool)"
