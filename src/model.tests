@@ -83,6 +83,28 @@ test "old models' global tables don't pile up" {
   start_many_times(counts_its_tables("globals") + "ROM = table()\n" + source_with("pass"), 104)
 }
 
+// Where a model can keep a table. The last three have the standard library refer to it.
+table Place   | python: Str {
+  global      | "ROM = table()"
+  class_field | "Arbiter.rom = table()"
+  object      | "Arbiter = lambda n, new=Arbiter: (it := new(n), setattr(it, 'rom', table()))[0]"
+  ring        | "ring = [table()]; ring.append(ring); del ring"
+  default     | "def look_up(rom=table()): pass"
+  cache       | "import functools; rom = functools.cache(table); rom()"
+  log_filter  | "import logging; logging.root.addFilter(lambda _, rom=table(): True)"
+  type_hint   | "import typing; typing.Optional[type('Rom', (), dict(data=table()))]"
+  hook        | "import code; code.interact = lambda rom=table(): None"
+}
+
+// Python frees objects in different ways, depending on how many others are made meanwhile.
+type Clutter = Int where 0 <= it <= 20_000
+
+test "wherever a model keeps a table, only a few copies are ever alive" (clutter: Clutter) {
+  place = each(Place.all)
+  rest = "\n{place.python}\nclutter = [[] for _ in range({clutter})]"
+  start_many_times(counts_its_tables(place.name) + source_with("pass") + rest, 20)
+}
+
 table LogSetup   | python: Str {
   handler        | "log.addHandler(logging.NullHandler())"
   filter         | "log.addFilter(bool)"
