@@ -4,7 +4,7 @@
 - **Is the bound on waiting N−1 grants, or fewer?** SPEC.md's first line says that nobody "waits longer than N−1 grants", and later that a grant comes "before N−1 other grants have gone by". Read strictly, the second can't hold for any arbiter: when all N assert together, one of them is served last, after exactly N−1 others. The audit takes the first reading, at most N−1.
 - **Who is first after reset?** There's no previous grantee then. The audit expects the search to start at requester 0.
 - **Is it enough to say when a counterexample may not be the shortest?** Being sure means trying every shorter history, which can't be done for a wide bus or a long counterexample. The audit goes as far as `--effort` allows, and the report says which case it is. A fault that takes hundreds of cycles may be left several times too long, and a hang on one of the shrinker's histories ends the shrinking.
-- **Is it enough that a fresh model shares its Python with the earlier ones?** Library state other than logging's carries over, and can fail a correct model or stop it from starting again. The order of a set of strings is fixed for one audit but not for the next, so a model that depends on it can get a confirmed counterexample that then replays differently. A model that kills its process during shrinking loses its verdict. Old models are only freed in batches, so one with a 12 MB table took 1 GB. The alternative is a new process for each history, which would make shrinking over a hundred times slower.
+- **Is it enough that a fresh model shares its Python with the earlier ones?** Library state other than logging's carries over, and can fail a correct model or stop it from starting again. The order of a set of strings is fixed for one audit but not for the next, so a model that depends on it can get a confirmed counterexample that then replays differently. A model that kills its process during shrinking loses its verdict. The alternative is a new process for each history, which would make shrinking over a hundred times slower.
 - **Are two bad values of one type the same mistake?** They are, unless they're numbers. So a model that returns "overflow" may be shrunk to a history where it returns "busy", and both are reported as "a value of type str". Telling them apart would shrink less.
 
 ## Rules that must always hold
@@ -30,6 +30,7 @@
 - A model that can't be started again during shrinking still fails, and is reported as not repeating itself.
 - A model that kills its own process ends the audit with code 101.
 - A fresh model runs its file again from the top, with none of an earlier one's loggers or log handlers. Other state that it keeps inside a library module, such as `random`'s, isn't reset. "No shorter history shows it" supposes that a fresh model always answers a history in the same way.
+- Old models are freed as the audit goes, so one with a 12 MB table stays under 200 MB, however many histories are tried. That doesn't hold for a model that a library keeps for good, as `atexit` does.
 - The built-in scripts are: all requesters holding, each one alone, and an idle cycle after each one's grant. With 10 requesters or fewer, another tries every set of requests after every grantee.
 - A script is refused if it has no cycles, even if it gives a width, or if it names a requester that's out of range. So is a number with a leading zero, which is likely to be a bit pattern.
 - A second width line, one after a cycle, or one whose width isn't a single number from 1 up, is refused with its file and line. Spaces and comments are as on any other line.

@@ -1,10 +1,13 @@
 """The Python side of model.stet."""
 from __future__ import annotations
 
+import gc
 import logging
 import sys
+import time
 import traceback
 import types
+import typing
 
 from stet import Fault
 
@@ -69,6 +72,51 @@ def reset_logging():
     logging.setLogRecordFactory(logging.LogRecord)
 
 
+class Sweeper:
+    """Frees old models.
+
+    A model's globals, classes and functions refer to each other, so only the cycle collector can
+    free them. Left to itself, that goes by the number of objects, however large they are.
+    """
+
+    # Models can't fill much memory in this many seconds, and quick ones share the cost of a sweep.
+    INTERVAL = 0.005
+
+    # Each sweep visits all that the last one left, so it waits longer if a library hoards objects.
+    INTERVAL_PER_OBJECT = 0.000_002
+
+    def __init__(self):
+        self.due = 0.0
+        self.frozen = 0
+
+        # Once glibc has freed a block this large, it keeps that much for reuse. Otherwise a swept
+        # table's pages go back to the system, and fetching them again triples the time of a start.
+        bytes(30_000_000)
+
+    def sweep_if_due(self):
+        if time.monotonic() < self.due:
+            return
+
+        # typing caches a hint such as Optional[Request], and through it the whole of the model.
+        for clear_cache in getattr(typing, "_cleanups", []):
+            clear_cache()
+        gc.collect()
+
+        # What's left is mostly libraries, so it's frozen, to keep later sweeps quick. It's thawed
+        # first, since a library may have let go of a model that was frozen with it.
+        left = len(gc.get_objects())
+        if left > self.frozen // 8:
+            gc.unfreeze()
+            gc.collect()
+            gc.freeze()
+            self.frozen, left = gc.get_freeze_count(), 0
+
+        self.due = time.monotonic() + max(self.INTERVAL, left * self.INTERVAL_PER_OBJECT)
+
+
+sweeper = Sweeper()
+
+
 class Design:
     def __init__(self, code: types.CodeType):
         self.code = code
@@ -80,6 +128,8 @@ class Design:
 
     def reset(self, requesters: int) -> Arbiter:
         reset_logging()
+        sys.modules.pop(MODULE_NAME, None)
+        sweeper.sweep_if_due()
 
         # Parts of the standard library, such as dataclasses, look a class's module up by its name.
         module = sys.modules[MODULE_NAME] = types.ModuleType(MODULE_NAME)

@@ -96,11 +96,12 @@ table Place   | python: Str {
   hook        | "import code; code.interact = lambda rom=table(): None"
 }
 
-// Python frees objects in different ways, depending on how many others are made meanwhile.
-type Clutter = Int where 0 <= it <= 20_000
-
-test "wherever a model keeps a table, only a few copies are ever alive" (clutter: Clutter) {
+test "wherever a model keeps a table, only a few copies are ever alive" {
+  set_time_limit(120s)
   place = each(Place.all)
+
+  // These many other objects age a table into each of the collector's three generations.
+  clutter = each(0, 1000, 20_000)
   rest = "\n{place.python}\nclutter = [[] for _ in range({clutter})]"
   start_many_times(counts_its_tables(place.name) + source_with("pass") + rest, 20)
 }
