@@ -45,7 +45,9 @@ A line that lists a requester twice is refused, which catches most bit patterns,
 | `--seed` | 1 | Chooses the random histories. |
 | `--effort` | 2000000 | How many cycles to spend on each of the two stages of shrinking. With a simple model, the default takes up to about 20 seconds, or 40 for 1,000 requesters. A model that's slow to start takes longer, since it's started tens of thousands of times. |
 
-It exits with 0 if the model passes, 1 if it disagrees with the rule, and 2 if there's no verdict, as when a file is missing or the model hangs.
+It exits with 0 if the model passes, 1 if it disagrees with the rule, and 2 if there's no verdict, as when a file is missing, a script is refused or the model hangs. Two other codes also come without a verdict:
+- 101 if the model kills its process, as with `os._exit`, or the system kills it for lack of memory. A `MemoryError` in the model is treated like any other exception.
+- 102 if the command itself runs out of memory, as it does for an absurd width or `--runs`.
 
 The shrinker first removes cycles and requests, and then tries all of the shorter histories, as far as `--effort` allows. Their number doubles with each requester in each cycle. By default it tries those of up to 4 cycles for 4 requesters, or 2 cycles for 8. If that doesn't settle the shortest, the report says that a shorter history may exist.
 
@@ -59,6 +61,12 @@ A model is one Python file, which may import the standard library. It runs in a 
 
         def step(self, requests):
             """Takes a bool for each requester, and returns this cycle's grantee, or None."""
+
+Each history gets a fresh model, whose file is run again from the top. But all of an audit's models share one Python, which has these limits:
+- What a model changes in a library module carries over to the next, apart from its logging setup. That can fail a correct model, or stop it from starting again.
+- The order of a set of strings is fixed for one audit, but not for the next. A model that depends on it can get a confirmed counterexample that then replays differently.
+- A model that kills its process ends the whole audit. If that's during shrinking, the disagreement that was found isn't reported.
+- Old models are freed as the audit goes, so one with a 12 MB table takes about 40 to 70 MB in all. But a library may keep them for good, as when each registers a function with `atexit` or leaves a thread running, and then memory grows with each history.
 
 ## What's proved
 
@@ -76,13 +84,14 @@ These hold for any number of requesters, and any history. They don't cover a run
 **A failure**
 - A counterexample holds just the cycles that a newly started model was given, up to its first answer that wasn't the rule's.
 - Shrinking never makes it longer, or changes its disagreement. That means the same grant from the rule, and the same mistake from the model, as NOTES.md defines it.
-- All that's printed is the report. Read as a script with the same `-n`, it's exactly a history on which the model showed that disagreement, whatever a file's name or an exception's message holds.
+- All that's printed is the report. Read as a script, it gives the width of the audit's bus, and is exactly a history on which the model showed that disagreement, whatever a file's name or an exception's message holds.
 - The report only says "No shorter history shows it", or "It would have more than K cycles", once every history that this rules out has been replayed without showing the disagreement. The only ones that are skipped end in a cycle where the rule's grant is another, so no model could show it there. If a shorter history may exist, the report says so.
 
 **The command**
 - It only exits with 0 after a pass (or for `--help`), and only with 1 after a failure.
 - Once it has found a disagreement, it prints the report and exits with 1, unless it can't write its output. That's so even if the model hangs or won't start during shrinking.
-- A script is read as the requests that its lines list. Its text is refused just if a line has a lone carriage return, or is neither blank, nor a `-`, nor a list of different requesters in range.
+- The model is only ever started at the width that `-n` gives, and that each script gives, or at 4 if none does. So if two of them differ, nothing is run.
+- A script is read as the requests that its lines list, with one request for each number. Apart from a clash of widths or having no cycles, its text is refused just if a line has a lone carriage return, or is none of these: blank, a `-`, a list of different requesters in range, or a valid width that comes first.
 
 Nothing is proved about the Python, and a newly started model shares the standard library's state with the earlier ones, apart from logging's. A pass is evidence about the histories that were tried, and a model may still go wrong on another. Each shorter history is tried once, so ruling it out supposes that a newly started model always answers it in the same way.
 
@@ -94,7 +103,9 @@ Nothing is proved about the Python, and a newly started model shares the standar
 ## What's only tested
 
 - That a newly started model keeps neither the globals nor the logging setup of the one before, and the rest of the Python that calls it. That includes how it names a bad value or an exception, on which "the same mistake" depends.
+- That old models are freed. The figures for memory were measured by hand.
+- That a saved report, when it's replayed, shows its disagreement again.
 - That a correct model gets as far as a pass, and that a hang or a bad file gets its message and the exit code 2.
 - Which requests the built-in scripts and the random runs hold.
 - How much the shrinker removes, and how far it searches for a given `--effort`.
-- Reading the command line, the layout of the table, and the rest of the report's words, such as the lines above the table and the remark beside each cycle.
+- Reading the command line, the layout of the table, where the report's width line stands among its comments, and the rest of its words, such as the lines above the table and the remark beside each cycle.
