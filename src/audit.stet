@@ -75,6 +75,8 @@ pub fn run(model: Model, patterns: [Pattern]) -> Verdict {
     }
 
     invariant services.size == model.requesters and cycles == Arbiter.step.calls.size
+
+    // The prover can find this by itself, but it's why the summary is right.
     invariant every requester, service in services {
       is_total(service, requester) and service.longest_wait <= model.requesters - 1
     }

@@ -39,12 +39,9 @@ spec fn is_plain(line: [u8]) -> Bool {
 }
 
 proof fn first_word(word: [u8], rest: [u8]) {
-  require word.size > 0, every byte in word { byte > ' ' }
-  require rest.size == 0 or rest[0] == ' '
+  require is_number(word), rest.size == 0 or rest[0] == ' '
   claim (word + rest).word_list() == [word] + rest.word_list()
 }
-
-proof fn space_is_skipped(rest: [u8]) { claim (" " + rest).word_list() == rest.word_list() }
 
 proof fn words_read_back(words: [[u8]], rest: [u8]) {
   require words.size > 0, rest.size == 0 or rest[0] == ' '
@@ -56,7 +53,6 @@ proof fn words_read_back(words: [[u8]], rest: [u8]) {
   last = words[words.size - 1]
   first_word(last, rest)
   if words.size > 1 {
-    space_is_skipped(last + rest)
     words_read_back(words[..words.size - 1], " " + (last + rest))
   }
 }
@@ -85,11 +81,6 @@ proof fn width_reads_back(requesters: Requesters) {
   claim is_plain(line) and not line.has('#') and not is_blank(line)
 
   digits = signed_decimal(requesters)
-  int_reads_back(requesters, 0)
-  prove is_number(digits)
-  first_word(digits, [])
-  space_is_skipped(digits)
-  first_word("requesters", " " + digits)
   prove line == "requesters" + (" " + digits)
   prove line.word_list() == ["requesters", digits]
   prove utf8_chars(line)[0] == line[0]
