@@ -4,10 +4,10 @@ from __future__ import annotations
 import gc
 import logging
 import sys
-import time
 import traceback
 import types
 import typing
+from time import monotonic  # By name, since a simulation may replace the one in `time`.
 
 from stet import Fault
 
@@ -94,7 +94,7 @@ class Sweeper:
         bytes(30_000_000)
 
     def sweep_if_due(self):
-        if time.monotonic() < self.due:
+        if monotonic() < self.due:
             return
 
         # typing caches a hint such as Optional[Request], and through it the whole of the model.
@@ -111,7 +111,7 @@ class Sweeper:
             gc.freeze()
             self.frozen, left = gc.get_freeze_count(), 0
 
-        self.due = time.monotonic() + max(self.INTERVAL, left * self.INTERVAL_PER_OBJECT)
+        self.due = monotonic() + max(self.INTERVAL, left * self.INTERVAL_PER_OBJECT)
 
 
 sweeper = Sweeper()

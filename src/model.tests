@@ -83,6 +83,23 @@ test "old models' global tables don't pile up" {
   start_many_times(counts_its_tables("globals") + "ROM = table()\n" + source_with("pass"), 104)
 }
 
+test "a model that fakes the clock can still be started again" {
+  source = """
+    import time
+    class Arbiter:
+        def __init__(self, requesters):
+            self.real, time.monotonic = time.monotonic, None
+
+        def step(self, requests):
+            time.monotonic = self.real
+            return 0
+    """
+
+  model = Model.load(source, 2)
+  var first = model.reset(), second = model.reset()
+  expect second.step([true, true]) == :ok(0) and first.step([true, true]) == :ok(0)
+}
+
 // Where a model can keep a table. The last three have the standard library refer to it.
 table Place   | python: Str {
   global      | "ROM = table()"
