@@ -43,45 +43,43 @@ pub fn run(model: Model, patterns: [Pattern]) -> Verdict {
   }
 
   claim if succeeds and result is :passed(_) {
-    every pattern in patterns { replay.was_passed(pattern.history(model.requesters)) }
+    every pattern in patterns { replay.was_passed(pattern.history(model.bus)) }
   }
 
   // A model only fails on what a replay found.
   claim if succeeds and result is :failed(_, finding) {
-    finding.history[0].size == model.requesters
+    finding.bus == model.bus
       and any replay.run(_, _) returned :disagreed(found) { found == finding }
   }
 
   // Each replay is of the next pattern's whole history.
   claim before replay.run(_, history) {
     done = replay.run.calls.size
-    done < patterns.size and history == patterns[done].history(model.requesters)
+    done < patterns.size and history == patterns[done].history(model.bus)
   }
 
   // The summary counts what was run, and no wait in it is longer than N-1 grants.
   claim if succeeds and result is :passed(summary) {
     summary.patterns == replay.run.calls.size
       and summary.cycles == Arbiter.step.calls.size
-      and summary.services.size == model.requesters
+      and summary.services.size == model.bus.requesters
       and every requester, service in summary.services {
-        is_total(service, requester) and service.longest_wait <= model.requesters - 1
+        is_total(service, requester) and service.longest_wait <= model.bus.requesters - 1
       }
   }
 
-  var services = List.filled(model.requesters, Service {}), cycles = 0
+  var services = List.filled(model.bus.requesters, Service {}), cycles = 0
   for index, pattern in patterns {
-    invariant every earlier in patterns[..index] {
-      replay.was_passed(earlier.history(model.requesters))
-    }
+    invariant every earlier in patterns[..index] { replay.was_passed(earlier.history(model.bus)) }
 
-    invariant services.size == model.requesters and cycles == Arbiter.step.calls.size
+    invariant services.size == model.bus.requesters and cycles == Arbiter.step.calls.size
 
     // The prover can find this by itself, but it's why the summary is right.
     invariant every requester, service in services {
-      is_total(service, requester) and service.longest_wait <= model.requesters - 1
+      is_total(service, requester) and service.longest_wait <= model.bus.requesters - 1
     }
 
-    history = pattern.history(model.requesters)
+    history = pattern.history(model.bus)
     outcome = replay.run(model, history) catch Hung(hung) {
       fail HungIn { pattern: pattern.title(), hung }
     }

@@ -1,10 +1,11 @@
+import ./bus { Bus }
 import ./model { Simulator }
 import ./samples { history_of, round_robin }
 
 test "grants add up over the patterns, and the longest wait in any of them is kept" {
   busy = Pattern.script("busy", history_of(3, [[0, 1, 2], [1, 2], [2]]))
   quiet = Pattern.script("quiet", history_of(3, [[], [1]]))
-  :passed(summary) = run(Model.load(round_robin, 3), [busy, quiet]) else panic("it failed")
+  :passed(summary) = run(Model.load(round_robin, Bus(3)), [busy, quiet]) else panic("it failed")
   expect summary.patterns == 2 and summary.cycles == 5
   expect summary.services.map(service => service.grants) == [1, 2, 1]
   expect summary.services.map(service => service.longest_wait) == [0, 1, 2]
@@ -40,7 +41,7 @@ fn plain_services(histories: List<List<[Bool; 3]>>) -> List<Service> {
 
 test "the summary matches a plain count" (histories: List<List<[Bool; 3]>>) {
   scripts = histories.map(cycles => Pattern.script("s", cycles.map(requests => copy requests[..])))
-  expect run(Model.load(round_robin, 3), scripts) == :passed(Summary {
+  expect run(Model.load(round_robin, Bus(3)), scripts) == :passed(Summary {
     patterns: histories.size,
     cycles: histories.sum(history => history.size),
     services: plain_services(histories),
@@ -53,7 +54,7 @@ test "a hang names its pattern and cycle" {
     Pattern.script("b", history_of(2, [[], [1]])),
   ]
   for reply in [Simulator.step.ok(0), :ok(none), :timed_out] { Simulator.step.answer_next(reply) }
-  expect run(Model.load(round_robin, 2), scripts) fails HungIn {
+  expect run(Model.load(round_robin, Bus(2)), scripts) fails HungIn {
     pattern: "the script b",
     hung: Hung { cycle: 2, requests: [false, true] },
   }

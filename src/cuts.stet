@@ -1,5 +1,6 @@
 // Ways to make a request history smaller. Each numbers the parts that it can remove, so that the
 // shrinker can try removing a long stretch of them at once.
+import ./bus { Bus }
 import ./reference { Reference }
 import ./replay { History }
 
@@ -9,27 +10,29 @@ pub type Cut =
   | losing_requests
   | requests
 
-pub fn Cut.count(self, history: History) -> Size {
-  if self is :cycles { history.size } else { @requests_in(history).size }
+pub fn Cut.count(self, bus: Bus, history: History) -> Size {
+  if self is :cycles { history.size } else { @requests_in(bus, history).size }
 }
 
 // Returns the history without its parts `from..to`.
-pub fn Cut.apply(self, history: History, from: Size, to: Size) -> History {
+pub fn Cut.apply(self, bus: Bus, history: History, from: Size, to: Size) -> History {
   claim result.size <= history.size
 
   var smaller = copy history
   if self is :cycles {
     smaller.remove_range(from, to)
   } else {
-    for (cycle, requester) in @requests_in(history)[from..to] { smaller[cycle][requester] = false }
+    for (cycle, requester) in @requests_in(bus, history)[from..to] {
+      smaller[cycle][requester] = false
+    }
   }
 
   smaller
 }
 
 // The cycle and the requester of each request that this cut can remove.
-fn Cut.requests_in(self, history: History) -> List<(Size, Size)> {
-  var reference = Reference.new(history[0].size), places = List<(Size, Size)>()
+fn Cut.requests_in(self, bus: Bus, history: History) -> List<(Size, Size)> {
+  var reference = Reference.new(bus), places = List<(Size, Size)>()
   for cycle, requests in history {
     grant = reference.step(requests)
     for requester, is_asserted in requests {

@@ -5,9 +5,9 @@ import cli
 import io
 import system
 import ./audit { HungIn }
+import ./bus { Bus, Requesters }
 import ./model { Design, Model, ModelError }
 import ./patterns { BuiltIn, Pattern }
-import ./reference { Requesters }
 import ./replay { was_passed }
 import ./report
 import ./script { BadLine, Script }
@@ -159,7 +159,8 @@ fn run(options: Options) -> Bool {
 
   // Those include each of the user's scripts, as it was read from its file.
   claim if succeeds and result {
-    any Model.load(_, requesters) returned _ {
+    any Model.load(_, bus) returned _ {
+      requesters = bus.requesters
       is_asked_for(requesters, options) and every file in options.scripts {
         any io.read_text(path, _) returned text {
           path == file.path()
@@ -172,7 +173,8 @@ fn run(options: Options) -> Bool {
 
   // They also include the built-in scripts, and all of the random runs.
   claim if succeeds and result {
-    any Model.load(_, requesters) returned _ {
+    any Model.load(_, bus) returned _ {
+      requesters = bus.requesters
       is_asked_for(requesters, options) and every kind: BuiltIn {
         if kind != :every_case or requesters <= 10 { was_passed(kind.history(requesters)) }
       }
@@ -180,9 +182,10 @@ fn run(options: Options) -> Bool {
   }
 
   claim if succeeds and result {
-    any Model.load(_, requesters) returned _ {
+    any Model.load(_, bus) returned _ {
+      requesters = bus.requesters
       is_asked_for(requesters, options) and every number in 1..=options.runs {
-        was_passed(traffic.generate(requesters, options.cycles, options.seed, number))
+        was_passed(traffic.generate(bus, options.cycles, options.seed, number))
       }
     }
   }
@@ -237,12 +240,12 @@ fn run(options: Options) -> Bool {
 
   source = io.read(options.model.path())
   files = read_scripts(options.scripts)
-  model = Model.load(source, choose_width(options.requesters, files))
-  prove is_asked_for(model.requesters, options)
-  match audit.run(model, patterns_for(options, files, model.requesters)) {
+  model = Model.load(source, Bus(choose_width(options.requesters, files)))
+  prove is_asked_for(model.bus.requesters, options)
+  match audit.run(model, patterns_for(options, files, model.bus.requesters)) {
     :passed(summary) => {
       prove every number in 1..=options.runs {
-        was_passed(traffic.generate(model.requesters, options.cycles, options.seed, number))
+        was_passed(traffic.generate(model.bus, options.cycles, options.seed, number))
       }
 
       io.write_stdout(report.passed(summary))

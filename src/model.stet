@@ -1,5 +1,5 @@
 // Runs a designer's Python model of an arbiter, in a sandbox. model.py answers the port.
-import ./reference { Requesters }
+import ./bus { Bus }
 
 // What a model did in place of giving a grant.
 pub type Fault =
@@ -23,15 +23,16 @@ pub port Simulator {
     guarded claim if result is :ok(some(grantee)) { 0 <= grantee < requests.size }
 }
 
-pub type Model { design: Design, pub readonly requesters: Requesters }
+// The Python is only told the bus's width, and not the timing that it's held to.
+pub type Model { design: Design, pub readonly bus: Bus }
 
 pub type ModelError = cannot_start(Fault) | hung_at_start
 
-pub fn Model.load(source: [u8], requesters: Requesters) -> Model {
-  claim if succeeds { result.requesters == requesters }
+pub fn Model.load(source: [u8], bus: Bus) -> Model {
+  claim if succeeds { result.bus == bus }
 
   match Design.compile(source) {
-    :ok(design) => Model { design, requesters }
+    :ok(design) => Model { design, bus }
     :failed(fault) => fail ModelError.cannot_start(fault)
     :timed_out => fail ModelError.hung_at_start
     :canceled | :malformed => panic("the call to Python broke")
@@ -40,10 +41,10 @@ pub fn Model.load(source: [u8], requesters: Requesters) -> Model {
 
 // Returns a fresh arbiter, which has seen no requests.
 pub fn Model.reset(self) -> Arbiter {
-  claim before Design.reset(_, requesters) { requesters == @requesters }
+  claim before Design.reset(_, requesters) { requesters == @bus.requesters }
   claim if succeeds { Design.reset.calls.size == 1 }
 
-  match @design.reset(@requesters) {
+  match @design.reset(@bus.requesters) {
     :ok(arbiter) => arbiter
     :failed(fault) => fail ModelError.cannot_start(fault)
     :timed_out => fail ModelError.hung_at_start

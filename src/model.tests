@@ -9,7 +9,7 @@ fn first_answer(flaw: Str) -> Simulator.step {
 }
 
 test "each arbiter keeps its own pointer from cycle to cycle" {
-  model = Model.load(round_robin, 3)
+  model = Model.load(round_robin, Bus(3))
   var first = model.reset(), second = model.reset()
   expect first.step([true, true, true]) == :ok(0)
   expect first.step([false, false, false]) == :ok(none)
@@ -40,14 +40,14 @@ test "each cycle is answered by the state that the model is in by then" (grants:
         step = state({grants.map(grant => Int(grant))})
     """
 
-  var arbiter = Model.load(source, 256).reset()
+  var arbiter = Model.load(source, Bus(256)).reset()
   for grant in grants {
     expect arbiter.step(List.filled(256, true)) == :ok(Int(grant))
   }
 }
 
 test "a fresh arbiter doesn't see an earlier one's globals" {
-  model = Model.load("seen = []\n" + source_with("grant = len(seen); seen.append(0)"), 2)
+  model = Model.load("seen = []\n" + source_with("grant = len(seen); seen.append(0)"), Bus(2))
   for _ in 0..2 {
     var arbiter = model.reset()
     expect arbiter.step([true, true]) == :ok(0)
@@ -72,7 +72,7 @@ fn counts_its_tables(test_name: Str) -> Text {
 }
 
 fn start_many_times(source: Str, starts: Size) {
-  model = Model.load(source, 2)
+  model = Model.load(source, Bus(2))
   for _ in 0..starts {
     var arbiter = model.reset()
     expect arbiter.step([true, true]) == :ok(0)
@@ -95,7 +95,7 @@ test "a model that fakes the clock can still be started again" {
             return 0
     """
 
-  model = Model.load(source, 2)
+  model = Model.load(source, Bus(2))
   var first = model.reset(), second = model.reset()
   expect second.step([true, true]) == :ok(0) and first.step([true, true]) == :ok(0)
 }
@@ -148,7 +148,7 @@ test "a fresh arbiter finds logging as a new Python would" (setups: List<LogSetu
 
     """
 
-  model = Model.load(top + source_with("pass"), 2)
+  model = Model.load(top + source_with("pass"), Bus(2))
   for _ in 0..2 {
     var arbiter = model.reset()
     expect arbiter.step([true, true]) == :ok(0)
@@ -165,7 +165,7 @@ test "a model can be a dataclass" {
         def step(self, requests): return self.requesters - 1
     """
 
-  var arbiter = Model.load(source, 2).reset()
+  var arbiter = Model.load(source, Bus(2)).reset()
   expect arbiter.step([true, true]) == :ok(1)
 }
 
@@ -210,20 +210,22 @@ test "a grant is judged by its value, whatever its class overrides" {
 }
 
 test "a model that can't start says why" {
-  expect Model.load("\nclass", 2) fails :cannot_start(
+  expect Model.load("\nclass", Bus(2)) fails :cannot_start(
     :raised("SyntaxError at line 2", "invalid syntax")
   )
 
-  expect Model.load("", 2).reset() fails :cannot_start(:raised("AttributeError", _))
-  expect Model.load("Arbiter = int", 2).reset() fails :cannot_start(:raised("AttributeError", _))
-  expect Model.load("import no_such_module", 2).reset() fails :cannot_start(
+  expect Model.load("", Bus(2)).reset() fails :cannot_start(:raised("AttributeError", _))
+  expect Model.load("Arbiter = int", Bus(2)).reset() fails :cannot_start(
+    :raised("AttributeError", _)
+  )
+  expect Model.load("import no_such_module", Bus(2)).reset() fails :cannot_start(
     :raised("ModuleNotFoundError at line 1", _)
   )
 }
 
 test "a model that hangs as it starts is given up on" {
   Simulator.reset.answer_next(:timed_out)
-  expect Model.load(round_robin, 2).reset() fails :hung_at_start
+  expect Model.load(round_robin, Bus(2)).reset() fails :hung_at_start
 }
 
 test "a grant that's out of range can't get in, even if the glue lets it by" {

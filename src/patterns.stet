@@ -1,5 +1,5 @@
 // The request patterns that an audit tries. Each is run from reset.
-import ./reference { Requesters }
+import ./bus { Bus, Requesters }
 import ./replay { History }
 import ./traffic
 
@@ -43,11 +43,11 @@ pub fn Pattern.title(self) -> Text {
   }
 }
 
-pub fn Pattern.history(self, requesters: Requesters) -> History {
+pub fn Pattern.history(self, bus: Bus) -> History {
   match self {
     :script(_, history) => history
-    :built_in(kind) => kind.history(requesters)
-    :random(run, seed, cycles) => traffic.generate(requesters, cycles, seed, run)
+    :built_in(kind) => kind.history(bus.requesters)
+    :random(run, seed, cycles) => traffic.generate(bus, cycles, seed, run)
   }
 }
 

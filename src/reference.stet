@@ -1,7 +1,6 @@
 // Follows the rule from cycle to cycle, and records how long each requester has been waiting.
-import ./rule { between, next_grant }
-
-pub type Requesters = Int where 1 <= it <= 1 << 56  // That is any Size but 0.
+import ./bus { Bus }
+import ./rule { between, next_grant, previous_at_reset }
 
 // A wait is the number of grants that go to others while a requester holds its request. It ends
 // when the requester is granted or withdraws.
@@ -18,12 +17,12 @@ pub type Reference { pub readonly previous: Size, pub readonly records: List<Rec
     record.wait + between(@previous, requester, @records.size) <= @records.size - 1
   }
 
-// The state after reset, where requester 0 is first in line.
-pub fn Reference.new(requesters: Requesters) -> Reference {
-  claim result.previous == requesters - 1 and result.records.size == requesters
+// The state after reset.
+pub fn Reference.new(bus: Bus) -> Reference {
+  claim result.previous == previous_at_reset(bus) and result.records.size == bus.requesters
   claim every record in result.records { record == Record {} }
 
-  Reference { previous: requesters - 1, records: List.filled(requesters, Record {}) }
+  Reference { previous: previous_at_reset(bus), records: List.filled(bus.requesters, Record {}) }
 }
 
 // Runs one cycle, and returns the rule's grant.

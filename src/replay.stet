@@ -1,4 +1,5 @@
 // Steps a fresh model through a request history, and compares each answer with the rule's grant.
+import ./bus { Bus }
 import ./model { Arbiter, Design, Fault, Model, Simulator }
 import ./reference { Reference }
 import ./rule {
@@ -72,13 +73,14 @@ pub proof fn what_counts_as_the_same(a: Trial, b: Trial) {
 // A history on which a fresh model agreed with the rule until the last cycle, where it gave
 // `answer`. Only `run` makes one.
 pub type Finding {
+  pub readonly bus: Bus,
   pub readonly history: History,
   pub readonly answer: Answer,
   pub readonly disagreement: Disagreement,
 }
   claim @history.size >= 1
-  claim every requests in @history { requests.size == @history[0].size >= 1 }
-  claim @disagreement.expected == grant_in(@history.size - 1, @history, @history[0].size)
+  claim every requests in @history { requests.size == @bus.requesters }
+  claim @disagreement.expected == grant_in(@history.size - 1, @history, @bus)
 
 pub type Outcome = agreed(Reference) | disagreed(Finding)
 
@@ -102,7 +104,7 @@ pub spec fn was_passed(history: [List<Bool>]) -> Bool {
 // on.
 pub fn run(model: Model, history: [List<Bool>]) -> Outcome {
   // It starts one fresh model, and gives it the history's cycles in order.
-  claim before Design.reset(_, requesters) { requesters == model.requesters }
+  claim before Design.reset(_, requesters) { requesters == model.bus.requesters }
   claim if succeeds {
     Model.reset.calls.size == 1
       and Arbiter.step.calls.size <= history.size
@@ -112,24 +114,25 @@ pub fn run(model: Model, history: [List<Bool>]) -> Outcome {
   // A model only passes if it gave the rule's grant in every cycle.
   claim if succeeds and result is :agreed(_) {
     Arbiter.step.calls.size == history.size and every cycle, call in Arbiter.step.calls {
-      expected = grant_in(cycle, history, model.requesters)
+      expected = grant_in(cycle, history, model.bus)
       call.result is :ok(grant) and grant == expected
     }
   }
 
   // The records that it then returns are those of this history, for each requester.
   claim if succeeds and result is :agreed(reference) {
-    reference.records.size == model.requesters and every requester, record in reference.records {
-      record.grants == grants_to(requester, history.size, history, model.requesters)
-        and record.longest_wait == longest_wait(requester, history.size, history, model.requesters)
-    }
+    reference.records.size == model.bus.requesters
+      and every requester, record in reference.records {
+        record.grants == grants_to(requester, history.size, history, model.bus)
+          and record.longest_wait == longest_wait(requester, history.size, history, model.bus)
+      }
   }
 
   // A finding holds just the cycles that were run, and the first answer that wasn't the rule's.
   claim if succeeds and result is :disagreed(finding) {
     finding.history == history[..Arbiter.step.calls.size]
       and every cycle, call in Arbiter.step.calls {
-        expected = grant_in(cycle, history, model.requesters)
+        expected = grant_in(cycle, history, model.bus)
         if cycle < finding.history.size - 1 {
           call.result is :ok(grant) and grant == expected
         } else {
@@ -139,22 +142,20 @@ pub fn run(model: Model, history: [List<Bool>]) -> Outcome {
       }
   }
 
-  claim if succeeds and result is :disagreed(finding) {
-    finding.history[0].size == model.requesters
-  }
+  claim if succeeds and result is :disagreed(finding) { finding.bus == model.bus }
 
-  var arbiter = model.reset(), reference = Reference.new(model.requesters)
+  var arbiter = model.reset(), reference = Reference.new(model.bus)
   for cycle, requests in history {
-    invariant reference.records.size == model.requesters
-    invariant reference.previous == previous_at(cycle, history, model.requesters)
+    invariant reference.records.size == model.bus.requesters
+    invariant reference.previous == previous_at(cycle, history, model.bus)
     invariant every requester, record in reference.records {
-      record.grants == grants_to(requester, cycle, history, model.requesters)
-        and record.wait == wait_after(requester, cycle, history, model.requesters)
-        and record.longest_wait == longest_wait(requester, cycle, history, model.requesters)
+      record.grants == grants_to(requester, cycle, history, model.bus)
+        and record.wait == wait_after(requester, cycle, history, model.bus)
+        and record.longest_wait == longest_wait(requester, cycle, history, model.bus)
     }
 
     invariant Arbiter.step.calls.size == cycle and every earlier, call in Arbiter.step.calls {
-      due = grant_in(earlier, history, model.requesters)
+      due = grant_in(earlier, history, model.bus)
       call.args.requests == history[earlier] and call.result is :ok(grant) and grant == due
     }
 
@@ -168,8 +169,13 @@ pub fn run(model: Model, history: [List<Bool>]) -> Outcome {
     }
 
     if compare(requests, expected, answer) is some(disagreement) {
-      proof later_cycles_are_ignored(cycle, cycle + 1, history, model.requesters)
-      return :disagreed(Finding { history: history[..cycle + 1], answer, disagreement })
+      proof later_cycles_are_ignored(cycle, cycle + 1, history, model.bus)
+      return :disagreed(Finding {
+        bus: model.bus,
+        history: history[..cycle + 1],
+        answer,
+        disagreement,
+      })
     }
   }
 

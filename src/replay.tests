@@ -7,7 +7,7 @@ fn finding(flaw: Str, cycles: List<List<Int>>) -> Finding {
 
 test "a correct model agrees on any history" (cycles: List<[Bool; 3]>) {
   history = cycles.map(requests => copy requests[..])
-  :agreed(reference) = run(Model.load(round_robin, 3), history) else panic("it disagreed")
+  :agreed(reference) = run(Model.load(round_robin, Bus(3)), history) else panic("it disagreed")
   expect reference.records.sum(record => record.grants)
     == history.count(requests => requests.has(true))
 }
@@ -37,7 +37,7 @@ test "an exception's message isn't part of the disagreement" {
 
 test "a model that hangs doesn't pass" {
   Simulator.step.answer_next(:timed_out)
-  expect run(Model.load(round_robin, 2), history_of(2, [[1]])) fails Hung {
+  expect run(Model.load(round_robin, Bus(2)), history_of(2, [[1]])) fails Hung {
     cycle: 1,
     requests: [false, true],
   }

@@ -75,7 +75,7 @@ pub fn failed(pattern: Str, original: Finding, shrunk: Shrunk?) -> Text {
     + ["Found in cycle {original.history.size.with_commas()} of {pattern}."]
     + shrinking_notes(shrunk)
 
-  script.format(heading, shown.history[0].size, shown.history, remarks(shown))
+  script.format(heading, shown.bus.requesters, shown.history, remarks(shown))
 }
 
 fn shrinking_notes(outcome: Shrunk?) -> List<Text> {
@@ -137,7 +137,7 @@ fn exception_message(finding: Finding) -> List<Text> {
 
 // What happens in each cycle. The model's grant is the rule's in all but the last.
 fn remarks(finding: Finding) -> List<Text> {
-  var reference = Reference.new(finding.history[0].size), texts = List<Text>()
+  var reference = Reference.new(finding.bus), texts = List<Text>()
   for index, requests in finding.history {
     expected = name_of(reference.step(requests))
     outcome = if index < finding.history.size - 1 {

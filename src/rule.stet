@@ -1,5 +1,6 @@
 // The round-robin rule that a model is held to. Requesters are numbered from 0, and one cycle's
 // requests are a flag for each of them.
+import ./bus { Bus }
 
 // How many requesters lie strictly between two, going round a ring of `size`. A requester comes
 // last after itself, with all of the others in between.
@@ -40,10 +41,17 @@ pub fn next_grant(previous: Size, requests: [Bool]) -> Size? {
   none
 }
 
+// The rule starts as if it had just granted the requester before the one that's first in line.
+pub fn previous_at_reset(bus: Bus) -> Size {
+  claim result < bus.requesters and between(result, bus.first, bus.requesters) == 0
+
+  if bus.first == 0 { bus.requesters - 1 } else { bus.first - 1 }
+}
+
 // The rule's previous grantee as a cycle of `history` begins. Cycle 0 is the first after reset.
-pub spec fn previous_at(cycle: Int, history: [List<Bool>], requesters: Int) -> Int {
-  if not 0 < cycle <= history.size { return requesters - 1 }
-  previous = previous_at(cycle - 1, history, requesters)
+pub spec fn previous_at(cycle: Int, history: [List<Bool>], bus: Bus) -> Int {
+  if not 0 < cycle <= history.size { return previous_at_reset(bus) }
+  previous = previous_at(cycle - 1, history, bus)
   rule_grant(previous, history[cycle - 1]) else previous
 }
 
@@ -52,51 +60,39 @@ spec fn rule_grant(previous: Int, requests: List<Bool>) -> Size? {
 }
 
 // The rule's grant in a cycle of `history`.
-pub spec fn grant_in(cycle: Int, history: [List<Bool>], requesters: Int) -> Size? {
+pub spec fn grant_in(cycle: Int, history: [List<Bool>], bus: Bus) -> Size? {
   if not 0 <= cycle < history.size { return none }
-  rule_grant(previous_at(cycle, history, requesters), history[cycle])
+  rule_grant(previous_at(cycle, history, bus), history[cycle])
 }
 
 // So cutting a history short changes none of the grants that are left.
-pub proof fn later_cycles_are_ignored(
-  cycle: Int,
-  kept: Int,
-  history: [List<Bool>],
-  requesters: Int,
-) {
+pub proof fn later_cycles_are_ignored(cycle: Int, kept: Int, history: [List<Bool>], bus: Bus) {
   require 0 <= cycle < kept <= history.size
-  claim previous_at(cycle, history[..kept], requesters) == previous_at(cycle, history, requesters)
-  claim grant_in(cycle, history[..kept], requesters) == grant_in(cycle, history, requesters)
+  claim previous_at(cycle, history[..kept], bus) == previous_at(cycle, history, bus)
+  claim grant_in(cycle, history[..kept], bus) == grant_in(cycle, history, bus)
 
-  if cycle > 0 {
-    later_cycles_are_ignored(cycle - 1, kept, history, requesters)
-  }
+  if cycle > 0 { later_cycles_are_ignored(cycle - 1, kept, history, bus) }
 }
 
 // How many grants a requester gets in the first `cycles` of `history`.
-pub spec fn grants_to(requester: Int, cycles: Int, history: [List<Bool>], requesters: Int) -> Int {
-  range_list(0, cycles).count(cycle => grant_in(cycle, history, requesters) == requester)
+pub spec fn grants_to(requester: Int, cycles: Int, history: [List<Bool>], bus: Bus) -> Int {
+  range_list(0, cycles).count(cycle => grant_in(cycle, history, bus) == requester)
 }
 
 // For how many of those cycles, counting back from the last, it has asked without being granted.
 // Each of them had a grant to another, since the bus is only idle if nobody asks.
-pub spec fn wait_after(requester: Int, cycles: Int, history: [List<Bool>], requesters: Int) -> Int {
+pub spec fn wait_after(requester: Int, cycles: Int, history: [List<Bool>], bus: Bus) -> Int {
   if not 0 < cycles <= history.size { return 0 }
   is_asserted = history[cycles - 1].get(requester) == true
-  if not is_asserted or grant_in(cycles - 1, history, requesters) == requester { return 0 }
-  1 + wait_after(requester, cycles - 1, history, requesters)
+  if not is_asserted or grant_in(cycles - 1, history, bus) == requester { return 0 }
+  1 + wait_after(requester, cycles - 1, history, bus)
 }
 
 // The longest that its wait has been, after any of those cycles.
-pub spec fn longest_wait(
-  requester: Int,
-  cycles: Int,
-  history: [List<Bool>],
-  requesters: Int,
-) -> Int {
+pub spec fn longest_wait(requester: Int, cycles: Int, history: [List<Bool>], bus: Bus) -> Int {
   if cycles <= 0 { return 0 }
-  earlier = longest_wait(requester, cycles - 1, history, requesters)
-  max(earlier, wait_after(requester, cycles, history, requesters))
+  earlier = longest_wait(requester, cycles - 1, history, bus)
+  max(earlier, wait_after(requester, cycles, history, bus))
 }
 
 // How many cycles of `history` go by before the rule first grants `requester`, or all of them if it

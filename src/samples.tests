@@ -1,6 +1,6 @@
 // Models and request histories for the tests.
+import ./bus { Bus, Requesters }
 import ./model { Model }
-import ./reference { Requesters }
 import ./replay { History }
 
 pub const round_robin: [u8] = embed "../models/round_robin.py"
@@ -28,7 +28,7 @@ pub fn source_with(flaw: Str) -> Text {
 }
 
 pub fn model_with(flaw: Str, requesters: Requesters) -> Model {
-  Model.load(source_with(flaw), requesters)
+  Model.load(source_with(flaw), Bus(requesters))
 }
 
 // Builds a history from the requesters that assert in each cycle.

@@ -4,7 +4,7 @@
 part proofs/script
 
 import printf
-import ./reference { Requesters }
+import ./bus { Requesters }
 import ./replay { History }
 
 pub data BadLine { line_number: Int, problem: Problem }

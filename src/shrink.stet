@@ -2,6 +2,7 @@
 // if it shows the same disagreement.
 part proofs/shrink
 
+import ./bus { Bus }
 import ./cuts { Cut }
 import ./model { Design, Model, ModelError }
 import ./reference { Reference }
@@ -41,11 +42,9 @@ pub spec fn was_tried_in_vain(history: [List<Bool>], disagreement: Disagreement)
 
 // Whether that's so of every history, of this many cycles or fewer, on which any model at all could
 // show the disagreement.
-pub spec fn is_ruled_out(cycles: Int, requesters: Int, disagreement: Disagreement) -> Bool {
+pub spec fn is_ruled_out(cycles: Int, bus: Bus, disagreement: Disagreement) -> Bool {
   every other: Finding {
-    if other.disagreement == disagreement
-        and other.history.size <= cycles
-        and other.history[0].size == requesters {
+    if other.disagreement == disagreement and other.history.size <= cycles and other.bus == bus {
       was_tried_in_vain(other.history, disagreement)
     }
   }
@@ -56,13 +55,13 @@ type Shrinker { best: Finding, effort_left: Size, ruled_out: Size = 0 }
     @best.disagreement == old @best.disagreement and @best.history.size <= old @best.history.size
   }
 
-  claim every method { @best.history[0].size == old @best.history[0].size }
+  claim every method { @best.bus == old @best.bus }
   claim every method { @best == old @best or was_found(@best) }
   claim every method { @effort_left <= old @effort_left }
 
 // Returns none if the model doesn't repeat itself, since no history is then sure to show anything.
 pub fn run(model: Model, original: Finding, effort: Size) -> Shrunk? {
-  require original.history[0].size == model.requesters
+  require original.bus == model.bus
 
   // Nothing that the model does here can cost the audit its verdict.
   claim succeeds
@@ -71,7 +70,7 @@ pub fn run(model: Model, original: Finding, effort: Size) -> Shrunk? {
   claim if succeeds and result is some(shrunk) {
     shrunk.finding.disagreement == original.disagreement
       and shrunk.finding.history.size <= original.history.size
-      and shrunk.finding.history[0].size == model.requesters
+      and shrunk.finding.bus == model.bus
   }
 
   // It has just been replayed once more, exactly as it's returned, unless a hang prevented that.
@@ -86,15 +85,15 @@ pub fn run(model: Model, original: Finding, effort: Size) -> Shrunk? {
 
   // No length is ruled out until all of its histories, and all shorter ones, have been tried.
   claim if succeeds and result is some(shrunk) {
-    is_ruled_out(shrunk.ruled_out, model.requesters, original.disagreement)
+    is_ruled_out(shrunk.ruled_out, model.bus, original.disagreement)
   }
 
   claim if succeeds and result is some(shrunk) and shrunk.is_shortest() {
-    is_ruled_out(shrunk.finding.history.size - 1, model.requesters, original.disagreement)
+    is_ruled_out(shrunk.finding.history.size - 1, model.bus, original.disagreement)
   }
 
   // Every candidate is tried on a bus of the model's width.
-  claim before Design.reset(_, requesters) { requesters == model.requesters }
+  claim before Design.reset(_, requesters) { requesters == model.bus.requesters }
 
   var shrinker = Shrinker { best: original, effort_left: effort }, has_hung = false
   {
@@ -139,7 +138,7 @@ fn Shrinker.cut_down(edit self, model: Model) {
     var pieces = 1
     loop {
       // The other cuts were down to single parts in an earlier round.
-      useful = Cut.all.filter(cut => cut.count(@best.history) > pieces / 2)
+      useful = Cut.all.filter(cut => cut.count(model.bus, @best.history) > pieces / 2)
       if useful.is_empty() { break }
       for cut in useful { @remove_pieces(model, cut, pieces) }
       pieces *= 2
@@ -161,11 +160,11 @@ fn Shrinker.keep_shortest_tail(edit self, model: Model, limit: Size) {
 
 // Splits the cut's parts into this many pieces, and tries to remove each in turn.
 fn Shrinker.remove_pieces(edit self, model: Model, cut: Cut, pieces: Int) {
-  var count = cut.count(@best.history), from = 0
+  var count = cut.count(model.bus, @best.history), from = 0
   width = count.ceil_div(pieces)
   while from < count {
-    if @attempt(model, cut.apply(@best.history, from, min(from + width, count))) {
-      count = cut.count(@best.history)
+    if @attempt(model, cut.apply(model.bus, @best.history, from, min(from + width, count))) {
+      count = cut.count(model.bus, @best.history)
     } else {
       from += width
     }
@@ -176,17 +175,18 @@ fn Shrinker.remove_pieces(edit self, model: Model, cut: Cut, pieces: Int) {
 // one, in order of length. Returns whether it found one.
 fn Shrinker.search(edit self, model: Model) -> Bool {
   proved require @ruled_out == 0
-  claim is_ruled_out(@ruled_out, model.requesters, @best.disagreement)
+  claim is_ruled_out(@ruled_out, model.bus, @best.disagreement)
 
-  everyone = List.filled_by(model.requesters, requester => requester)
+  everyone = List.filled_by(model.bus.requesters, requester => requester)
   involved = everyone.filter(requester => @best.history.any(requests => requests[requester]))
   for length in 1..@best.history.size {
-    invariant @ruled_out == length - 1 or effort_for_all(model.requesters, length) > @effort_left
+    invariant @ruled_out == length - 1
+      or effort_for_all(model.bus.requesters, length) > @effort_left
 
-    proof longer_costs_more(model.requesters, length)
+    proof longer_costs_more(model.bus.requesters, length)
     if @affordable_count(everyone.size, length) is some(count) {
       if @try_all(model, everyone, length, count) { return true }
-      proof all_are_numbered(length, model.requesters)
+      proof all_are_numbered(length, model.bus.requesters)
       @ruled_out = length  // The shorter lengths cost less, so they were all tried too.
     } else {
       // This rules nothing out, but it's the likeliest place for a shorter history on a wide bus.
@@ -209,21 +209,22 @@ fn Shrinker.affordable_count(self, requesters: Size, length: Size) -> Int? {
 }
 
 fn Shrinker.try_all(edit self, model: Model, active: [Int], length: Size, count: Int) -> Bool {
-  spec is_everyone = active == range_list(0, model.requesters)
+  spec is_everyone = active == range_list(0, model.bus.requesters)
   claim if succeeds and not result and is_everyone {
-    were_tried_below(count, length, model.requesters, @best.disagreement)
+    were_tried_below(count, length, model.bus, @best.disagreement)
   }
 
   for number in 0..count {
     // A dismissed history can't be a Finding's with this disagreement, so it needn't be replayed.
     invariant if is_everyone {
-      were_tried_below(number, length, model.requesters, @best.disagreement)
+      were_tried_below(number, length, model.bus, @best.disagreement)
     }
 
-    candidate = numbered_history(number, active, length, model.requesters)
+    candidate = numbered_history(number, active, length, model.bus.requesters)
 
     // Most candidates can be dismissed without the model.
-    if last_grant(candidate) == @best.disagreement.expected and @attempt(model, candidate) {
+    if last_grant(model.bus, candidate) == @best.disagreement.expected
+        and @attempt(model, candidate) {
       return true
     }
   }
@@ -262,13 +263,13 @@ fn numbered_history(number: Int, active: [Int], length: Size, requesters: Size) 
   history
 }
 
-fn last_grant(history: History) -> Size? {
-  claim history.size > 0 and result == grant_in(history.size - 1, history, history[0].size)
+fn last_grant(bus: Bus, history: History) -> Size? {
+  claim history.size > 0 and result == grant_in(history.size - 1, history, bus)
 
-  var reference = Reference.new(history[0].size), grant: Size? = none
+  var reference = Reference.new(bus), grant: Size? = none
   for cycle, requests in history {
-    invariant reference.previous == previous_at(cycle, history, history[0].size)
-    invariant grant == grant_in(cycle - 1, history, history[0].size)
+    invariant reference.previous == previous_at(cycle, history, bus)
+    invariant grant == grant_in(cycle - 1, history, bus)
 
     grant = reference.step(requests)
   }
@@ -278,7 +279,7 @@ fn last_grant(history: History) -> Size? {
 
 // Returns whether the candidate shows the disagreement, in which case it's the new best.
 fn Shrinker.attempt(edit self, model: Model, candidate: History) -> Bool {
-  require candidate.size <= @best.history.size, @best.history[0].size == model.requesters
+  require candidate.size <= @best.history.size, @best.bus == model.bus
   claim if succeeds and not result { was_tried_in_vain(candidate, @best.disagreement) }
 
   @effort_left =

@@ -15,20 +15,20 @@ fn shrink(model: Model, history: History, effort: Size = plenty) -> Shrunk {
 
 test "cycles and requests that don't matter are removed" {
   history = history_of(4, [[], [3], [2], [], [0, 1, 3], [0, 2]])
-  expect shrink(Model.load(fixed_priority, 4), history).finding.history
+  expect shrink(Model.load(fixed_priority, Bus(4)), history).finding.history
     == history_of(4, [[2], [0, 3]])
 }
 
 test "an idle cycle that matters is kept" {
   history = history_of(4, [[0, 1, 2], [1, 2], [], [], [0, 1, 2, 3]])
-  expect shrink(Model.load(parks_when_idle, 4), history).finding.history
+  expect shrink(Model.load(parks_when_idle, Bus(4)), history).finding.history
     == history_of(4, [[1], [], [0, 2]])
 }
 
 test "a fault that takes 32 grants to one line shrinks to those and one more cycle" {
   set_time_limit(120s)
-  model = Model.load(counter_overflow, 4)
-  history = traffic.generate(4, 200, 1, each(1..6)) + List.filled(200, List.filled(4, true))
+  model = Model.load(counter_overflow, Bus(4))
+  history = traffic.generate(Bus(4), 200, 1, each(1..6)) + List.filled(200, List.filled(4, true))
   expect shrink(model, history).finding.history.size == 33
 }
 
@@ -102,7 +102,7 @@ fn Checksum.fewest_cycles(self, victim: Int) -> Int {
 
 test "the result is as short as any history can be" (checksum: Checksum, seed: u8) {
   model = checksum.model()
-  :disagreed(original) = replay.run(model, traffic.generate(2, 60, seed, 1)) else return
+  :disagreed(original) = replay.run(model, traffic.generate(Bus(2), 60, seed, 1)) else return
   shrunk = run(model, original, plenty) else panic("the model didn't repeat itself")
   victim = original.disagreement.expected else panic("it dropped no grant")
   expect shrunk.is_shortest() and shrunk.finding.history.size == checksum.fewest_cycles(victim)
@@ -124,26 +124,26 @@ test "on a narrow bus, a short counterexample is found however far apart its cyc
 
 test "on a wide bus, whatever came before a fault is dropped" (padding: Padding, seed: u8) {
   model = model_with("grant = None if grant == 15 else grant", 16)
-  others = traffic.generate(15, padding, seed, 1).map(requests => requests + [false])
+  others = traffic.generate(Bus(15), padding, seed, 1).map(requests => requests + [false])
   last = history_of(16, [[15]])
   expect shrink(model, others + last, effort: little).finding.history == last
 }
 
 test "when its effort runs out, it keeps what it has" {
   history = history_of(2, [[], [0], [0, 1]])
-  shrunk = shrink(Model.load(fixed_priority, 2), history, effort: 0)
+  shrunk = shrink(Model.load(fixed_priority, Bus(2)), history, effort: 0)
   expect shrunk.finding.history == history and not shrunk.is_shortest() and not shrunk.has_hung
 }
 
 test "when the model hangs on a candidate, it keeps what it has" {
-  model = Model.load(fixed_priority, 2)
+  model = Model.load(fixed_priority, Bus(2))
   original = finding_in(model, history_of(2, [[], [0], [0, 1]]))
   Simulator.step.answer_next(:timed_out)
   expect run(model, original, plenty) == Shrunk { finding: original, ruled_out: 0, has_hung: true }
 }
 
 test "when a hang also keeps the last replay from ending, it keeps what it has, unconfirmed" {
-  model = Model.load(fixed_priority, 2)
+  model = Model.load(fixed_priority, Bus(2))
   original = finding_in(model, history_of(2, [[], [0], [0, 1]]))
   for _ in 0..2 {
     if each(true, false) {
@@ -158,7 +158,7 @@ test "when a hang also keeps the last replay from ending, it keeps what it has, 
 }
 
 test "a model that can't start again hasn't repeated itself" {
-  model = Model.load(fixed_priority, 2)
+  model = Model.load(fixed_priority, Bus(2))
   original = finding_in(model, history_of(2, [[0], [0, 1]]))
   Simulator.reset.answer_next(:failed(:raised("RuntimeError at line 1", "already set up")))
   expect run(model, original, each(0, plenty)) is none

@@ -1,6 +1,6 @@
 // Makes up random request histories.
 import random
-import ./reference { Requesters }
+import ./bus { Bus, Requesters }
 import ./replay { History }
 import ./rule
 
@@ -23,13 +23,13 @@ fn Habits.draw(edit rng: random.Rng, requesters: Requesters) -> Habits {
 
 // The same seed and run always give the same history. Requesters react to the rule's grants, which
 // are also the model's for as long as a replay goes on.
-pub fn generate(requesters: Requesters, cycles: Size, seed: Int, run: Int) -> History {
-  claim result.size == cycles and every requests in result { requests.size == requesters }
+pub fn generate(bus: Bus, cycles: Size, seed: Int, run: Int) -> History {
+  claim result.size == cycles and every requests in result { requests.size == bus.requesters }
 
   var rng = random.stream(seed, run), history: History = []
-  habits = Habits.draw(edit rng, requesters)
+  habits = Habits.draw(edit rng, bus.requesters)
 
-  var requests = List.filled(requesters, false), previous = requesters - 1
+  var requests = List.filled(bus.requesters, false), previous = rule.previous_at_reset(bus)
   for _ in 0..cycles {
     grant = rule.next_grant(previous, requests)
     previous = grant else previous

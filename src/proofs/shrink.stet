@@ -20,15 +20,11 @@ spec fn has_number(history: [List<Bool>], number: Int, length: Int, requesters: 
 }
 
 // Like `is_ruled_out`, but for the histories of one length whose numbers are below `count`.
-spec fn were_tried_below(
-  count: Int,
-  length: Int,
-  requesters: Int,
-  disagreement: Disagreement,
-) -> Bool {
+spec fn were_tried_below(count: Int, length: Int, bus: Bus, disagreement: Disagreement) -> Bool {
   every other: Finding {
     if other.disagreement == disagreement
-        and has_shape(other.history, length, requesters)
+        and other.bus == bus
+        and other.history.size == length
         and number_of(other.history, 0, 0) < count {
       was_tried_in_vain(other.history, disagreement)
     }
