@@ -2,8 +2,23 @@
 
 pub type Requesters = Int where 1 <= it <= 1 << 56  // That is any Size but 0.
 
+pub const max_burst = 256
+pub type BurstCycles = Int where 1 <= it <= max_burst
+
+// For how long a grantee may keep the bus.
+pub type Burst = at_most(BurstCycles) | unlimited
+
+// Patterns need a length to aim for, so they count an unlimited burst as the longest limited one.
+pub fn Burst.nominal_cycles(self) -> BurstCycles {
+  match self {
+    :at_most(cycles) => cycles
+    :unlimited => max_burst
+  }
+}
+
 pub data Bus {
   requesters: Requesters,
+  burst: Burst = :at_most(1),
   first: Size = 0,  // This requester is first in line after reset.
 } where first < requesters
 

@@ -176,7 +176,7 @@ fn run(options: Options) -> Bool {
     any Model.load(_, bus) returned _ {
       requesters = bus.requesters
       is_asked_for(requesters, options) and every kind: BuiltIn {
-        if kind != :every_case or requesters <= 10 { was_passed(kind.history(requesters)) }
+        if kind != :every_case or requesters <= 10 { was_passed(kind.history(bus)) }
       }
     }
   }

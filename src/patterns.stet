@@ -46,14 +46,16 @@ pub fn Pattern.title(self) -> Text {
 pub fn Pattern.history(self, bus: Bus) -> History {
   match self {
     :script(_, history) => history
-    :built_in(kind) => kind.history(bus.requesters)
+    :built_in(kind) => kind.history(bus)
     :random(run, seed, cycles) => traffic.generate(bus, cycles, seed, run)
   }
 }
 
-pub fn BuiltIn.history(self, requesters: Requesters) -> History {
-  claim result.size >= 2 * requesters and every requests in result { requests.size == requesters }
+pub fn BuiltIn.history(self, bus: Bus) -> History {
+  claim result.size >= 2 * bus.requesters
+    and every requests in result { requests.size == bus.requesters }
 
+  requesters = bus.requesters
   nobody = List.filled(requesters, false)
   everybody = List.filled(requesters, true)
 
@@ -63,7 +65,7 @@ pub fn BuiltIn.history(self, requesters: Requesters) -> History {
     alone = List.filled_by(requesters, other => other == requester)
     match self {
       // Two laps of the ring, in which everybody has the longest wait that's allowed.
-      :all_hold => history.append([everybody, everybody])
+      :all_hold => history.grow_by(2 * bus.burst.nominal_cycles(), everybody)
       :each_alone => history.append([alone, alone])
       :idle_gaps => history.append([alone, nobody, everybody])
 

@@ -3,7 +3,7 @@ import ./bus { Bus }
 import ./model { Arbiter, Design, Fault, Model, Simulator }
 import ./reference { Reference }
 import ./rule {
-  grant_in, later_cycles_are_ignored, grants_to, longest_wait, previous_at, wait_after,
+  grant_in, later_cycles_are_ignored, grants_to, longest_wait, turn_after, wait_after,
 }
 
 // Each cycle's requests, starting from reset.
@@ -147,7 +147,7 @@ pub fn run(model: Model, history: [List<Bool>]) -> Outcome {
   var arbiter = model.reset(), reference = Reference.new(model.bus)
   for cycle, requests in history {
     invariant reference.records.size == model.bus.requesters
-    invariant reference.previous == previous_at(cycle, history, model.bus)
+    invariant reference.bus == model.bus and reference.turn == turn_after(cycle, history, model.bus)
     invariant every requester, record in reference.records {
       record.grants == grants_to(requester, cycle, history, model.bus)
         and record.wait == wait_after(requester, cycle, history, model.bus)
@@ -169,7 +169,7 @@ pub fn run(model: Model, history: [List<Bool>]) -> Outcome {
     }
 
     if compare(requests, expected, answer) is some(disagreement) {
-      proof later_cycles_are_ignored(cycle, cycle + 1, history, model.bus)
+      proof later_cycles_are_ignored(cycle + 1, cycle + 1, history, model.bus)
       return :disagreed(Finding {
         bus: model.bus,
         history: history[..cycle + 1],

@@ -1,6 +1,6 @@
 // The round-robin rule that a model is held to. Requesters are numbered from 0, and one cycle's
 // requests are a flag for each of them.
-import ./bus { Bus }
+import ./bus { Burst, Bus, max_burst }
 
 // How many requesters lie strictly between two, going round a ring of `size`. A requester comes
 // last after itself, with all of the others in between.
@@ -41,51 +41,98 @@ pub fn next_grant(previous: Size, requests: [Bool]) -> Size? {
   none
 }
 
-// The rule starts as if it had just granted the requester before the one that's first in line.
-pub fn previous_at_reset(bus: Bus) -> Size {
-  claim result < bus.requesters and between(result, bus.first, bus.requesters) == 0
+// The rule's state between two cycles: the latest grantee, and for how many cycles in a row that
+// grant has lasted. That's 0 if the bus has gone idle since.
+pub data Turn { previous: Size, beats: Beats }
 
-  if bus.first == 0 { bus.requesters - 1 } else { bus.first - 1 }
+// An unlimited burst is only counted this far, since nothing depends on the rest.
+type Beats = Int where 0 <= it <= max_burst
+
+// The rule starts as if it had once granted the requester before the one that's first in line.
+pub fn Turn.at_reset(bus: Bus) -> Turn {
+  claim result.previous < bus.requesters and result.beats == 0
+  claim between(result.previous, bus.first, bus.requesters) == 0
+
+  Turn { previous: if bus.first == 0 { bus.requesters - 1 } else { bus.first - 1 }, beats: 0 }
 }
 
-// The rule's previous grantee as a cycle of `history` begins. Cycle 0 is the first after reset.
-pub spec fn previous_at(cycle: Int, history: [List<Bool>], bus: Bus) -> Int {
-  if not 0 < cycle <= history.size { return previous_at_reset(bus) }
-  previous = previous_at(cycle - 1, history, bus)
-  rule_grant(previous, history[cycle - 1]) else previous
+// Who had the bus in the cycle that led to this state.
+pub fn Turn.grantee(self) -> Size? {
+  if @beats > 0 { @previous } else { none }
 }
 
-spec fn rule_grant(previous: Int, requests: List<Bool>) -> Size? {
-  if 0 <= previous < requests.size { next_grant(previous, requests) } else { none }
+// Whether that cycle began a grant.
+pub fn Turn.is_new_grant(self) -> Bool { @beats == 1 }
+
+// Decides one cycle.
+pub fn Turn.next(self, burst: Burst, requests: [Bool]) -> Turn {
+  require @previous < requests.size
+
+  // A grantee keeps the bus while it asserts, until it has had its burst. Any other cycle goes to
+  // the next in the ring, as a new grant.
+  claim {
+    has_had_burst = burst is :at_most(cycles) and @beats >= cycles
+    if @grantee() is some(grantee) and requests[grantee] and not has_had_burst {
+      result.grantee() == grantee and not result.is_new_grant()
+    } else {
+      result.grantee() == next_grant(@previous, requests)
+        and result.is_new_grant() == (result.grantee() is not none)
+    }
+  }
+
+  // Nobody has the bus without asking, and no cycle is left idle while somebody asks.
+  claim if result.grantee() is some(grantee) { grantee < requests.size and requests[grantee] }
+  claim if result.grantee() is none { result.previous == @previous and not requests.has(true) }
+
+  claim never panics
+  claim terminates
+
+  has_cycles_left = burst is :unlimited or @beats < burst.nominal_cycles()
+  if @beats > 0 and requests[@previous] and has_cycles_left {
+    return Turn { previous: @previous, beats: min(@beats + 1, max_burst) }
+  }
+
+  grantee = next_grant(@previous, requests) else return Turn { previous: @previous, beats: 0 }
+  Turn { previous: grantee, beats: 1 }
 }
 
-// The rule's grant in a cycle of `history`.
+// The rule's state after the first `cycles` of `history`.
+pub spec fn turn_after(cycles: Int, history: [List<Bool>], bus: Bus) -> Turn {
+  if not 0 < cycles <= history.size { return Turn.at_reset(bus) }
+  turn = turn_after(cycles - 1, history, bus)
+  requests = history[cycles - 1]
+  if turn.previous < requests.size { turn.next(bus.burst, requests) } else { turn }
+}
+
+// The rule's grant in a cycle of `history`. Cycle 0 is the first after reset.
 pub spec fn grant_in(cycle: Int, history: [List<Bool>], bus: Bus) -> Size? {
-  if not 0 <= cycle < history.size { return none }
-  rule_grant(previous_at(cycle, history, bus), history[cycle])
+  turn_after(cycle + 1, history, bus).grantee()
 }
 
 // So cutting a history short changes none of the grants that are left.
-pub proof fn later_cycles_are_ignored(cycle: Int, kept: Int, history: [List<Bool>], bus: Bus) {
-  require 0 <= cycle < kept <= history.size
-  claim previous_at(cycle, history[..kept], bus) == previous_at(cycle, history, bus)
-  claim grant_in(cycle, history[..kept], bus) == grant_in(cycle, history, bus)
+pub proof fn later_cycles_are_ignored(cycles: Int, kept: Int, history: [List<Bool>], bus: Bus) {
+  require cycles <= kept, 0 <= kept <= history.size
+  claim turn_after(cycles, history[..kept], bus) == turn_after(cycles, history, bus)
 
-  if cycle > 0 { later_cycles_are_ignored(cycle - 1, kept, history, bus) }
+  if cycles > 0 { later_cycles_are_ignored(cycles - 1, kept, history, bus) }
 }
 
-// How many grants a requester gets in the first `cycles` of `history`.
+// How many grants a requester gets in the first `cycles` of `history`. A burst is one grant.
 pub spec fn grants_to(requester: Int, cycles: Int, history: [List<Bool>], bus: Bus) -> Int {
-  range_list(0, cycles).count(cycle => grant_in(cycle, history, bus) == requester)
+  range_list(0, cycles).count(cycle => {
+    turn = turn_after(cycle + 1, history, bus)
+    turn.is_new_grant() and turn.grantee() == requester
+  })
 }
 
-// For how many of those cycles, counting back from the last, it has asked without being granted.
-// Each of them had a grant to another, since the bus is only idle if nobody asks.
+// How many grants to others it has sat through, since it began to ask without being granted. The
+// first cycle of a wait has one, whether that's new or under way, since somebody is asking.
 pub spec fn wait_after(requester: Int, cycles: Int, history: [List<Bool>], bus: Bus) -> Int {
   if not 0 < cycles <= history.size { return 0 }
-  is_asserted = history[cycles - 1].get(requester) == true
-  if not is_asserted or grant_in(cycles - 1, history, bus) == requester { return 0 }
-  1 + wait_after(requester, cycles - 1, history, bus)
+  turn = turn_after(cycles, history, bus)
+  if history[cycles - 1].get(requester) != true or turn.grantee() == requester { return 0 }
+  earlier = wait_after(requester, cycles - 1, history, bus)
+  if earlier == 0 or turn.is_new_grant() { earlier + 1 } else { earlier }
 }
 
 // The longest that its wait has been, after any of those cycles.
@@ -95,25 +142,27 @@ pub spec fn longest_wait(requester: Int, cycles: Int, history: [List<Bool>], bus
   max(earlier, wait_after(requester, cycles, history, bus))
 }
 
-// How many cycles of `history` go by before the rule first grants `requester`, or all of them if it
-// never does.
-pub spec fn cycles_until_granted(requester: Size, previous: Size, history: [List<Bool>]) -> Int {
-  if history.size == 0 or previous >= history[0].size { return history.size }
-  grant = next_grant(previous, history[0])
-  if grant == requester { return 0 }
-  1 + cycles_until_granted(requester, grant else previous, history[1..])
+// The most cycles that can still go to others, if bursts have a limit: the rest of the one that's
+// under way, and a whole one for each requester that's ahead.
+spec fn cycles_ahead(requester: Int, turn: Turn, bus: Bus) -> Int {
+  limit = bus.burst.nominal_cycles()
+  is_others = turn.beats > 0 and turn.previous != requester
+  rest = if is_others { max(limit - turn.beats, 0) } else { 0 }
+  rest + between(turn.previous, requester, bus.requesters) * limit
 }
 
-// Whoever was granted last, and whatever the others do, a requester that holds its request sees at
-// most N-1 cycles go by without its grant. A cycle has at most one grant.
-pub proof fn nobody_starves(requester: Size, previous: Size, size: Size, history: [List<Bool>]) {
-  require requester < size, previous < size
-  require every requests in history { requests.size == size and requests[requester] }
-
-  claim cycles_until_granted(requester, previous, history) <= between(previous, requester, size)
-  claim cycles_until_granted(requester, previous, history) <= size - 1
-
-  if history.size > 0 and next_grant(previous, history[0]) is some(grantee) {
-    nobody_starves(requester, grantee, size, history[1..])
+// Whatever came before, and whatever the others do, a requester that holds its request sees at most
+// N-1 whole bursts go by without its grant.
+pub proof fn nobody_starves(requester: Size, from: Int, to: Int, history: [List<Bool>], bus: Bus) {
+  require bus.burst is :at_most(_), requester < bus.requesters, 0 <= from <= to <= history.size
+  require every requests in history { requests.size == bus.requesters }
+  require every cycle in from..to {
+    history[cycle][requester] and grant_in(cycle, history, bus) != requester
   }
+
+  decreases to - from
+  claim to - from <= cycles_ahead(requester, turn_after(from, history, bus), bus)
+  claim to - from <= (bus.requesters - 1) * bus.burst.nominal_cycles()
+
+  if from < to { nobody_starves(requester, from + 1, to, history, bus) }
 }

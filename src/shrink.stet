@@ -7,7 +7,7 @@ import ./cuts { Cut }
 import ./model { Design, Model, ModelError }
 import ./reference { Reference }
 import ./replay { Disagreement, Finding, History, Hung }
-import ./rule { grant_in, previous_at }
+import ./rule { grant_in, turn_after }
 
 // Effort is counted in cycles and not in seconds, so that a report is the same on any machine.
 // Starting a fresh model takes about as long as this many.
@@ -268,7 +268,7 @@ fn last_grant(bus: Bus, history: History) -> Size? {
 
   var reference = Reference.new(bus), grant: Size? = none
   for cycle, requests in history {
-    invariant reference.previous == previous_at(cycle, history, bus)
+    invariant reference.bus == bus and reference.turn == turn_after(cycle, history, bus)
     invariant grant == grant_in(cycle - 1, history, bus)
 
     grant = reference.step(requests)

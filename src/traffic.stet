@@ -2,7 +2,7 @@
 import random
 import ./bus { Bus, Requesters }
 import ./replay { History }
-import ./rule
+import ./rule { Turn }
 
 // Each run has a character of its own, since some faults need a busy bus and others a quiet one.
 // The fields are a requester's chances in each cycle.
@@ -29,10 +29,10 @@ pub fn generate(bus: Bus, cycles: Size, seed: Int, run: Int) -> History {
   var rng = random.stream(seed, run), history: History = []
   habits = Habits.draw(edit rng, bus.requesters)
 
-  var requests = List.filled(bus.requesters, false), previous = rule.previous_at_reset(bus)
+  var requests = List.filled(bus.requesters, false), turn = Turn.at_reset(bus)
   for _ in 0..cycles {
-    grant = rule.next_grant(previous, requests)
-    previous = grant else previous
+    turn = turn.next(bus.burst, requests)
+    grant = turn.grantee()
     for requester, edit is_asserted in requests {
       chance = if grant == requester {
         habits.reassert
