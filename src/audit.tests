@@ -1,6 +1,6 @@
-import ./bus { Bus }
+import ./bus { Burst, Bus, Latency }
 import ./model { Simulator }
-import ./samples { history_of, round_robin }
+import ./samples { history_of, round_robin, timed_model, timed_source }
 
 test "grants add up over the patterns, and the longest wait in any of them is kept" {
   busy = Pattern.script("busy", history_of(3, [[0, 1, 2], [1, 2], [2]]))
@@ -57,5 +57,75 @@ test "a hang names its pattern and cycle" {
   expect run(Model.load(round_robin, Bus(2)), scripts) fails HungIn {
     pattern: "the script b",
     hung: Hung { cycle: 2, requests: [false, true] },
+  }
+}
+
+type Requester = Int where 0 <= it < 3
+type ShortBurst = Int where 1 <= it <= 3
+
+// Lists the grants of a history, each as its requester and the cycles that it lasts for.
+fn plain_grants(history: List<[Bool; 3]>, limit: Int?, first: Int) -> List<(Int, Int, Int)> {
+  var grants = List<(Int, Int, Int)>(), next = first, from = 0
+  while from < history.size {
+    ring = [next, (next + 1) % 3, (next + 2) % 3]
+    var to = from + 1
+    if ring.first_where(requester => history[from][requester]) is some(grantee) {
+      while to < history.size and history[to][grantee] and to - from != limit { to += 1 }
+      grants.push((grantee, from, to))
+      next = (grantee + 1) % 3
+    }
+
+    from = to
+  }
+
+  grants
+}
+
+// A wait is a stretch of cycles of asking in vain, and counts each grant that overlaps it.
+fn plain_service(requester: Int, history: List<[Bool; 3]>, limit: Int?, first: Int) -> Service {
+  grants = plain_grants(history, limit, first)
+  own = grants.filter(((grantee, _, _)) => grantee == requester)
+  var longest_wait = 0, start = 0
+  for cycle, requests in history {
+    if not requests[requester] or own.any(((_, from, to)) => from <= cycle < to) {
+      start = cycle + 1
+    } else {
+      longest_wait =
+        max(longest_wait, grants.count(((_, from, to)) => from <= cycle and start < to))
+    }
+  }
+
+  Service { grants: own.size, longest_wait }
+}
+
+test "under any timing, the summary matches a count of whole bursts that ignores the latency" (
+  history: List<[Bool; 3]>,
+  latency: Latency,
+  limit: ShortBurst?,
+  first: Requester,
+) {
+  burst: Burst = if limit is some(cycles) { :at_most(cycles) } else { :unlimited }
+  script = Pattern.script("s", history.map(requests => copy requests[..]))
+  expect run(timed_model(Bus { requesters: 3, latency, burst, first }), [script])
+    == :passed(Summary {
+      patterns: 1,
+      cycles: history.size + latency,
+      services: List.filled_by(3, requester => plain_service(requester, history, limit, first)),
+    })
+}
+
+test "an arbiter passes the built-in scripts under its own timing, and under no other" {
+  var buses = List<Bus>()
+  for latency in [0, 1, 16] {
+    for burst in [Burst.at_most(1), :at_most(2), :at_most(255), :at_most(256), :unlimited] {
+      for first in 0..2 { buses.push(Bus { requesters: 2, latency, burst, first }) }
+    }
+  }
+
+  for own in buses {
+    for audited in buses {
+      verdict = run(Model.load(timed_source(own), audited), patterns.built_ins(2))
+      expect (verdict is :passed(_)) == (own == audited)
+    }
   }
 }

@@ -2,6 +2,9 @@
 
 pub type Requesters = Int where 1 <= it <= 1 << 56  // That is any Size but 0.
 
+// How many cycles after the rule's decision it's due from the model.
+pub type Latency = Int where 0 <= it <= 16
+
 pub const max_burst = 256
 pub type BurstCycles = Int where 1 <= it <= max_burst
 
@@ -18,6 +21,7 @@ pub fn Burst.nominal_cycles(self) -> BurstCycles {
 
 pub data Bus {
   requesters: Requesters,
+  latency: Latency = 0,
   burst: Burst = :at_most(1),
   first: Size = 0,  // This requester is first in line after reset.
 } where first < requesters

@@ -43,12 +43,16 @@ pub fn Pattern.title(self) -> Text {
   }
 }
 
+// The pattern's own cycles are followed by idle ones, until its last decision has fallen due.
 pub fn Pattern.history(self, bus: Bus) -> History {
-  match self {
-    :script(_, history) => history
+  var history = match self {
+    :script(_, cycles) => copy cycles
     :built_in(kind) => kind.history(bus)
     :random(run, seed, cycles) => traffic.generate(bus, cycles, seed, run)
   }
+
+  history.grow_by(bus.latency, List.filled(bus.requesters, false))
+  history
 }
 
 pub fn BuiltIn.history(self, bus: Bus) -> History {

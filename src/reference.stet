@@ -30,7 +30,7 @@ pub fn Reference.new(bus: Bus) -> Reference {
   Reference { bus, turn: Turn.at_reset(bus), records: List.filled(bus.requesters, Record {}) }
 }
 
-// Runs one cycle, and returns the rule's grant.
+// Runs one cycle, and returns the rule's decision.
 pub fn Reference.step(edit self, requests: [Bool]) -> Size? {
   require requests.size == @records.size
 
@@ -57,4 +57,10 @@ pub fn Reference.step(edit self, requests: [Bool]) -> Size? {
 
   @turn = turn
   grant
+}
+
+// Returns the grant that's due in a cycle, if it's called for each in turn. The rule is run as many
+// cycles late as the latency, so that no decision has to be stored.
+pub fn Reference.grant_due(edit self, cycle: Size, history: [List<Bool>]) -> Size? {
+  @step(try history.get(cycle - @bus.latency))
 }

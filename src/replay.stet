@@ -22,6 +22,7 @@ pub type Mistake =
 // message, which may quote the cycle or the requests, and so change as the history shrinks.
 pub data Disagreement { expected: Size?, mistake: Mistake }
 
+// `requests` are those of the cycle in which the rule decided on `expected`.
 pub fn compare(requests: [Bool], expected: Size?, answer: Answer) -> Disagreement? {
   claim (result is none) == (answer == :granted(expected))
   claim if result is some(disagreement) { disagreement.expected == expected }
@@ -49,7 +50,7 @@ pub fn compare(requests: [Bool], expected: Size?, answer: Answer) -> Disagreemen
   Disagreement { expected, mistake }
 }
 
-// One cycle in which a model was given `requests`, and the rule's grant was `expected`.
+// One cycle of a model's, in which the rule's answer to `requests` was due, and was `expected`.
 pub data Trial { requests: List<Bool>, expected: Size?, answer: Answer }
   where if answer is :granted(some(grantee)) { grantee < requests.size } else { true }
 
@@ -95,6 +96,11 @@ spec fn is_answer(reply: Simulator.step?, answer: Answer) -> Bool {
   }
 }
 
+// The requests that a cycle's grant answers. Nobody asserts before reset.
+spec fn requests_behind(cycle: Int, history: [List<Bool>], bus: Bus) -> List<Bool> {
+  history.get(cycle - bus.latency) else range_list(0, bus.requesters).map(_ => false)
+}
+
 // Whether a fresh model has been given this whole history, and agreed with the rule throughout.
 pub spec fn was_passed(history: [List<Bool>]) -> Bool {
   any run(_, tried) returned :agreed(_) { tried == history }
@@ -119,12 +125,13 @@ pub fn run(model: Model, history: [List<Bool>]) -> Outcome {
     }
   }
 
-  // The records that it then returns are those of this history, for each requester.
+  // The records that it then returns are those of the decisions that fell due, for each requester.
   claim if succeeds and result is :agreed(reference) {
+    decided = max(history.size - model.bus.latency, 0)
     reference.records.size == model.bus.requesters
       and every requester, record in reference.records {
-        record.grants == grants_to(requester, history.size, history, model.bus)
-          and record.longest_wait == longest_wait(requester, history.size, history, model.bus)
+        record.grants == grants_to(requester, decided, history, model.bus)
+          and record.longest_wait == longest_wait(requester, decided, history, model.bus)
       }
   }
 
@@ -136,22 +143,27 @@ pub fn run(model: Model, history: [List<Bool>]) -> Outcome {
         if cycle < finding.history.size - 1 {
           call.result is :ok(grant) and grant == expected
         } else {
+          asked = requests_behind(cycle, history, model.bus)
           is_answer(call.result, finding.answer)
-            and compare(history[cycle], expected, finding.answer) == finding.disagreement
+            and compare(asked, expected, finding.answer) == finding.disagreement
         }
       }
   }
 
   claim if succeeds and result is :disagreed(finding) { finding.bus == model.bus }
 
+  nobody = List.filled(model.bus.requesters, false)
   var arbiter = model.reset(), reference = Reference.new(model.bus)
   for cycle, requests in history {
+    spec decided = max(cycle - model.bus.latency, 0)
+
     invariant reference.records.size == model.bus.requesters
-    invariant reference.bus == model.bus and reference.turn == turn_after(cycle, history, model.bus)
+    invariant reference.bus == model.bus
+      and reference.turn == turn_after(decided, history, model.bus)
     invariant every requester, record in reference.records {
-      record.grants == grants_to(requester, cycle, history, model.bus)
-        and record.wait == wait_after(requester, cycle, history, model.bus)
-        and record.longest_wait == longest_wait(requester, cycle, history, model.bus)
+      record.grants == grants_to(requester, decided, history, model.bus)
+        and record.wait == wait_after(requester, decided, history, model.bus)
+        and record.longest_wait == longest_wait(requester, decided, history, model.bus)
     }
 
     invariant Arbiter.step.calls.size == cycle and every earlier, call in Arbiter.step.calls {
@@ -159,7 +171,7 @@ pub fn run(model: Model, history: [List<Bool>]) -> Outcome {
       call.args.requests == history[earlier] and call.result is :ok(grant) and grant == due
     }
 
-    expected = reference.step(requests)
+    expected = reference.grant_due(cycle, history)
     answer: Answer = match arbiter.step(requests) {
       :ok(none) => :granted(none)
       :ok(some(grantee)) => :granted(grantee)
@@ -168,8 +180,9 @@ pub fn run(model: Model, history: [List<Bool>]) -> Outcome {
       :canceled | :malformed => panic("the call to Python broke")
     }
 
-    if compare(requests, expected, answer) is some(disagreement) {
-      proof later_cycles_are_ignored(cycle + 1, cycle + 1, history, model.bus)
+    asked = history.get(cycle - model.bus.latency) else nobody
+    if compare(asked, expected, answer) is some(disagreement) {
+      proof later_cycles_are_ignored(cycle + 1 - model.bus.latency, cycle + 1, history, model.bus)
       return :disagreed(Finding {
         bus: model.bus,
         history: history[..cycle + 1],

@@ -1,4 +1,4 @@
-import ./samples { history_of, model_with, round_robin }
+import ./samples { history_of, model_with, round_robin, timed_model }
 
 fn finding(flaw: Str, cycles: List<List<Int>>) -> Finding {
   :disagreed(found) = run(model_with(flaw, 3), history_of(3, cycles)) else panic("it agreed")
@@ -41,4 +41,27 @@ test "a model that hangs doesn't pass" {
     cycle: 1,
     requests: [false, true],
   }
+}
+
+test "a decision is still due after its request is withdrawn" {
+  bus = Bus { requesters: 3, latency: 2 }
+  history = history_of(3, [[1], [], []])
+  expect run(timed_model(bus), history) is :agreed(_)
+
+  gated = timed_model(bus, "grant = grant if any(requests) else None")
+  :disagreed(found) = run(gated, history) else panic("it agreed")
+  expect found.history == history
+  expect found.disagreement == Disagreement { expected: 1, mistake: :no_grant }
+}
+
+test "a wrong grantee is judged by the cycle of the decision, and nobody asserts before reset" {
+  (cycles, mistake): (List<List<Int>>, Mistake) = each(
+    ([[0, 1], [2]], :out_of_turn(1)),
+    ([[0], [1, 2]], :not_requested(1)),
+    ([[1, 2]], :not_requested(1)),
+  )
+
+  model = timed_model(Bus { requesters: 3, latency: 1 }, "grant = 1 if requests[2] else grant")
+  :disagreed(found) = run(model, history_of(3, cycles)) else panic("it agreed")
+  expect found.disagreement.mistake == mistake
 }

@@ -3,7 +3,7 @@ import unicode
 import ./audit { Summary }
 import ./model { Fault }
 import ./reference { Reference }
-import ./replay { Disagreement, Finding }
+import ./replay { Finding }
 import ./script
 import ./shrink { Shrunk }
 
@@ -70,7 +70,7 @@ pub fn failed(pattern: Str, original: Finding, shrunk: Shrunk?) -> Text {
   }
 
   shown = shrunk?.finding else original
-  heading = ["FAIL: {describe(shown.disagreement)}."]
+  heading = ["FAIL: {describe(shown)}."]
     + exception_message(shown)
     + ["Found in cycle {original.history.size.with_commas()} of {pattern}."]
     + shrinking_notes(shrunk)
@@ -115,11 +115,15 @@ pub fn describe_fault(fault: Fault) -> Text {
   }
 }
 
-fn describe(disagreement: Disagreement) -> Text {
+fn describe(finding: Finding) -> Text {
+  disagreement = finding.disagreement
+  latency = finding.bus.latency
   action = match disagreement.mistake {
     :no_grant => "grants no one"
     :out_of_turn(grantee) => "grants {grantee} out of turn"
-    :not_requested(grantee) => "grants {grantee}, whose request isn't asserted"
+    :not_requested(grantee) if latency == 0 => "grants {grantee}, whose request isn't asserted"
+    :not_requested(grantee) =>
+      "grants {grantee}, whose request wasn't asserted {counted(latency, "cycle")} earlier"
     :returned(value) => "returns {value}, which isn't a requester or None"
     :raised(exception) => "raises {exception}"
   }
@@ -138,12 +142,12 @@ fn exception_message(finding: Finding) -> List<Text> {
 // What happens in each cycle. The model's grant is the rule's in all but the last.
 fn remarks(finding: Finding) -> List<Text> {
   var reference = Reference.new(finding.bus), texts = List<Text>()
-  for index, requests in finding.history {
-    expected = name_of(reference.step(requests))
+  for index in 0..finding.history.size {
+    expected = name_of(reference.grant_due(index, finding.history))
     outcome = if index < finding.history.size - 1 {
       "both grant {expected}"
     } else {
-      describe(finding.disagreement)
+      describe(finding)
     }
 
     texts.push("cycle {index + 1}: {outcome}")

@@ -1,5 +1,6 @@
+import ./bus { Bus }
 import ./replay
-import ./samples { history_of, model_with }
+import ./samples { history_of, model_with, timed_model }
 
 // The lines that follow "Shrunk to", in the report of a counterexample that has 4 cycles.
 fn notes_for(ruled_out: Size, has_hung: Bool) -> List<Text> {
@@ -17,4 +18,15 @@ test "the report says how far the shorter histories were ruled out" {
   expect notes_for(1, true) == [hung, "# It would have more than 1 cycle."]
   expect notes_for(2, false) == [costly, "# It would have more than 2 cycles."]
   expect notes_for(3, each(false, true)) == ["# No shorter history shows it."]
+}
+
+test "with latency, each remark gives what was due, and a request is judged that much earlier" {
+  model = timed_model(Bus { requesters: 2, latency: 1 }, "grant = 1 if requests[1] else grant")
+  :disagreed(finding) = replay.run(model, history_of(2, [[0], [], [1]])) else panic("it agreed")
+  expect remarks(finding) == [
+    "cycle 1: both grant no one",
+    "cycle 2: both grant 0",
+    "cycle 3: the rule grants no one, but the model grants 1, "
+      + "whose request wasn't asserted 1 cycle earlier",
+  ]
 }

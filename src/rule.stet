@@ -104,9 +104,14 @@ pub spec fn turn_after(cycles: Int, history: [List<Bool>], bus: Bus) -> Turn {
   if turn.previous < requests.size { turn.next(bus.burst, requests) } else { turn }
 }
 
-// The rule's grant in a cycle of `history`. Cycle 0 is the first after reset.
-pub spec fn grant_in(cycle: Int, history: [List<Bool>], bus: Bus) -> Size? {
+// What the rule decides in a cycle of `history`. Cycle 0 is the first after reset.
+pub spec fn decision_in(cycle: Int, history: [List<Bool>], bus: Bus) -> Size? {
   turn_after(cycle + 1, history, bus).grantee()
+}
+
+// The grant that's due from a model in that cycle.
+pub spec fn grant_in(cycle: Int, history: [List<Bool>], bus: Bus) -> Size? {
+  if cycle < bus.latency { none } else { decision_in(cycle - bus.latency, history, bus) }
 }
 
 // So cutting a history short changes none of the grants that are left.
@@ -157,7 +162,7 @@ pub proof fn nobody_starves(requester: Size, from: Int, to: Int, history: [List<
   require bus.burst is :at_most(_), requester < bus.requesters, 0 <= from <= to <= history.size
   require every requests in history { requests.size == bus.requesters }
   require every cycle in from..to {
-    history[cycle][requester] and grant_in(cycle, history, bus) != requester
+    history[cycle][requester] and decision_in(cycle, history, bus) != requester
   }
 
   decreases to - from

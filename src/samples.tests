@@ -31,6 +31,34 @@ pub fn model_with(flaw: Str, requesters: Requesters) -> Model {
   Model.load(source_with(flaw), Bus(requesters))
 }
 
+// The source of a model that's right for this bus's timing. It runs `flaw` before it returns, which
+// can read `requests`, `self.owner` and `self.beats`, and can set `grant` and `self.pointer`.
+pub fn timed_source(bus: Bus, flaw: Str = "pass") -> Text {
+  burst = if bus.burst is :at_most(cycles) { "{cycles}" } else { "float('inf')" }
+  """
+    class Arbiter:
+        def __init__(self, n):
+            self.n, self.pointer, self.owner, self.beats = n, {bus.first}, None, 0
+            self.pipeline = [None] * {bus.latency}
+
+        def step(self, requests):
+            if self.owner is None or not requests[self.owner] or self.beats >= {burst}:
+                ring = [(self.pointer + i) % self.n for i in range(self.n)]
+                self.owner, self.beats = next((i for i in ring if requests[i]), None), 0
+                if self.owner is not None:
+                    self.pointer = (self.owner + 1) % self.n
+            self.beats += 1
+            self.pipeline.append(self.owner)
+            grant = self.pipeline.pop(0)
+            {flaw}
+            return grant
+    """
+}
+
+pub fn timed_model(bus: Bus, flaw: Str = "pass") -> Model {
+  Model.load(timed_source(bus, flaw), bus)
+}
+
 // Builds a history from the requesters that assert in each cycle.
 pub fn history_of(requesters: Requesters, cycles: List<List<Int>>) -> History {
   cycles.map(asserting => List.filled_by(requesters, requester => asserting.has(requester)))

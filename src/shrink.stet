@@ -267,11 +267,12 @@ fn last_grant(bus: Bus, history: History) -> Size? {
   claim history.size > 0 and result == grant_in(history.size - 1, history, bus)
 
   var reference = Reference.new(bus), grant: Size? = none
-  for cycle, requests in history {
-    invariant reference.bus == bus and reference.turn == turn_after(cycle, history, bus)
+  for cycle in 0..history.size {
+    invariant reference.bus == bus
+      and reference.turn == turn_after(cycle - bus.latency, history, bus)
     invariant grant == grant_in(cycle - 1, history, bus)
 
-    grant = reference.step(requests)
+    grant = reference.grant_due(cycle, history)
   }
 
   grant
