@@ -43,7 +43,7 @@ pub fn run(model: Model, patterns: [Pattern]) -> Verdict {
   }
 
   claim if succeeds and result is :passed(_) {
-    every pattern in patterns { replay.was_passed(pattern.history(model.bus)) }
+    every pattern in patterns { replay.was_passed(pattern.own_cycles(model.bus), model.bus) }
   }
 
   // A model only fails on what a replay found.
@@ -70,7 +70,9 @@ pub fn run(model: Model, patterns: [Pattern]) -> Verdict {
 
   var services = List.filled(model.bus.requesters, Service {}), cycles = 0
   for index, pattern in patterns {
-    invariant every earlier in patterns[..index] { replay.was_passed(earlier.history(model.bus)) }
+    invariant every earlier in patterns[..index] {
+      replay.was_passed(earlier.own_cycles(model.bus), model.bus)
+    }
 
     invariant services.size == model.bus.requesters and cycles == Arbiter.step.calls.size
 

@@ -11,6 +11,13 @@ pub type BurstCycles = Int where 1 <= it <= max_burst
 // For how long a grantee may keep the bus.
 pub type Burst = at_most(BurstCycles) | unlimited
 
+pub fn Burst.text(self) -> Text {
+  match self {
+    :at_most(cycles) => "{cycles}"
+    :unlimited => "unlimited"
+  }
+}
+
 // Patterns need a length to aim for, so they count an unlimited burst as the longest limited one.
 pub fn Burst.nominal_cycles(self) -> BurstCycles {
   match self {

@@ -11,6 +11,7 @@ import ./patterns { BuiltIn, Pattern }
 import ./replay { was_passed }
 import ./report
 import ./script { BadLine, Script }
+import ./setting { Setting, Unsettled }
 import ./shrink
 import ./traffic
 
@@ -31,14 +32,17 @@ Options is cli.Cli {
   model as "MODEL", requesters as "-n --requesters N", scripts as "--script FILE"
 }
 
-const default_requesters = 4
+fn Options.settings(self) -> List<Setting> {
+  [@requesters.map(requesters => Setting.requesters(requesters))].filter_map(given => given)
+}
 
 data ScriptFile { name: Text, script: Script }
 
-type BadScript { message: Text }
+// A script or a setting was refused.
+type BadSetup { message: Text }
 
-fn bad_line(name: Str, line: BadLine) -> BadScript {
-  BadScript { message: "{name}, line {line.line_number}: {line.problem.describe()}" }
+fn bad_line(name: Str, line: BadLine) -> BadSetup {
+  BadSetup { message: "{name}, line {line.line_number}: {line.problem.describe()}" }
 }
 
 // Each file is read just once, since it may be a pipe.
@@ -69,85 +73,96 @@ fn read_scripts(named: [cli.File]) -> List<ScriptFile> {
   named.map(file => read_script(file))
 }
 
-// The width of the whole audit, on which -n and all of the scripts that give one have to agree.
-fn choose_width(option: Requesters?, files: [ScriptFile]) -> Requesters {
-  claim if succeeds {
-    (option else result) == result
-      and (every file in files { (file.script.width else result) == result })
-      and (result == (option else 4) or any file in files { file.script.width == result })
+// The bus of the whole audit, on which the options and all of the scripts have to agree.
+fn choose_bus(options: Options, files: [ScriptFile]) -> Bus {
+  spec given = options.settings() + files.flat_map(file => file.script.settings)
+  claim if succeeds { setting.describe(given, result) }
+
+  // It only refuses if no bus would do.
+  claim every bus: Bus {
+    if setting.describe(given, bus) { succeeds }
   }
 
-  // It only refuses if no width would do.
-  claim every width: Requesters {
-    if (option else width) == width
-        and every file in files { (file.script.width else width) == width } {
-      succeeds
+  setting.settle(options.settings() + files.flat_map(file => file.script.settings)) catch e {
+    fail explain(e, options, files)
+  }
+}
+
+// Says where the settings that are at fault came from.
+fn explain(unsettled: Unsettled, options: Options, files: [ScriptFile]) -> BadSetup {
+  match unsettled {
+    :clash(earlier, later) => BadSetup {
+      message: "{source_of(later, options, files)} gives a {later.kind().noun} of {later.value()}, "
+        + "but {source_of(earlier, options, files)} gives {earlier.value()}",
+    }
+    :no_such_first(first, requesters) => {
+      problem = script.Problem.not_a_requester("{first}", requesters)
+      for file in files {
+        if file.script.line_of(:first) is some(line_number) {
+          return bad_line(file.name, BadLine { line_number, problem })
+        }
+      }
+
+      BadSetup { message: "--first: {problem.describe()}" }
     }
   }
+}
 
-  var chosen = option, source: Str = "-n"
-  for index, file in files {
-    invariant option is none or chosen == option
-    invariant every earlier in files[..index] {
-      earlier.script.width is none or earlier.script.width == chosen
-    }
-
-    invariant chosen == option or any earlier in files[..index] { earlier.script.width == chosen }
-
-    width = file.script.width else continue
-    if chosen is none {
-      chosen = width
-      source = file.name
-    } else if chosen is some(other) and other != width {
-      fail BadScript { message: "{file.name} gives a width of {width}, but {source} gives {other}" }
-    }
-  }
-
-  chosen else default_requesters
+// The option that gives a setting, or else the first script that does.
+fn source_of(given: Setting, options: Options, files: [ScriptFile]) -> Text {
+  if options.settings().has(given) { return given.kind().option }
+  file = files.first_where(file => file.script.settings.has(given)) else panic("nobody gave it")
+  file.name
 }
 
 // Whether the pattern has the cycles of this file.
-spec fn is_read_from(pattern: Pattern, file: ScriptFile, requesters: Int) -> Bool {
+spec fn is_read_from(pattern: Pattern, file: ScriptFile, bus: Bus) -> Bool {
   lines = file.script.text.lines()
-  script.is_script(lines, requesters)
+  script.is_script(lines, bus)
     and pattern is :script(_, history)
-    and history == script.history_in(lines, requesters)
+    and history == script.history_in(lines, bus.requesters)
 }
 
-fn ScriptFile.pattern(self, requesters: Requesters) -> Pattern {
-  claim if succeeds { is_read_from(result, self, requesters) }
+fn ScriptFile.pattern(self, bus: Bus) -> Pattern {
+  claim if succeeds { is_read_from(result, self, bus) }
 
-  history = @script.history(requesters) catch BadLine(e) { fail bad_line(@name, e) }
-  if history.is_empty() { fail BadScript { message: "{@name} has no cycles" } }
+  history = @script.history(bus) catch BadLine(e) { fail bad_line(@name, e) }
+  if history.is_empty() { fail BadSetup { message: "{@name} has no cycles" } }
   :script(@name, history)
 }
 
-fn patterns_for(options: Options, files: [ScriptFile], requesters: Requesters) -> List<Pattern> {
+fn patterns_for(options: Options, files: [ScriptFile], bus: Bus) -> List<Pattern> {
   claim if succeeds {
-    made_up = patterns.built_ins(requesters)
+    made_up = patterns.built_ins(bus.requesters)
       + patterns.random_runs(options.runs, options.seed, options.cycles)
     result.size >= files.size
       and result[files.size..] == made_up
-      and every index, file in files { is_read_from(result[index], file, requesters) }
+      and every index, file in files { is_read_from(result[index], file, bus) }
   }
 
   claim if succeeds {
     every number in 1..=options.runs { result.has(:random(number, options.seed, options.cycles)) }
   }
 
-  files.map(file => file.pattern(requesters))
-    + patterns.built_ins(requesters)
+  files.map(file => file.pattern(bus))
+    + patterns.built_ins(bus.requesters)
     + patterns.random_runs(options.runs, options.seed, options.cycles)
 }
 
-// Whether this is the width that -n gives, and that each script gives. If none does, it's 4.
-spec fn is_asked_for(requesters: Int, options: Options) -> Bool {
-  (options.requesters else requesters) == requesters
+// Whether the bus has each setting that an option or a script gives, and otherwise the defaults.
+spec fn is_asked_for(bus: Bus, options: Options) -> Bool {
+  (options.requesters else bus.requesters) == bus.requesters
     and (every io.read_text(_, _) returned text {
-      (script.width_in(text.lines()) else requesters) == requesters
+      every given in script.settings_in(text.lines()) { given.holds_of(bus) }
     })
-    and (requesters == (options.requesters else 4)
-      or any io.read_text(_, _) returned text { script.width_in(text.lines()) == requesters })
+    and (bus.requesters == (options.requesters else 4) or is_scripted(:requesters(bus.requesters)))
+    and (bus.latency == 0 or is_scripted(:latency(bus.latency)))
+    and (bus.burst == :at_most(1) or is_scripted(:burst(bus.burst)))
+    and (bus.first == 0 or is_scripted(:first(bus.first)))
+}
+
+spec fn is_scripted(given: Setting) -> Bool {
+  any io.read_text(_, _) returned text { script.settings_in(text.lines()).has(given) }
 }
 
 // Prints the verdict, and returns whether the model passed.
@@ -160,12 +175,11 @@ fn run(options: Options) -> Bool {
   // Those include each of the user's scripts, as it was read from its file.
   claim if succeeds and result {
     any Model.load(_, bus) returned _ {
-      requesters = bus.requesters
-      is_asked_for(requesters, options) and every file in options.scripts {
+      is_asked_for(bus, options) and every file in options.scripts {
         any io.read_text(path, _) returned text {
           path == file.path()
-            and script.is_script(text.lines(), requesters)
-            and was_passed(script.history_in(text.lines(), requesters))
+            and script.is_script(text.lines(), bus)
+            and was_passed(script.history_in(text.lines(), bus.requesters), bus)
         }
       }
     }
@@ -174,30 +188,33 @@ fn run(options: Options) -> Bool {
   // They also include the built-in scripts, and all of the random runs.
   claim if succeeds and result {
     any Model.load(_, bus) returned _ {
-      requesters = bus.requesters
-      is_asked_for(requesters, options) and every kind: BuiltIn {
-        if kind != :every_case or requesters <= 10 { was_passed(kind.history(bus)) }
+      is_asked_for(bus, options) and every kind: BuiltIn {
+        if kind != :every_case or bus.requesters <= 10 { was_passed(kind.history(bus), bus) }
       }
     }
   }
 
   claim if succeeds and result {
     any Model.load(_, bus) returned _ {
-      requesters = bus.requesters
-      is_asked_for(requesters, options) and every number in 1..=options.runs {
-        was_passed(traffic.generate(bus, options.cycles, options.seed, number))
+      is_asked_for(bus, options) and every number in 1..=options.runs {
+        was_passed(traffic.generate(bus, options.cycles, options.seed, number), bus)
       }
     }
   }
 
-  // Every replay is of the model that was named, on a bus of the width that was asked for.
+  // Every replay is of the model that was named, on the bus that was asked for.
   claim before Design.compile(source) {
     any io.read(path, _) returned contents { path == options.model.path() and contents == source }
   }
 
-  claim before Design.reset(_, requesters) { is_asked_for(requesters, options) }
+  claim before replay.run(model, _) { is_asked_for(model.bus, options) }
+  claim before Design.reset(_, requesters) {
+    any Model.load(_, bus) returned _ {
+      is_asked_for(bus, options) and requesters == bus.requesters
+    }
+  }
 
-  // That width is settled by all of the scripts, before the model is ever started.
+  // That bus is settled by all of the scripts, before the model is ever started.
   claim before io.read_text(_, _) { Design.reset never called }
 
   // All that a pass prints is the report of the audit's own summary.
@@ -221,12 +238,11 @@ fn run(options: Options) -> Bool {
   claim if succeeds and not result {
     any report.failed(_, original, _) returned text {
       io.printed() == text.bytes and any replay.run(_, _) returned :disagreed(finding) {
-        requesters = finding.history[0].size
-        is_asked_for(requesters, options)
+        is_asked_for(finding.bus, options)
           and finding.disagreement == original.disagreement
-          and script.width_in(text.lines()) == requesters
-          and script.is_script(text.lines(), requesters)
-          and finding.history == script.history_in(text.lines(), requesters)
+          and script.settings_in(text.lines()) == [:requesters(finding.bus.requesters)]
+          and script.is_script(text.lines(), finding.bus)
+          and finding.history == script.history_in(text.lines(), finding.bus.requesters)
       }
     }
   }
@@ -240,12 +256,12 @@ fn run(options: Options) -> Bool {
 
   source = io.read(options.model.path())
   files = read_scripts(options.scripts)
-  model = Model.load(source, Bus(choose_width(options.requesters, files)))
-  prove is_asked_for(model.bus.requesters, options)
-  match audit.run(model, patterns_for(options, files, model.bus.requesters)) {
+  model = Model.load(source, choose_bus(options, files))
+  prove is_asked_for(model.bus, options)
+  match audit.run(model, patterns_for(options, files, model.bus)) {
     :passed(summary) => {
       prove every number in 1..=options.runs {
-        was_passed(traffic.generate(model.bus, options.cycles, options.seed, number))
+        was_passed(traffic.generate(model.bus, options.cycles, options.seed, number), model.bus)
       }
 
       io.write_stdout(report.passed(summary))
@@ -276,7 +292,7 @@ fn main() -> u8 {
   has_passed = run(options) catch failure {
     message = match failure {
       io.Error(e) => "{e.unquoted()}"
-      BadScript(e) => e.message
+      BadSetup(e) => e.message
       ModelError(:cannot_start(fault)) => "the model can't start: {report.describe_fault(fault)}"
       ModelError(:hung_at_start) => "the model didn't start in time"
       HungIn(e) => "the model didn't answer in time, in cycle {e.hung.cycle} of {e.pattern}, "

@@ -1,7 +1,9 @@
 // These tests run the real main on a simulated machine, with the real Python.
 import server/scenarios { CommandResult, run_command, write_file }
 import ./model { Simulator }
-import ./samples { counter_overflow, fixed_priority, parks_when_idle, round_robin, source_with }
+import ./samples {
+  counter_overflow, fixed_priority, parks_when_idle, round_robin, source_with, timed_source,
+}
 
 fn with_tool(scene: fn()) {
   scenarios.run(main, autostart: false, () => {
@@ -358,5 +360,20 @@ test "a model that hangs gets no verdict" with scenarios {
     place = `cycle 2 of the built-in script "all hold"`
     expect run_command("good.py -n 2")
       == refusal("the model didn't answer in time, in {place}, whose requests are: 0 1")
+  })
+}
+
+test "a script's timing sets the whole audit, and any other is refused" with scenarios {
+  with_tool(() => {
+    write_file("slow.py", timed_source(Bus { requesters: 6, latency: 2, first: 5 }))
+    write_file("a", "# The bench\nfirst 5\n0 5\n")
+    write_file("b", "latency 2\nrequesters 6\nfirst 5\n1\n")
+    write_file("c", "latency 0\n1\n")
+    expect run_command("slow.py --runs 1 --script a --script b").exit_code == 0
+    expect run_command("slow.py --script a --script b --script c")
+      == refusal("c gives a latency of 0, but b gives 2")
+
+    expect run_command("slow.py --script c --script a")
+      == refusal(`a, line 2: "5" isn't a requester from 0 to 3`)
   })
 }

@@ -1,6 +1,6 @@
 // The request patterns that an audit tries. Each is run from reset.
 import ./bus { Bus, Requesters }
-import ./replay { History }
+import ./replay { History, with_idle_end }
 import ./traffic
 
 pub type Pattern =
@@ -43,14 +43,19 @@ pub fn Pattern.title(self) -> Text {
   }
 }
 
-// The pattern's own cycles are followed by idle ones, until its last decision has fallen due.
-pub fn Pattern.history(self, bus: Bus) -> History {
-  var history = match self {
-    :script(_, cycles) => copy cycles
+pub fn Pattern.own_cycles(self, bus: Bus) -> History {
+  match self {
+    :script(_, history) => history
     :built_in(kind) => kind.history(bus)
     :random(run, seed, cycles) => traffic.generate(bus, cycles, seed, run)
   }
+}
 
+// The pattern's own cycles are followed by idle ones, until its last decision has fallen due.
+pub fn Pattern.history(self, bus: Bus) -> History {
+  claim result == with_idle_end(@own_cycles(bus), bus)
+
+  var history = @own_cycles(bus)
   history.grow_by(bus.latency, List.filled(bus.requesters, false))
   history
 }

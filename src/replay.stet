@@ -98,12 +98,21 @@ spec fn is_answer(reply: Simulator.step?, answer: Answer) -> Bool {
 
 // The requests that a cycle's grant answers. Nobody asserts before reset.
 spec fn requests_behind(cycle: Int, history: [List<Bool>], bus: Bus) -> List<Bool> {
-  history.get(cycle - bus.latency) else range_list(0, bus.requesters).map(_ => false)
+  history.get(cycle - bus.latency) else idle_cycle(bus)
 }
 
-// Whether a fresh model has been given this whole history, and agreed with the rule throughout.
-pub spec fn was_passed(history: [List<Bool>]) -> Bool {
-  any run(_, tried) returned :agreed(_) { tried == history }
+spec fn idle_cycle(bus: Bus) -> List<Bool> { range_list(0, bus.requesters).map(_ => false) }
+
+// Whether a fresh model has been given all of these cycles and then as many idle ones as the
+// latency, and agreed throughout with the rule for this bus.
+pub spec fn was_passed(cycles: [List<Bool>], bus: Bus) -> Bool {
+  any run(model, tried) returned :agreed(_) {
+    model.bus == bus and tried == with_idle_end(cycles, bus)
+  }
+}
+
+pub spec fn with_idle_end(cycles: [List<Bool>], bus: Bus) -> List<List<Bool>> {
+  cycles + range_list(0, bus.latency).map(_ => idle_cycle(bus))
 }
 
 // Stops at the first disagreement, since the model's pointer and the rule's may differ from then

@@ -1,6 +1,7 @@
 // Words an audit's verdict.
 import unicode
 import ./audit { Summary }
+import ./bus { Bus }
 import ./model { Fault }
 import ./reference { Reference }
 import ./replay { Finding }
@@ -58,12 +59,12 @@ spec fn says_how_short(heading: [Text], outcome: Shrunk?) -> Bool {
 pub fn failed(pattern: Str, original: Finding, shrunk: Shrunk?) -> Text {
   // It reads back as the shrunk history, or as the original if there's none.
   spec history = (shrunk?.finding else original).history
-  claim script.Script(result).history(history[0].size) == history
-  claim script.is_script(result.lines(), history[0].size)
+  claim script.Script(result).history(Bus(history[0].size)) == history
+  claim script.is_script(result.lines(), Bus(history[0].size))
     and script.history_in(result.lines(), history[0].size) == history
 
   // It can't be read at any other width.
-  claim script.width_in(result.lines()) == history[0].size
+  claim script.settings_in(result.lines()) == [:requesters(history[0].size)]
 
   claim any script.format(lines, _, _, _) returned text {
     result == text and says_how_short(lines, shrunk)

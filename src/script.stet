@@ -1,11 +1,12 @@
 // The text form of a request history. Each line is a cycle, and lists the requesters that assert in
-// it, or is a `-` if none does. A line such as `requesters 3` may come first, and gives the width
-// of the bus. A `#` starts a comment, and blank lines are skipped.
+// it, or is a `-` if none does. Lines such as `requesters 3` and `latency 1` may come first, and
+// give the bus's settings. A `#` starts a comment, and blank lines are skipped.
 part proofs/script
 
 import printf
-import ./bus { Requesters }
+import ./bus { BurstCycles, Bus, Latency, Requesters }
 import ./replay { History }
+import ./setting { Kind, Setting }
 
 pub data BadLine { line_number: Int, problem: Problem }
 
@@ -13,18 +14,18 @@ pub type Problem =
   | not_a_requester(word: Text, requesters: Requesters)
   | listed_twice(requester: Size)
   | lone_carriage_return
-  | not_a_width
-  | second_width
-  | width_after_cycle
+  | bad_value(Kind)
+  | repeated(Kind)
+  | after_cycle(Kind)
 
 pub fn Problem.describe(self) -> Text {
   match self {
     :not_a_requester(word, requesters) => "\"{word}\" isn't a requester from 0 to {requesters - 1}"
     :listed_twice(requester) => "requester {requester} is listed twice"
     :lone_carriage_return => "a carriage return has no line feed after it"
-    :not_a_width => "the width must be one number from 1 up, without a leading zero"
-    :second_width => "the script has already given its width"
-    :width_after_cycle => "the width must come before the first cycle"
+    :bad_value(kind) => "the {kind.noun} must be {kind.range}, without a leading zero"
+    :repeated(kind) => "the script has already given its {kind.noun}"
+    :after_cycle(kind) => "the {kind.noun} must come before the first cycle"
   }
 }
 
@@ -34,27 +35,44 @@ spec fn contents(lines: [[u8]]) -> List<List<u8>> {
 }
 
 spec fn cycle_lines(lines: [[u8]]) -> List<List<u8>> {
-  contents(lines).filter(content => not is_width_line(content))
+  contents(lines).filter(content => kind_on(content) is none)
 }
 
-spec fn is_width_line(content: [u8]) -> Bool {
+// The kind of setting that a line gives, or none if it's a cycle.
+spec fn kind_on(content: [u8]) -> Kind? {
   opaque
-  content.word_list().size > 0 and content.word_list()[0] == "requesters"
+  word = try content.word_list().first()
+  if word == "requesters" { return :requesters }
+  if word == "latency" { return :latency }
+  if word == "burst" { return :burst }
+  if word == "first" { return :first }
+  none
 }
 
-// The width that such a line gives, or none if it's badly written.
-spec fn width_on(content: [u8]) -> Int? {
+// The setting itself, or none if it's badly written.
+spec fn setting_on(content: [u8]) -> Setting? {
   opaque
+
+  claim if result is some(given) { kind_on(content) == given.kind() }
+
+  kind = try kind_on(content)
   words = content.word_list()
   if words.size != 2 { return none }
+  if kind is :burst and words[1] == "unlimited" { return :burst(:unlimited) }
   number = try parsed_int(words[1])
-  if 1 <= number <= 1 << 56 and words[1] == signed_decimal(number) { number } else { none }
+  if words[1] != signed_decimal(number) { return none }
+  match kind {
+    :requesters if 1 <= number <= 1 << 56 => :requesters(number)
+    :latency if 0 <= number <= 16 => :latency(number)
+    :burst if 1 <= number <= 256 => :burst(:at_most(number))
+    :first if 0 <= number <= 1 << 56 => :first(number)
+    else => none
+  }
 }
 
-// The width that a script gives, if any.
-pub spec fn width_in(lines: [[u8]]) -> Int? {
-  first = try contents(lines).first()
-  if is_width_line(first) { width_on(first) } else { none }
+// The settings that a script gives.
+pub spec fn settings_in(lines: [[u8]]) -> List<Setting> {
+  contents(lines).filter_map(content => setting_on(content))
 }
 
 spec fn is_blank(content: [u8]) -> Bool {
@@ -89,15 +107,19 @@ spec fn has_no_carriage_return(lines: [[u8]]) -> Bool {
 // All that can be checked before the audit's width is known.
 spec fn is_well_formed(lines: [[u8]]) -> Bool {
   has_no_carriage_return(lines) and every index, content in contents(lines) {
-    if is_width_line(content) { index == 0 and width_on(content) is not none }
+    if kind_on(content) is some(kind) {
+      setting_on(content) is not none and every earlier in contents(lines)[..index] {
+        kind_on(earlier) is some(other) and other != kind
+      }
+    }
   }
 }
 
-// Whether these lines are a script for a bus of this width.
-pub spec fn is_script(lines: [[u8]], requesters: Int) -> Bool {
+// Whether these lines are a script for this bus.
+pub spec fn is_script(lines: [[u8]], bus: Bus) -> Bool {
   is_well_formed(lines)
-    and (width_in(lines) else requesters) == requesters
-    and every content in cycle_lines(lines) { is_cycle(content, requesters) }
+    and (every given in settings_in(lines) { given.holds_of(bus) })
+    and every content in cycle_lines(lines) { is_cycle(content, bus.requesters) }
 }
 
 // The history that a script's lines stand for.
@@ -106,44 +128,55 @@ pub spec fn history_in(lines: [[u8]], requesters: Int) -> List<List<Bool>> {
 }
 
 // A script whose cycles haven't been read yet, since another script may give their width.
-pub type Script { pub readonly text: Text, pub readonly width: Requesters? }
-  claim is_well_formed(@text.lines()) and @width == width_in(@text.lines())
+pub type Script { pub readonly text: Text, pub readonly settings: List<Setting> }
+  claim is_well_formed(@text.lines()) and @settings == settings_in(@text.lines())
 
 pub fn Script.new(text: Str) -> Script {
   claim succeeds == is_well_formed(text.lines())
   claim if succeeds { result.text == text }
 
-  var width: Requesters? = none, has_cycle = false
+  var settings = List<Setting>(), has_cycle = false
   for index, line in text.lines() {
     spec done = text.lines()[..index]
 
-    invariant is_well_formed(done) and width == width_in(done)
-    invariant (width is not none or has_cycle) == (contents(done).size > 0)
+    invariant is_well_formed(done) and settings == settings_in(done)
+    invariant has_cycle == any content in contents(done) { kind_on(content) is none }
 
     line_number = index + 1
     if line.has('\r') { fail BadLine { line_number, problem: :lone_carriage_return } }
 
     (content, _comment) = line.cut('#')
     if content.is_blank() { continue }
-    if gives_width(content) {
-      if width is not none { fail BadLine { line_number, problem: :second_width } }
-      if has_cycle { fail BadLine { line_number, problem: :width_after_cycle } }
-      given = parse_width(content) else fail BadLine { line_number, problem: :not_a_width }
-      width = given
+    if parse_kind(content) is some(kind) {
+      if settings.any(given => given.kind() == kind) {
+        fail BadLine { line_number, problem: :repeated(kind) }
+      }
+
+      if has_cycle { fail BadLine { line_number, problem: :after_cycle(kind) } }
+      given = parse_setting(kind, content)
+        else fail BadLine { line_number, problem: :bad_value(kind) }
+      settings.push(given)
     } else {
       has_cycle = true
     }
   }
 
-  Script { text, width }
+  Script { text, settings }
 }
 
-pub fn Script.history(self, requesters: Requesters) -> History {
-  require (@width else requesters) == requesters
+// The number of the line that gives this kind of setting, if any does.
+pub fn Script.line_of(self, kind: Kind) -> Int? {
+  index = try @text.lines().find_where(line => parse_kind(line.cut('#').0) == kind)
+  index + 1
+}
 
-  claim succeeds == is_script(@text.lines(), requesters)
-  claim if succeeds { result == history_in(@text.lines(), requesters) }
+pub fn Script.history(self, bus: Bus) -> History {
+  require every given in @settings { given.holds_of(bus) }
 
+  claim succeeds == is_script(@text.lines(), bus)
+  claim if succeeds { result == history_in(@text.lines(), bus.requesters) }
+
+  requesters = bus.requesters
   var history: History = []
   for index, line in @text.lines() {
     spec done = @text.lines()[..index]
@@ -152,7 +185,7 @@ pub fn Script.history(self, requesters: Requesters) -> History {
     invariant history == history_in(done, requesters)
 
     (content, _comment) = line.cut('#')
-    if not content.is_blank() and not gives_width(content) {
+    if not content.is_blank() and parse_kind(content) is none {
       prove contents(@text.lines()).has(content)
       prove cycle_lines(@text.lines()).has(content)
       history.push(parse_cycle(content, requesters, index + 1))
@@ -162,17 +195,24 @@ pub fn Script.history(self, requesters: Requesters) -> History {
   history
 }
 
-fn gives_width(content: Str) -> Bool {
-  claim result == is_width_line(content)
+fn parse_kind(content: Str) -> Kind? {
+  claim result == kind_on(content)
 
-  content.words().first() == "requesters"
+  Kind.from_name(try content.words().first())
 }
 
-fn parse_width(content: Str) -> Requesters? {
-  claim result == width_on(content)
+fn parse_setting(kind: Kind, content: Str) -> Setting? {
+  claim if kind_on(content) == kind { result == setting_on(content) }
 
   [_, word] = content.words().list() else return none
-  Requesters.of(try parse_number(word))
+  if kind is :burst and word == "unlimited" { return :burst(:unlimited) }
+  number = try parse_number(word)
+  match kind {
+    :requesters => :requesters(try Requesters.of(number))
+    :latency => :latency(try Latency.of(number))
+    :burst => :burst(:at_most(try BurstCycles.of(number)))
+    :first => :first(try Size.of(number))
+  }
 }
 
 fn parse_cycle(content: Str, requesters: Requesters, line_number: Int) -> List<Bool> {
@@ -229,8 +269,9 @@ pub fn format(heading: [Text], requesters: Requesters, history: History, remarks
   require remarks.size == history.size, every requests in history { requests.size == requesters }
 
   // It reads back as the same width and history, whatever the comments hold.
-  claim width_in(result.lines()) == requesters
-  claim is_script(result.lines(), requesters) and history_in(result.lines(), requesters) == history
+  claim settings_in(result.lines()) == [:requesters(requesters)]
+  claim is_script(result.lines(), Bus(requesters))
+    and history_in(result.lines(), requesters) == history
 
   claim result.lines().size == heading.size + 1 + history.size
   claim every index, line in heading {

@@ -1,6 +1,6 @@
 import ./samples { history_of }
 
-fn parse(text: Str, requesters: Requesters) -> History { Script(text).history(requesters) }
+fn parse(text: Str, requesters: Requesters) -> History { Script(text).history(Bus(requesters)) }
 
 expect parse("", 3) == []
 expect parse("# setup\n2 0  # both\r\n\n - \n\t1", 3) == history_of(3, [[0, 2], [], [1]])
@@ -22,9 +22,9 @@ expect parse("0 2 1 0", 3) fails BadLine { line_number: 1, problem: :listed_twic
 expect parse("0\r\n# a\r1\n", 3) fails BadLine { line_number: 2, problem: :lone_carriage_return }
 expect parse("0\r0\r", 3) fails BadLine { line_number: 1, problem: :lone_carriage_return }
 
-expect Script("# requesters 3\n0").width is none
-expect Script("\u{feff}requesters 1").width == 1
-expect Script("# a\r\n\r\n\t requesters \t12  # b\r\n0\r\n").width == 12
+expect Script("# requesters 3\n0").settings == []
+expect Script("\u{feff}requesters 1").settings == [:requesters(1)]
+expect Script("# a\r\n\r\n\t requesters \t12  # b\r\n0\r\n").settings == [:requesters(12)]
 expect parse("requesters 3#\n2\n-", 3) == history_of(3, [[2], []])
 expect parse("requesters3", 3) fails BadLine { problem: :not_a_requester("requesters3", 3), .. }
 
@@ -32,18 +32,49 @@ test "a width that isn't one plain number from 1 up is refused, with its line" {
   width = each("", "0", "03", "+3", "-3", "3 3", "3.0", "x", "# 3", "99999999999999999999")
   expect Script("# one\nrequesters {width}\n0\n") fails BadLine {
     line_number: 2,
-    problem: :not_a_width,
+    problem: :bad_value(:requesters),
   }
 }
 
 test "a width can only come once, and before the cycles" {
   (first, problem) = each(
-    ("requesters 3", Problem.second_width),
-    ("0 1", Problem.width_after_cycle),
-    ("-", Problem.width_after_cycle),
+    ("requesters 3", Problem.repeated(:requesters)),
+    ("0 1", Problem.after_cycle(:requesters)),
+    ("-", Problem.after_cycle(:requesters)),
   )
 
   expect Script("{first}\n\nrequesters 3\n0\n") fails BadLine { line_number: 3, problem }
+}
+
+expect Script("first 2\r\n burst\t256 # beats\nrequesters 3\n\nlatency 16\n0").settings
+  == [:first(2), :burst(:at_most(256)), :requesters(3), :latency(16)]
+
+expect Script("burst unlimited\nlatency 0").settings == [:burst(:unlimited), :latency(0)]
+expect parse("latency 0\nfirst 0\nburst 1\n2", 3) == history_of(3, [[2]])
+
+test "a timing that's badly written or out of range is refused, with its line" {
+  kind = each(Kind.latency, Kind.burst, Kind.first)
+  value = each("", "01", "+1", "-1", "-0", "1 1", "1.0", "Unlimited", "# 1", "99999999999999999999")
+  expect Script("# one\n{kind.name} {value}\n0\n") fails BadLine {
+    line_number: 2,
+    problem: :bad_value(kind),
+  }
+}
+
+test "each timing has its own range" {
+  line = each("latency 17", "burst 0", "burst 257", "latency unlimited", "first unlimited")
+  expect Script(line) fails BadLine { line_number: 1, problem: :bad_value(_) }
+}
+
+test "a timing can only come once, and before the cycles" {
+  kind = each(Kind.latency, Kind.burst, Kind.first)
+  line = "{kind.name} 1"
+  expect Script("{line}\nrequesters 3\n{line}\n0") fails BadLine {
+    line_number: 3,
+    problem: :repeated(kind),
+  }
+
+  expect Script("-\n{line}") fails BadLine { line_number: 2, problem: :after_cycle(kind) }
 }
 
 type Number = Int where 0 <= it < 4

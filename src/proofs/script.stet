@@ -26,7 +26,7 @@ spec fn cycle_text(requests: [Bool]) -> List<u8> {
 
 // Whether this part of a line is read as a cycle with just these requests.
 spec fn spells(content: [u8], requests: [Bool]) -> Bool {
-  not is_width_line(content)
+  kind_on(content) is none
     and is_cycle(content, requests.size)
     and requests_in(content, requests.size) == requests
 }
@@ -77,7 +77,7 @@ proof fn cycle_reads_back(requests: [Bool], width: Int) {
 
 proof fn width_reads_back(requesters: Requesters) {
   line = width_text(requesters)
-  claim is_width_line(line) and width_on(line) == requesters
+  claim setting_on(line) == :requesters(requesters)
   claim is_plain(line) and not line.has('#') and not is_blank(line)
 
   digits = signed_decimal(requesters)
@@ -91,14 +91,14 @@ proof fn script_reads_back(lines: [[u8]], requesters: Requesters, history: [List
   require every requests in history { requests.size == requesters }
   require contents(lines).size == history.size + 1, contents(lines)[0] == width_text(requesters)
   require every at, content in contents(lines)[1..] { spells(content, history[at]) }
-  claim width_in(lines) == requesters
-  claim is_script(lines, requesters) and history_in(lines, requesters) == history
+  claim settings_in(lines) == [:requesters(requesters)]
+  claim is_script(lines, Bus(requesters)) and history_in(lines, requesters) == history
 
   width_reads_back(requesters)
   rest = contents(lines)[1..]
   prove contents(lines) == [width_text(requesters)] + rest
-  prove every content in rest { not is_width_line(content) }
-  prove rest.filter(content => not is_width_line(content)) == rest
+  prove every content in rest { kind_on(content) is none }
+  prove rest.filter(content => kind_on(content) is none) == rest
   prove cycle_lines(lines) == rest
   prove is_well_formed(lines)
 }
