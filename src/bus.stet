@@ -35,3 +35,5 @@ pub data Bus {
 
 // A bus with the default timing.
 pub fn Bus.new(requesters: Requesters) -> Bus { Bus { requesters } }
+
+pub fn Bus.has_default_timing(self) -> Bool { self == Bus(@requesters) }

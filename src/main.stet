@@ -234,13 +234,15 @@ fn run(options: Options) -> Bool {
   }
 
   // Read as a script, it's a history that showed the audit's disagreement on a fresh model, and it
-  // gives the width of that model's bus.
+  // gives the width of that model's bus. With no option to add to them, its settings describe the
+  // bus that was asked for, and only one bus fits any settings.
   claim if succeeds and not result {
     any report.failed(_, original, _) returned text {
       io.printed() == text.bytes and any replay.run(_, _) returned :disagreed(finding) {
         is_asked_for(finding.bus, options)
           and finding.disagreement == original.disagreement
-          and script.settings_in(text.lines()) == [:requesters(finding.bus.requesters)]
+          and script.settings_in(text.lines()).has(:requesters(finding.bus.requesters))
+          and setting.describe(script.settings_in(text.lines()), finding.bus)
           and script.is_script(text.lines(), finding.bus)
           and finding.history == script.history_in(text.lines(), finding.bus.requesters)
       }

@@ -1,11 +1,11 @@
 // Words an audit's verdict.
 import unicode
 import ./audit { Summary }
-import ./bus { Bus }
 import ./model { Fault }
 import ./reference { Reference }
 import ./replay { Finding }
 import ./script
+import ./setting
 import ./shrink { Shrunk }
 
 pub fn passed(summary: Summary) -> Text {
@@ -59,12 +59,13 @@ spec fn says_how_short(heading: [Text], outcome: Shrunk?) -> Bool {
 pub fn failed(pattern: Str, original: Finding, shrunk: Shrunk?) -> Text {
   // It reads back as the shrunk history, or as the original if there's none.
   spec history = (shrunk?.finding else original).history
-  claim script.Script(result).history(Bus(history[0].size)) == history
-  claim script.is_script(result.lines(), Bus(history[0].size))
-    and script.history_in(result.lines(), history[0].size) == history
+  spec bus = (shrunk?.finding else original).bus
+  claim script.Script(result).history(bus) == history
+  claim script.is_script(result.lines(), bus)
+    and script.history_in(result.lines(), bus.requesters) == history
 
-  // It can't be read at any other width.
-  claim script.settings_in(result.lines()) == [:requesters(history[0].size)]
+  // It can't be read at any other width, and by itself it gives the same timing.
+  claim script.settings_in(result.lines()) == setting.listed_for(bus)
 
   claim any script.format(lines, _, _, _) returned text {
     result == text and says_how_short(lines, shrunk)
@@ -76,7 +77,7 @@ pub fn failed(pattern: Str, original: Finding, shrunk: Shrunk?) -> Text {
     + ["Found in cycle {original.history.size.with_commas()} of {pattern}."]
     + shrinking_notes(shrunk)
 
-  script.format(heading, shown.bus.requesters, shown.history, remarks(shown))
+  script.format(heading, shown.bus, shown.history, remarks(shown))
 }
 
 fn shrinking_notes(outcome: Shrunk?) -> List<Text> {

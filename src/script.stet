@@ -263,17 +263,17 @@ fn parse_number(word: Str) -> Int? {
   if word == "{number}" { number } else { none }
 }
 
-// Writes a script that has the lines of `heading` as comments, then its width, and then its cycles,
-// with a remark beside each.
-pub fn format(heading: [Text], requesters: Requesters, history: History, remarks: [Text]) -> Text {
-  require remarks.size == history.size, every requests in history { requests.size == requesters }
+// Writes a script that has the lines of `heading` as comments, then the bus's settings, and then
+// its cycles, with a remark beside each.
+pub fn format(heading: [Text], bus: Bus, history: History, remarks: [Text]) -> Text {
+  require remarks.size == history.size
+  require every requests in history { requests.size == bus.requesters }
 
-  // It reads back as the same width and history, whatever the comments hold.
-  claim settings_in(result.lines()) == [:requesters(requesters)]
-  claim is_script(result.lines(), Bus(requesters))
-    and history_in(result.lines(), requesters) == history
+  // It reads back as the same settings and history, whatever the comments hold.
+  claim settings_in(result.lines()) == setting.listed_for(bus)
+  claim is_script(result.lines(), bus) and history_in(result.lines(), bus.requesters) == history
 
-  claim result.lines().size == heading.size + 1 + history.size
+  claim result.lines().size == heading.size + setting.listed_for(bus).size + history.size
   claim every index, line in heading {
     result.lines()[index] == "# " + printf.replace_control_chars(line)
   }
@@ -282,12 +282,18 @@ pub fn format(heading: [Text], requesters: Requesters, history: History, remarks
   longest = cycles.map(cycle => cycle.size).max() else 0
   var lines = heading.map(line => comment(line))
   prove contents(lines) == []
-  proof width_reads_back(requesters)
-  lines.push("requesters {requesters}")
+  settings = setting.listed_for(bus)
+  for index, given in settings {
+    invariant every line in lines { is_plain(line) }
+    invariant contents(lines) == settings[..index].map(done => setting_text(done))
+
+    proof setting_reads_back(given)
+    lines.push(format_setting(given))
+  }
+
   for index, cycle in cycles {
     invariant every line in lines { is_plain(line) }
-    invariant contents(lines).size == index + 1 and contents(lines)[0] == width_text(requesters)
-    invariant every at, content in contents(lines)[1..] { spells(content, history[at]) }
+    invariant is_written(contents(lines), settings, history[..index])
 
     content = cycle.pad_end(longest + 2)
     proof cycle_reads_back(history[index], longest + 2)
@@ -302,12 +308,18 @@ pub fn format(heading: [Text], requesters: Requesters, history: History, remarks
   }
 
   proof lines_read_back(lines)
-  proof script_reads_back(lines, requesters, history)
+  proof script_reads_back(lines, settings, history, bus)
   text
 }
 
 // A line break in a file's name or in a model's message mustn't end the comment.
 fn comment(text: Str) -> Text { "# {printf.replace_control_chars(text)}" }
+
+fn format_setting(given: Setting) -> Text {
+  claim result == setting_text(given)
+
+  "{given.kind().name} {given.value()}"
+}
 
 pub fn format_cycle(requests: [Bool]) -> Text {
   claim result == cycle_text(requests)

@@ -115,7 +115,19 @@ test "what's written reads back the same" (cycles: List<[Bool; 12]>) {
 
 test "comments line up, and nothing in one can add a cycle" {
   history = history_of(12, [[0, 11], []])
-  text = format(["a\n3", "b\r"], 12, history, ["c\n4", ""])
+  text = format(["a\n3", "b\r"], Bus(12), history, ["c\n4", ""])
   expect text == "# a\u{fffd}3\n# b\u{fffd}\nrequesters 12\n0 11  # c\u{fffd}4\n-     # \n"
   expect parse(text, 12) == history
+}
+
+test "unless the timing is the default, all of it is written below the width" {
+  (bus, timing) = each(
+    (Bus { requesters: 2, latency: 16 }, "latency 16\nburst 1\nfirst 0"),
+    (Bus { requesters: 2, burst: :unlimited }, "latency 0\nburst unlimited\nfirst 0"),
+    (Bus { requesters: 2, first: 1 }, "latency 0\nburst 1\nfirst 1"),
+  )
+
+  text = format(["a"], bus, history_of(2, [[1]]), ["b"])
+  expect text == "# a\nrequesters 2\n{timing}\n1  # b\n"
+  expect setting.settle(Script(text).settings) == bus
 }

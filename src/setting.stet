@@ -50,6 +50,14 @@ pub proof fn only_one_bus_is_described(settings: [Setting], a: Bus, b: Bus) {
   claim if describe(settings, a) and describe(settings, b) { a == b }
 }
 
+// The settings that a report lists: the width, and unless it's the default, the whole timing.
+pub fn listed_for(bus: Bus) -> List<Setting> {
+  claim describe(result, bus) and result.has(:requesters(bus.requesters))
+
+  if bus.has_default_timing() { return [:requesters(bus.requesters)] }
+  [:requesters(bus.requesters), :latency(bus.latency), :burst(bus.burst), :first(bus.first)]
+}
+
 pub type Unsettled =
   | clash(earlier: Setting, later: Setting)
   | no_such_first(first: Size, requesters: Requesters)

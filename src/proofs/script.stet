@@ -1,4 +1,4 @@
-// Why a script that's written reads back as the same history.
+// Why a script that's written reads back as the same settings and history.
 part of script
 
 // The numbers of the requesters that assert.
@@ -31,7 +31,33 @@ spec fn spells(content: [u8], requests: [Bool]) -> Bool {
     and requests_in(content, requests.size) == requests
 }
 
-spec fn width_text(requesters: Int) -> List<u8> { "requesters " + signed_decimal(requesters) }
+spec fn keyword_of(given: Setting) -> List<u8> {
+  match given {
+    :requesters(_) => "requesters"
+    :latency(_) => "latency"
+    :burst(_) => "burst"
+    :first(_) => "first"
+  }
+}
+
+spec fn value_of(given: Setting) -> List<u8> {
+  match given {
+    :requesters(requesters) => signed_decimal(requesters)
+    :latency(latency) => signed_decimal(latency)
+    :burst(:at_most(cycles)) => signed_decimal(cycles)
+    :burst(:unlimited) => "unlimited"
+    :first(first) => signed_decimal(first)
+  }
+}
+
+spec fn setting_text(given: Setting) -> List<u8> { keyword_of(given) + (" " + value_of(given)) }
+
+// Whether these are a line for each of the settings, and then one for each of the cycles.
+spec fn is_written(written: [List<u8>], settings: [Setting], history: [List<Bool>]) -> Bool {
+  written.size == settings.size + history.size
+    and (every at, given in settings { written[at] == setting_text(given) })
+    and every at, requests in history { spells(written[settings.size + at], requests) }
+}
 
 // Whether a line has no control characters, and can't be taken to start with a byte order mark.
 spec fn is_plain(line: [u8]) -> Bool {
@@ -75,28 +101,29 @@ proof fn cycle_reads_back(requests: [Bool], width: Int) {
   prove utf8_chars(content)[0] == content[0]
 }
 
-proof fn width_reads_back(requesters: Requesters) {
-  line = width_text(requesters)
-  claim setting_on(line) == :requesters(requesters)
+proof fn setting_reads_back(given: Setting) {
+  line = setting_text(given)
+  claim setting_on(line) == given
   claim is_plain(line) and not line.has('#') and not is_blank(line)
 
-  digits = signed_decimal(requesters)
-  prove line == "requesters" + (" " + digits)
-  prove line.word_list() == ["requesters", digits]
+  prove line.word_list() == [keyword_of(given), value_of(given)]
   prove utf8_chars(line)[0] == line[0]
 }
 
-proof fn script_reads_back(lines: [[u8]], requesters: Requesters, history: [List<Bool>]) {
+proof fn script_reads_back(lines: [[u8]], settings: [Setting], history: [List<Bool>], bus: Bus) {
   require every line in lines { is_plain(line) }
-  require every requests in history { requests.size == requesters }
-  require contents(lines).size == history.size + 1, contents(lines)[0] == width_text(requesters)
-  require every at, content in contents(lines)[1..] { spells(content, history[at]) }
-  claim settings_in(lines) == [:requesters(requesters)]
-  claim is_script(lines, Bus(requesters)) and history_in(lines, requesters) == history
+  require every requests in history { requests.size == bus.requesters }
+  require settings == setting.listed_for(bus), is_written(contents(lines), settings, history)
+  claim settings_in(lines) == settings
+  claim is_script(lines, bus) and history_in(lines, bus.requesters) == history
 
-  width_reads_back(requesters)
-  rest = contents(lines)[1..]
-  prove contents(lines) == [width_text(requesters)] + rest
+  head = contents(lines)[..settings.size]
+  rest = contents(lines)[settings.size..]
+  prove contents(lines) == head + rest
+  prove every at, given in settings { setting_on(head[at]) == given } by {
+    setting_reads_back(given)
+  }
+
   prove every content in rest { kind_on(content) is none }
   prove rest.filter(content => kind_on(content) is none) == rest
   prove cycle_lines(lines) == rest
