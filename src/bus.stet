@@ -11,10 +11,21 @@ pub type BurstCycles = Int where 1 <= it <= max_burst
 // For how long a grantee may keep the bus.
 pub type Burst = at_most(BurstCycles) | unlimited
 
-pub fn Burst.text(self) -> Text {
-  match self {
-    :at_most(cycles) => "{cycles}"
-    :unlimited => "unlimited"
+pub Burst is Shown {
+  fn text(self) -> Text {
+    match self {
+      :at_most(cycles) => "{cycles}"
+      :unlimited => "unlimited"
+    }
+  }
+}
+
+pub Burst is FromText {
+  misfit = "must be a number from 1 to 256, or unlimited"
+
+  fn read(text: Str) -> Burst? {
+    if text == "unlimited" { return :unlimited }
+    :at_most(try BurstCycles.of(try text.to_int()))
   }
 }
 
@@ -37,3 +48,9 @@ pub data Bus {
 pub fn Bus.new(requesters: Requesters) -> Bus { Bus { requesters } }
 
 pub fn Bus.has_default_timing(self) -> Bool { self == Bus(@requesters) }
+
+// The most cycles that a requester waits for, or none if a grantee may keep the bus for ever.
+pub fn Bus.max_wait_cycles(self) -> Int? {
+  :at_most(cycles) = @burst else return none
+  (@requesters - 1) * cycles + @latency
+}

@@ -5,7 +5,7 @@ import cli
 import io
 import system
 import ./audit { HungIn }
-import ./bus { Bus, Requesters }
+import ./bus { Burst, Bus, Latency, Requesters }
 import ./model { Design, Model, ModelError }
 import ./patterns { BuiltIn, Pattern }
 import ./replay { was_passed }
@@ -19,6 +19,9 @@ import ./traffic
 data Options {
   model: cli.File,           // a Python file that defines the class Arbiter
   requesters: Requesters?,   // how many requesters share the bus (a script's width, or else 4)
+  latency: Latency?,         // how many cycles later each decision is due (a script's, or else 0)
+  burst: Burst?,             // the most cycles in a grant, or unlimited (a script's, or else 1)
+  first: Size?,              // who is first in line after reset (a script's, or else 0)
   scripts: List<cli.File>,   // a request history to try first, with a line for each cycle
   runs: Size = 100,          // how many random histories to try
   cycles: Cycles = 1000,     // how long each random history is
@@ -29,11 +32,21 @@ data Options {
 type Cycles = Int where 1 <= it <= 1 << 56
 
 Options is cli.Cli {
-  model as "MODEL", requesters as "-n --requesters N", scripts as "--script FILE"
+  model as "MODEL",
+  requesters as "-n --requesters N",
+  latency as "--latency L",
+  burst as "--burst B",
+  first as "--first R",
+  scripts as "--script FILE"
 }
 
 fn Options.settings(self) -> List<Setting> {
-  [@requesters.map(requesters => Setting.requesters(requesters))].filter_map(given => given)
+  var given = List<Setting>()
+  if @requesters is some(requesters) { given.push(:requesters(requesters)) }
+  if @latency is some(latency) { given.push(:latency(latency)) }
+  if @burst is some(burst) { given.push(:burst(burst)) }
+  if @first is some(first) { given.push(:first(first)) }
+  given
 }
 
 data ScriptFile { name: Text, script: Script }
@@ -152,13 +165,16 @@ fn patterns_for(options: Options, files: [ScriptFile], bus: Bus) -> List<Pattern
 // Whether the bus has each setting that an option or a script gives, and otherwise the defaults.
 spec fn is_asked_for(bus: Bus, options: Options) -> Bool {
   (options.requesters else bus.requesters) == bus.requesters
+    and (options.latency else bus.latency) == bus.latency
+    and (options.burst else bus.burst) == bus.burst
+    and (options.first else bus.first) == bus.first
     and (every io.read_text(_, _) returned text {
       every given in script.settings_in(text.lines()) { given.holds_of(bus) }
     })
     and (bus.requesters == (options.requesters else 4) or is_scripted(:requesters(bus.requesters)))
-    and (bus.latency == 0 or is_scripted(:latency(bus.latency)))
-    and (bus.burst == :at_most(1) or is_scripted(:burst(bus.burst)))
-    and (bus.first == 0 or is_scripted(:first(bus.first)))
+    and (bus.latency == (options.latency else 0) or is_scripted(:latency(bus.latency)))
+    and (bus.burst == (options.burst else :at_most(1)) or is_scripted(:burst(bus.burst)))
+    and (bus.first == (options.first else 0) or is_scripted(:first(bus.first)))
 }
 
 spec fn is_scripted(given: Setting) -> Bool {
@@ -220,7 +236,9 @@ fn run(options: Options) -> Bool {
   // All that a pass prints is the report of the audit's own summary.
   claim if succeeds and result {
     any audit.run(_, _) returned :passed(summary) {
-      any report.passed(given) returned text { given == summary and io.printed() == text.bytes }
+      any report.passed(bus, given) returned text {
+        is_asked_for(bus, options) and given == summary and io.printed() == text.bytes
+      }
     }
   }
 
@@ -266,7 +284,7 @@ fn run(options: Options) -> Bool {
         was_passed(traffic.generate(model.bus, options.cycles, options.seed, number), model.bus)
       }
 
-      io.write_stdout(report.passed(summary))
+      io.write_stdout(report.passed(model.bus, summary))
       true
     }
     :failed(pattern, finding) => {

@@ -377,3 +377,184 @@ test "a script's timing sets the whole audit, and any other is refused" with sce
       == refusal(`a, line 2: "5" isn't a requester from 0 to 3`)
   })
 }
+
+test "a pass with latency counts the idle cycles, and gives the wait in cycles" with scenarios {
+  with_tool(() => {
+    write_file("registered.py", timed_source(Bus { requesters: 3, latency: 1 }))
+    expect run_command("registered.py -n 3 --latency 1 --runs 0") == CommandResult {
+      stdout: """
+        PASS: the model gave the rule's grant in 73 cycles of 4 patterns.
+        A requester may wait for at most 2 other grants.
+        With latency 1, burst 1 and first 0, that's at most 3 cycles.
+
+        requester  grants  longest wait
+                0      21             2
+                1      21             2
+                2      21             2
+
+        """,
+    }
+  })
+}
+
+test "options and scripts can each give a part of the timing" with scenarios {
+  with_tool(() => {
+    bus = Bus { requesters: 4, latency: 1, burst: :at_most(4), first: 2 }
+    write_file("bursts.py", timed_source(bus))
+    write_file("plain.txt", "1\n1\n1\n1\n1\n0 1 3\n0 3\n0\n")
+    write_file("bench.txt", "first 2\nburst 4  # beats\nrequesters 4\n0 3\n0 3\n0\n-\n0\n")
+    passed = run_command("bursts.py --latency 1 --runs 0 --script plain.txt --script bench.txt")
+    expect passed == CommandResult {
+      stdout: """
+        PASS: the model gave the rule's grant in 199 cycles of 6 patterns.
+        A requester may wait for at most 3 other grants.
+        With latency 1, burst 4 and first 2, that's at most 13 cycles.
+
+        requester  grants  longest wait
+                0      24             3
+                1      25             3
+                2      23             3
+                3      25             3
+
+        """,
+    }
+  })
+}
+
+test "unlimited bursts have no bound in cycles" with scenarios {
+  with_tool(() => {
+    write_file("holds.py", timed_source(Bus { requesters: 3, burst: :unlimited }))
+    write_file("late.txt", "0\n0 2\n0 1 2\n1 2\n1 2\n2\n")
+    passed = run_command("holds.py -n 3 --burst unlimited --runs 0 --script late.txt")
+    expect passed == CommandResult {
+      stdout: """
+        PASS: the model gave the rule's grant in 1,605 cycles of 5 patterns.
+        A requester may wait for at most 2 other grants.
+        With latency 0, burst unlimited and first 0, that depends on how long the others hold the bus.
+
+        requester  grants  longest wait
+                0      13             1
+                1      11             1
+                2      11             2
+
+        """,
+    }
+  })
+}
+
+test "a report carries its timing, and is refused under another" with scenarios {
+  with_tool(() => {
+    write_file("long.py", timed_source(Bus { requesters: 2, latency: 1, burst: :at_most(3) }))
+    found = run_command("long.py -n 2 --latency 1 --burst 2")
+    expect found == CommandResult {
+      exit_code: 1,
+      stdout: """
+        # FAIL: the rule grants 1, but the model grants 0 out of turn.
+        # Found in cycle 4 of the built-in script "all hold".
+        # Shrunk to 4 cycles, and confirmed on a fresh model.
+        # No shorter history shows it.
+        requesters 2
+        latency 1
+        burst 2
+        first 0
+        0    # cycle 1: both grant no one
+        0    # cycle 2: both grant 0
+        0 1  # cycle 3: both grant 0
+        -    # cycle 4: the rule grants 1, but the model grants 0 out of turn
+
+        """,
+    }
+
+    write_file("found.txt", found.stdout)
+    expect run_command("long.py --script found.txt") == CommandResult {
+      exit_code: 1,
+      stdout: found.stdout.replace(`the built-in script "all hold"`, "the script found.txt"),
+    }
+
+    expect run_command("long.py --burst 1 --script found.txt")
+      == refusal("found.txt gives a burst of 2, but --burst gives 1")
+  })
+}
+
+test "a model that answers too soon has granted a request from before reset" with scenarios {
+  mistake = "the rule grants no one, but the model grants 0, "
+    + "whose request wasn't asserted 2 cycles earlier"
+
+  with_tool(() => {
+    expect run_command("good.py --latency 2 --first 3") == CommandResult {
+      exit_code: 1,
+      stdout: """
+        # FAIL: {mistake}.
+        # Found in cycle 1 of the built-in script "all hold".
+        # Shrunk to 1 cycle, and confirmed on a fresh model.
+        # No shorter history shows it.
+        requesters 4
+        latency 2
+        burst 1
+        first 3
+        0  # cycle 1: {mistake}
+
+        """,
+    }
+  })
+}
+
+test "a fault in an added idle cycle is reported with that cycle" with scenarios {
+  with_tool(() => {
+    gate = "grant = grant if grant is not None and requests[grant] else None"
+    write_file("gated.py", timed_source(Bus { requesters: 4, latency: 1 }, gate))
+    write_file("pulse.txt", "latency 1\n2\n")
+    expect run_command("gated.py --script pulse.txt") == CommandResult {
+      exit_code: 1,
+      stdout: """
+        # FAIL: the rule grants 2, but the model grants no one.
+        # Found in cycle 2 of the script pulse.txt.
+        # Shrunk to 2 cycles, and confirmed on a fresh model.
+        # No shorter history shows it.
+        requesters 4
+        latency 1
+        burst 1
+        first 0
+        2  # cycle 1: both grant no one
+        -  # cycle 2: the rule grants 2, but the model grants no one
+
+        """,
+    }
+  })
+}
+
+test "a timing option that's out of range is refused" with scenarios {
+  with_tool(() => {
+    option = each("latency 17", "latency -1", "burst 0", "burst 257", "burst x", "first -1")
+    refused = run_command("good.py --{option}")
+    expect refused.exit_code == 2 and refused.stdout == ""
+    expect run_command("good.py --first 4") == refusal(`--first: "4" isn't a requester from 0 to 3`)
+  })
+}
+
+test "a timing that's given at its defaults changes nothing" with scenarios {
+  with_tool(() => {
+    command = "{each("good.py", "unfair.py")} --runs 2"
+    expect run_command("{command} --latency 0 --burst 1 --first 0") == run_command(command)
+  })
+}
+
+test "a fault that only shows under one timing is shown again by its report alone" (
+  latency: Latency,
+  burst: Burst,
+  first: u8,
+) with scenarios {
+  with_tool(() => {
+    bus = Bus { requesters: 3, latency, burst, first: Int(first) % 3 }
+    write_file("bad.py", timed_source(bus, "grant = None if grant == 1 else grant"))
+    found = run_command(
+      "bad.py -n 3 --latency {latency} --burst {burst} --first {bus.first} --effort 2000"
+    )
+    write_file("found", found.stdout)
+    replayed = run_command("bad.py --script found --effort 0")
+    expect found.exit_code == 1 and replayed.exit_code == 1
+    expect found.stdout.starts_with("# FAIL: the rule grants 1, but the model grants no one.")
+    expect replayed.stdout.lines().filter(line => not line.starts_with("#"))
+      == found.stdout.lines().filter(line => not line.starts_with("#"))
+  })
+}

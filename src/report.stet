@@ -1,6 +1,7 @@
 // Words an audit's verdict.
 import unicode
 import ./audit { Summary }
+import ./bus { Bus }
 import ./model { Fault }
 import ./reference { Reference }
 import ./replay { Finding }
@@ -8,7 +9,7 @@ import ./script
 import ./setting
 import ./shrink { Shrunk }
 
-pub fn passed(summary: Summary) -> Text {
+pub fn passed(bus: Bus, summary: Summary) -> Text {
   // It ends with a table, whose headings are followed by each requester's own numbers.
   claim any unicode.format_table(cells, _) returned laid_out {
     result.ends_with(laid_out)
@@ -31,8 +32,17 @@ pub fn passed(summary: Summary) -> Text {
   extent = "{counted(summary.cycles, "cycle")} of {counted(summary.patterns, "pattern")}"
   bound = counted(summary.services.size - 1, "other grant")
   "PASS: the model gave the rule's grant in {extent}.\n"
-    + "A requester may wait for at most {bound}.\n\n"
+    + "A requester may wait for at most {bound}.\n"
+    + (if bus.has_default_timing() { "\n" } else { "{wait_in_cycles(bus)}\n\n" })
     + unicode.format_table(rows, [:right, :right, :right])
+}
+
+fn wait_in_cycles(bus: Bus) -> Text {
+  timing = "With latency {bus.latency}, burst {bus.burst} and first {bus.first}"
+  cycles =
+    bus.max_wait_cycles() else return "{timing}, that depends on how long the others hold the bus."
+
+  "{timing}, that's at most {counted(cycles, "cycle")}."
 }
 
 // Whether these lines say what the shrinker established about shorter histories, and no more.

@@ -30,3 +30,12 @@ test "with latency, each remark gives what was due, and a request is judged that
       + "whose request wasn't asserted 1 cycle earlier",
   ]
 }
+
+expect wait_in_cycles(Bus { requesters: 2, first: 1 })
+  == "With latency 0, burst 1 and first 1, that's at most 1 cycle."
+
+expect wait_in_cycles(Bus { requesters: 1, burst: :at_most(8) })
+  == "With latency 0, burst 8 and first 0, that's at most 0 cycles."
+
+expect wait_in_cycles(Bus { requesters: 1024, latency: 16, burst: :at_most(256), first: 1000 })
+  == "With latency 16, burst 256 and first 1000, that's at most 261,904 cycles."
