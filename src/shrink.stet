@@ -179,7 +179,10 @@ fn Shrinker.search(edit self, model: Model) -> Bool {
 
   everyone = List.filled_by(model.bus.requesters, requester => requester)
   involved = everyone.filter(requester => @best.history.any(requests => requests[requester]))
-  for length in 1..@best.history.size {
+
+  // No one is due until the latency is over, so a disagreement over a grant can't show before then.
+  if @best.disagreement.expected is not none { @ruled_out = model.bus.latency }
+  for length in @ruled_out + 1..@best.history.size {
     invariant @ruled_out == length - 1
       or effort_for_all(model.bus.requesters, length) > @effort_left
 

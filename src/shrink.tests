@@ -1,5 +1,7 @@
 import ./model { Simulator }
-import ./samples { counter_overflow, fixed_priority, history_of, model_with, parks_when_idle }
+import ./samples {
+  counter_overflow, fixed_priority, history_of, model_with, parks_when_idle, timed_model,
+}
 import ./traffic
 
 const plenty = 200_000
@@ -190,4 +192,20 @@ test "a last replay that hangs, stops early or makes another mistake confirms no
   replies: List<Simulator.step> = each([:timed_out], [:ok(none)], [:ok(0), :ok(1)])
   for reply in replies { Simulator.step.answer_next(reply) }
   expect run(model, original, 0) is none
+}
+
+test "a dropped grant shrinks to its request and the latency, and is known to be the shortest" {
+  bus = Bus { requesters: each(3, 64), latency: each(1, 16), burst: :at_most(4), first: 1 }
+  model = timed_model(bus, "grant = None if grant == 2 else grant")
+  shrunk = shrink(model, List.filled(30, List.filled(bus.requesters, true)))
+  expect shrunk.finding.history == history_of(bus.requesters, [[2]] + List.filled(bus.latency, []))
+  expect shrunk.is_shortest()
+}
+
+test "a grant that isn't due may show before the latency is over, so those lengths are tried" {
+  flaw = "self.seen = vars(self).get('seen', 0) + sum(requests); "
+    + "grant = 0 if self.seen > 3 else grant"
+  model = timed_model(Bus { requesters: 2, latency: 8 }, flaw)
+  shrunk = shrink(model, history_of(2, [[0], [0], [1], [1]]))
+  expect shrunk.finding.history == history_of(2, [[0, 1], [0, 1]]) and shrunk.is_shortest()
 }
