@@ -86,19 +86,63 @@ fn read_scripts(named: [cli.File]) -> List<ScriptFile> {
   named.map(file => read_script(file))
 }
 
+// Whether the bus has each setting that the options or these scripts give, and else the defaults.
+spec fn is_agreed(bus: Bus, options: Options, files: [ScriptFile]) -> Bool {
+  fits_options(bus, options)
+    and (every file in files {
+      every given in file.script.settings { given.holds_of(bus) }
+    })
+    and every own in settings_of(bus) {
+      is_option_or_default(own, options) or any file in files { file.script.settings.has(own) }
+    }
+}
+
+spec fn settings_of(bus: Bus) -> List<Setting> {
+  [:requesters(bus.requesters), :latency(bus.latency), :burst(bus.burst), :first(bus.first)]
+}
+
+spec fn fits_options(bus: Bus, options: Options) -> Bool {
+  (options.requesters else bus.requesters) == bus.requesters
+    and (options.latency else bus.latency) == bus.latency
+    and (options.burst else bus.burst) == bus.burst
+    and (options.first else bus.first) == bus.first
+}
+
+spec fn is_option_or_default(given: Setting, options: Options) -> Bool {
+  match given {
+    :requesters(requesters) => requesters == (options.requesters else 4)
+    :latency(latency) => latency == (options.latency else 0)
+    :burst(burst) => burst == (options.burst else :at_most(1))
+    :first(first) => first == (options.first else 0)
+  }
+}
+
 // The bus of the whole audit, on which the options and all of the scripts have to agree.
 fn choose_bus(options: Options, files: [ScriptFile]) -> Bus {
-  spec given = options.settings() + files.flat_map(file => file.script.settings)
-  claim if succeeds { setting.describe(given, result) }
+  claim if succeeds { is_agreed(result, options, files) }
 
   // It only refuses if no bus would do.
   claim every bus: Bus {
-    if setting.describe(given, bus) { succeeds }
+    if is_agreed(bus, options, files) { succeeds }
   }
 
-  setting.settle(options.settings() + files.flat_map(file => file.script.settings)) catch e {
-    fail explain(e, options, files)
+  settings = all_settings(options, files)
+  prove every bus: Bus {
+    setting.describe(settings, bus) == is_agreed(bus, options, files)
   }
+
+  setting.settle(settings) catch e { fail explain(e, options, files) }
+}
+
+fn all_settings(options: Options, files: [ScriptFile]) -> List<Setting> {
+  claim every given: Setting {
+    result.has(given)
+      == (options.settings().has(given) or any file in files { file.script.settings.has(given) })
+  }
+
+  var settings = options.settings()
+  for file in files { settings.extend(file.script.settings) }
+  settings
 }
 
 // Says where the settings that are at fault came from.
@@ -162,23 +206,16 @@ fn patterns_for(options: Options, files: [ScriptFile], bus: Bus) -> List<Pattern
     + patterns.random_runs(options.runs, options.seed, options.cycles)
 }
 
-// Whether the bus has each setting that an option or a script gives, and otherwise the defaults.
+// Like `is_agreed`, but for all of the scripts that have been read.
 spec fn is_asked_for(bus: Bus, options: Options) -> Bool {
-  (options.requesters else bus.requesters) == bus.requesters
-    and (options.latency else bus.latency) == bus.latency
-    and (options.burst else bus.burst) == bus.burst
-    and (options.first else bus.first) == bus.first
+  fits_options(bus, options)
     and (every io.read_text(_, _) returned text {
       every given in script.settings_in(text.lines()) { given.holds_of(bus) }
     })
-    and (bus.requesters == (options.requesters else 4) or is_scripted(:requesters(bus.requesters)))
-    and (bus.latency == (options.latency else 0) or is_scripted(:latency(bus.latency)))
-    and (bus.burst == (options.burst else :at_most(1)) or is_scripted(:burst(bus.burst)))
-    and (bus.first == (options.first else 0) or is_scripted(:first(bus.first)))
-}
-
-spec fn is_scripted(given: Setting) -> Bool {
-  any io.read_text(_, _) returned text { script.settings_in(text.lines()).has(given) }
+    and every own in settings_of(bus) {
+      is_option_or_default(own, options)
+        or any io.read_text(_, _) returned text { script.settings_in(text.lines()).has(own) }
+    }
 }
 
 // Prints the verdict, and returns whether the model passed.

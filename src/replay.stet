@@ -118,6 +118,8 @@ pub spec fn with_idle_end(cycles: [List<Bool>], bus: Bus) -> List<List<Bool>> {
 // Stops at the first disagreement, since the model's pointer and the rule's may differ from then
 // on.
 pub fn run(model: Model, history: [List<Bool>]) -> Outcome {
+  require every requests in history { requests.size == model.bus.requesters }
+
   // It starts one fresh model, and gives it the history's cycles in order.
   claim before Design.reset(_, requesters) { requesters == model.bus.requesters }
   claim if succeeds {

@@ -98,6 +98,12 @@ pub fn Turn.next(self, burst: Burst, requests: [Bool]) -> Turn {
 
 // The rule's state after the first `cycles` of `history`.
 pub spec fn turn_after(cycles: Int, history: [List<Bool>], bus: Bus) -> Turn {
+  claim if every requests in history { requests.size == bus.requesters } {
+    result.previous < bus.requesters
+  }
+
+  claim result.beats <= bus.burst.nominal_cycles()
+
   if not 0 < cycles <= history.size { return Turn.at_reset(bus) }
   turn = turn_after(cycles - 1, history, bus)
   requests = history[cycles - 1]
@@ -152,7 +158,7 @@ pub spec fn longest_wait(requester: Int, cycles: Int, history: [List<Bool>], bus
 spec fn cycles_ahead(requester: Int, turn: Turn, bus: Bus) -> Int {
   limit = bus.burst.nominal_cycles()
   is_others = turn.beats > 0 and turn.previous != requester
-  rest = if is_others { max(limit - turn.beats, 0) } else { 0 }
+  rest = if is_others { limit - turn.beats } else { 0 }
   rest + between(turn.previous, requester, bus.requesters) * limit
 }
 
@@ -169,5 +175,17 @@ pub proof fn nobody_starves(requester: Size, from: Int, to: Int, history: [List<
   claim to - from <= cycles_ahead(requester, turn_after(from, history, bus), bus)
   claim to - from <= (bus.requesters - 1) * bus.burst.nominal_cycles()
 
-  if from < to { nobody_starves(requester, from + 1, to, history, bus) }
+  turn = turn_after(from, history, bus)
+  if from < to {
+    nobody_starves(requester, from + 1, to, history, bus)
+    next = turn_after(from + 1, history, bus)
+    prove next == turn.next(bus.burst, history[from])
+    prove next.grantee() != requester and history[from][requester]
+    prove if next.is_new_grant() {
+      between(next.previous, requester, bus.requesters)
+        < between(turn.previous, requester, bus.requesters)
+    }
+
+    prove cycles_ahead(requester, next, bus) < cycles_ahead(requester, turn, bus)
+  }
 }

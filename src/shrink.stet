@@ -267,7 +267,7 @@ fn numbered_history(number: Int, active: [Int], length: Size, requesters: Size) 
 }
 
 fn last_grant(bus: Bus, history: History) -> Size? {
-  claim history.size > 0 and result == grant_in(history.size - 1, history, bus)
+  claim result == grant_in(history.size - 1, history, bus)
 
   var reference = Reference.new(bus), grant: Size? = none
   for cycle in 0..history.size {
