@@ -1,6 +1,9 @@
 // The request patterns that an audit tries. Each is run from reset.
+part proofs/patterns
+
 import ./bus { Bus, Requesters }
 import ./replay { History, with_idle_end }
+import ./rule { grant_in, turn_after }
 import ./traffic
 
 pub type Pattern =
@@ -64,6 +67,12 @@ pub fn BuiltIn.history(self, bus: Bus) -> History {
   claim result.size >= 2 * bus.requesters
     and every requests in result { requests.size == bus.requesters }
 
+  claim if self is :all_hold {
+    result.size == 2 * bus.requesters * bus.burst.nominal_cycles() and every requests in result {
+      every is_asserted in requests { is_asserted }
+    }
+  }
+
   requesters = bus.requesters
   nobody = List.filled(requesters, false)
   everybody = List.filled(requesters, true)
@@ -86,4 +95,20 @@ pub fn BuiltIn.history(self, bus: Bus) -> History {
   }
 
   history
+}
+
+// An arbiter that's right for another timing can't get through "all hold".
+pub proof fn other_timings_are_caught(audited: Bus, other: Bus) {
+  require audited.requesters == other.requesters, audited.requesters >= 2, audited != other
+
+  claim if Pattern.built_in(:all_hold).history(audited) returns history {
+    any cycle in 0..history.size {
+      grant_in(cycle, history, audited) != grant_in(cycle, history, other)
+    }
+  }
+
+  if Pattern.built_in(:all_hold).history(audited) returns tried {
+    prove tried.size >= 2 * audited.burst.nominal_cycles() + audited.latency
+    timings_differ(tried, audited, other)
+  }
 }

@@ -38,6 +38,12 @@ pub fn passed(bus: Bus, summary: Summary) -> Text {
 }
 
 fn wait_in_cycles(bus: Bus) -> Text {
+  claim if bus.burst is :at_most(cycles) {
+    wait = (bus.requesters - 1) * cycles + bus.latency
+    noun = if wait == 1 { " cycle." } else { " cycles." }
+    bus.max_wait_cycles() == wait and result.bytes.ends_with(" " + decimal_with_commas(wait) + noun)
+  }
+
   timing = "With latency {bus.latency}, burst {bus.burst} and first {bus.first}"
   cycles =
     bus.max_wait_cycles() else return "{timing}, that depends on how long the others hold the bus."

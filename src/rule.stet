@@ -73,7 +73,9 @@ pub fn Turn.next(self, burst: Burst, requests: [Bool]) -> Turn {
   claim {
     has_had_burst = burst is :at_most(cycles) and @beats >= cycles
     if @grantee() is some(grantee) and requests[grantee] and not has_had_burst {
-      result.grantee() == grantee and not result.is_new_grant()
+      result.grantee() == grantee
+        and not result.is_new_grant()
+        and (burst is :unlimited or result.beats == @beats + 1)
     } else {
       result.grantee() == next_grant(@previous, requests)
         and result.is_new_grant() == (result.grantee() is not none)
@@ -187,5 +189,31 @@ pub proof fn nobody_starves(requester: Size, from: Int, to: Int, history: [List<
     }
 
     prove cycles_ahead(requester, next, bus) < cycles_ahead(requester, turn, bus)
+  }
+}
+
+// So a requester that asserts from cycle `from` on is due its grant from a model within the number
+// of cycles that a pass prints. A grant that was decided before it asked doesn't count.
+pub proof fn waits_are_as_printed(
+  requester: Size,
+  from: Int,
+  to: Int,
+  history: [List<Bool>],
+  bus: Bus,
+) {
+  require requester < bus.requesters, 0 <= from <= to <= history.size
+  require every requests in history { requests.size == bus.requesters }
+  require every cycle in from..to { history[cycle][requester] }
+  require every cycle in from + bus.latency..to { grant_in(cycle, history, bus) != requester }
+  claim if bus.max_wait_cycles() is some(printed) { to - from <= printed }
+
+  if bus.burst is :at_most(_) and from <= to - bus.latency {
+    prove every cycle in from..to - bus.latency {
+      decision_in(cycle, history, bus) != requester
+    } by {
+      prove grant_in(cycle + bus.latency, history, bus) != requester
+    }
+
+    nobody_starves(requester, from, to - bus.latency, history, bus)
   }
 }

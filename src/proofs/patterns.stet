@@ -1,0 +1,55 @@
+// What the rule does from reset, while everybody asserts.
+part of patterns
+
+spec fn all_assert(history: [List<Bool>], cycles: Int, requesters: Int) -> Bool {
+  cycles <= history.size and every cycle in 0..cycles {
+    history[cycle].size == requesters and every is_asserted in history[cycle] { is_asserted }
+  }
+}
+
+proof fn for_first_burst(cycles: Int, history: [List<Bool>], bus: Bus) {
+  require 1 <= cycles <= bus.burst.nominal_cycles(), all_assert(history, cycles, bus.requesters)
+
+  turn = turn_after(cycles, history, bus)
+  claim turn.previous == bus.first and turn.beats == cycles
+
+  prove history[cycles - 1][bus.first]
+  if cycles > 1 { for_first_burst(cycles - 1, history, bus) }
+}
+
+// The first grantee only loses the bus if that was its whole burst.
+proof fn after_first_burst(cycles: Int, history: [List<Bool>], bus: Bus) {
+  require 1 <= cycles <= bus.burst.nominal_cycles(), all_assert(history, cycles + 1, bus.requesters)
+  require bus.requesters >= 2
+
+  has_run_out = bus.burst is :at_most(limit) and limit == cycles
+  claim (turn_after(cycles + 1, history, bus).grantee() != bus.first) == has_run_out
+
+  for_first_burst(cycles, history, bus)
+  prove history[cycles][bus.first] and history[cycles][(bus.first + 1) % bus.requesters]
+}
+
+proof fn timings_differ(history: [List<Bool>], audited: Bus, other: Bus) {
+  require audited.requesters == other.requesters, audited.requesters >= 2, audited != other
+  require history.size > audited.burst.nominal_cycles() + audited.latency
+  require all_assert(history, audited.burst.nominal_cycles() + 1, audited.requesters)
+  claim any cycle in 0..history.size {
+    grant_in(cycle, history, audited) != grant_in(cycle, history, other)
+  }
+
+  // They differ at the earlier of their first grants, or else where the shorter burst runs out.
+  shorter = min(audited.burst.nominal_cycles(), other.burst.nominal_cycles())
+  prove all_assert(history, shorter + 1, audited.requesters)
+  for_first_burst(1, history, audited)
+  for_first_burst(1, history, other)
+  after_first_burst(shorter, history, audited)
+  after_first_burst(shorter, history, other)
+
+  telling = if audited.latency != other.latency or audited.first != other.first {
+    min(audited.latency, other.latency)
+  } else {
+    audited.latency + shorter
+  }
+
+  prove grant_in(telling, history, audited) != grant_in(telling, history, other)
+}
