@@ -108,7 +108,6 @@ pub proof fn other_timings_are_caught(audited: Bus, other: Bus) {
   }
 
   if Pattern.built_in(:all_hold).history(audited) returns tried {
-    prove tried.size >= 2 * audited.burst.nominal_cycles() + audited.latency
     timings_differ(tried, audited, other)
   }
 }

@@ -177,19 +177,7 @@ pub proof fn nobody_starves(requester: Size, from: Int, to: Int, history: [List<
   claim to - from <= cycles_ahead(requester, turn_after(from, history, bus), bus)
   claim to - from <= (bus.requesters - 1) * bus.burst.nominal_cycles()
 
-  turn = turn_after(from, history, bus)
-  if from < to {
-    nobody_starves(requester, from + 1, to, history, bus)
-    next = turn_after(from + 1, history, bus)
-    prove next == turn.next(bus.burst, history[from])
-    prove next.grantee() != requester and history[from][requester]
-    prove if next.is_new_grant() {
-      between(next.previous, requester, bus.requesters)
-        < between(turn.previous, requester, bus.requesters)
-    }
-
-    prove cycles_ahead(requester, next, bus) < cycles_ahead(requester, turn, bus)
-  }
+  if from < to { nobody_starves(requester, from + 1, to, history, bus) }
 }
 
 // So a requester that asserts from cycle `from` on is due its grant from a model within the number
@@ -208,12 +196,6 @@ pub proof fn waits_are_as_printed(
   claim if bus.max_wait_cycles() is some(printed) { to - from <= printed }
 
   if bus.burst is :at_most(_) and from <= to - bus.latency {
-    prove every cycle in from..to - bus.latency {
-      decision_in(cycle, history, bus) != requester
-    } by {
-      prove grant_in(cycle + bus.latency, history, bus) != requester
-    }
-
     nobody_starves(requester, from, to - bus.latency, history, bus)
   }
 }

@@ -13,7 +13,6 @@ proof fn for_first_burst(cycles: Int, history: [List<Bool>], bus: Bus) {
   turn = turn_after(cycles, history, bus)
   claim turn.previous == bus.first and turn.beats == cycles
 
-  prove history[cycles - 1][bus.first]
   if cycles > 1 { for_first_burst(cycles - 1, history, bus) }
 }
 
@@ -26,7 +25,6 @@ proof fn after_first_burst(cycles: Int, history: [List<Bool>], bus: Bus) {
   claim (turn_after(cycles + 1, history, bus).grantee() != bus.first) == has_run_out
 
   for_first_burst(cycles, history, bus)
-  prove history[cycles][bus.first] and history[cycles][(bus.first + 1) % bus.requesters]
 }
 
 proof fn timings_differ(history: [List<Bool>], audited: Bus, other: Bus) {
@@ -37,14 +35,13 @@ proof fn timings_differ(history: [List<Bool>], audited: Bus, other: Bus) {
     grant_in(cycle, history, audited) != grant_in(cycle, history, other)
   }
 
-  // They differ at the earlier of their first grants, or else where the shorter burst runs out.
   shorter = min(audited.burst.nominal_cycles(), other.burst.nominal_cycles())
-  prove all_assert(history, shorter + 1, audited.requesters)
   for_first_burst(1, history, audited)
-  for_first_burst(1, history, other)
   after_first_burst(shorter, history, audited)
   after_first_burst(shorter, history, other)
 
+  // The prover can find this cycle by itself, but it's why they differ. It's the earlier of their
+  // first grants, or else the one in which the shorter burst has run out.
   telling = if audited.latency != other.latency or audited.first != other.first {
     min(audited.latency, other.latency)
   } else {

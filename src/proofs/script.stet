@@ -107,7 +107,6 @@ proof fn setting_reads_back(given: Setting) {
   claim is_plain(line) and not line.has('#') and not is_blank(line)
 
   prove line.word_list() == [keyword_of(given), value_of(given)]
-  prove utf8_chars(line)[0] == line[0]
 }
 
 proof fn script_reads_back(lines: [[u8]], settings: [Setting], history: [List<Bool>], bus: Bus) {
