@@ -25,6 +25,7 @@
 - Each pattern starts from reset, and the audit stops at the first disagreement. A model that fails gets no table of waits.
 - Two disagreements are the same if the rule's grant is the same and the model makes the same mistake: no grant, the same wrong grantee (asserting in both or in neither, judged L cycles earlier, and nobody asserts before reset), the same bad value, or the same type of exception at the same line. Bad values are compared by their type alone, except for a bool, a float or an int of up to 64 bits. So two bad values of one type, such as the strings "overflow" and "busy", are the same mistake.
 - A counterexample's length counts every cycle up to the wrong answer, added idle ones included.
+- If a grant to someone was due, no history of L cycles or fewer can show the disagreement, so those are ruled out without being tried.
 - The shrinker goes as far as `--effort` allows, and it's enough for the report to say that a shorter history may exist. A fault that takes hundreds of cycles may be left several times too long.
 - A model that raises an exception in `step`, or returns anything but None or an int in range, disagrees with the rule. A bool doesn't count as an int. Any other subclass of int, such as an IntEnum, is judged and shown by its plain value.
 - If an exception's own `__str__` fails, it's reported without a message.
@@ -36,6 +37,6 @@
 - Random runs often have bursts that run out, even at 256, and ones that end early.
 - A script is refused if it has no cycles, even if it gives a width or a timing, or if it names a requester that's out of range. So is a number with a leading zero, which is likely to be a bit pattern.
 - A line that gives a setting (the width, latency, burst or first requester) is refused with its file and line if it's repeated, comes after a cycle, or doesn't have a single value in range. The first requester's range is that of the whole audit's width, wherever that's given. Spaces and comments are as on any other line.
-- Settings that differ are refused, even if one is an option at its default, such as `-n 4` or `--burst 1`. The message names the script and both values.
+- Settings that differ are refused, even if one is an option at its default, such as `-n 4` or `--burst 1`. The message names the script and both values. If there are several clashes, it's the first, taking the options and then the scripts' lines in order.
 - Only LF or CR LF ends a line. A form feed counts as a space.
 - Lone carriage returns and settings are checked in all of the scripts before any of their cycles are read, so those faults are reported first.

@@ -28,7 +28,7 @@ The other files in models/ are faulty on purpose.
     -    # cycle 2: both grant no one
     0 1  # cycle 3: the rule grants 1, but the model grants 0 out of turn
 
-That report is itself a script. After the width of the bus, each line is a cycle, and lists the requesters that assert in it, or is a `-` if none does. A `#` starts a comment. So you can save it, and replay it with no other option as you mend the model:
+That report is itself a script. After the width of the bus, and any timing, each line is a cycle, and lists the requesters that assert in it, or is a `-` if none does. A `#` starts a comment. So you can save it, and replay it with no other option as you mend the model:
 
     $ tmp/main models/parks_when_idle.py > tmp/found.txt
     $ tmp/main models/parks_when_idle.py --script tmp/found.txt
@@ -40,6 +40,9 @@ A line that lists a requester twice is refused, which catches most bit patterns,
 | Option | Default | |
 |-|-|-|
 | `-n`, `--requesters` | A script's width, or else 4 | How many requesters share the bus. They're numbered from 0. |
+| `--latency L` | A script's, or else 0 | How many cycles after each decision it's due from the model, from 0 to 16. |
+| `--burst B` | A script's, or else 1 | For how many cycles a grantee may keep the bus, from 1 to 256, or `unlimited`. |
+| `--first R` | A script's, or else 0 | Which requester is first in line after reset. |
 | `--script FILE` | | A history to try before the built-in and random ones. It can be repeated. |
 | `--runs`, `--cycles` | 100, 1000 | How many random histories to try, and how long each is. |
 | `--seed` | 1 | Chooses the random histories. |
@@ -51,13 +54,34 @@ It exits with 0 if the model passes, 1 if it disagrees with the rule, and 2 if t
 
 The shrinker first removes cycles and requests, and then tries all of the shorter histories, as far as `--effort` allows. Their number doubles with each requester in each cycle. By default it tries those of up to 4 cycles for 4 requesters, or 2 cycles for 8. If that doesn't settle the shortest, the report says that a shorter history may exist.
 
+## Timing
+
+`--latency`, `--burst` and `--first` say what timing your arbiter is meant to have, in any combination. The model isn't told them.
+
+A grantee keeps the bus while it asserts, for at most B cycles. Once it stops or has had its B, the rule chooses again, with no idle cycle between, and that's a new grant even if it's to the same requester. Each decision is due from the model L cycles later, even if the request has been withdrawn by then. In the first L cycles, no one is due. Every pattern, your scripts included, is followed by L idle cycles, so that all of its decisions are checked.
+
+In a pass, a burst counts as one grant, and a wait includes one that was already under way. Waits are counted among the rule's decisions, so latency changes no number in the table. Unless the timing is the default, a third line gives the bound in cycles, which is (N−1)×B+L:
+
+    With latency 1, burst 4 and first 0, that's at most 13 cycles.
+
+A failure report lists every cycle up to the wrong answer, with what was due in each. Unless the timing is the default, it has all of it below its width, so it still replays with no other option:
+
+    requesters 2
+    latency 1
+    burst 2
+    first 0
+
+Your own scripts may have any of those lines, in any order, before their first cycle. Each sets the whole audit, and is refused if another script or an option gives a different value.
+
+The built-in script "all hold" lasts 2×N×B cycles, with unlimited counted as 256, so long bursts on a wide bus are costly. With 1,024 requesters and bursts of 256, it takes about 20 seconds and 540 MB. A fault in the middle of it is too long for the default `--effort` to shrink: one took 4 minutes and 5 GB, and its report was 1 GB. With 256 requesters, the same fault shrank to 4 cycles in 40 seconds.
+
 ## Writing a model
 
 A model is one Python file, which may import the standard library. It runs in a sandbox, without your files or the network, and what it prints goes to standard error, up to 1,000 lines a second. It isn't run as a script, so it has no `__file__` or `exit`, and isn't on the main thread. It should answer a history in the same way each time, so seed any `random` as it starts, and don't rely on the order of a set of strings.
 
     class Arbiter:
         def __init__(self, requesters):
-            """Resets the pointer and the latches. Requester 0 is first in line."""
+            """Resets the pointer and the latches. Requester 0 is first in line, by default."""
 
         def step(self, requests):
             """Takes a bool for each requester, and returns this cycle's grantee, or None."""
@@ -70,28 +94,29 @@ Each history gets a fresh model, whose file is run again from the top. But all o
 
 ## What's proved
 
-These hold for any number of requesters, and any history. They don't cover a run that crashes or runs out of memory.
+These hold for any number of requesters, any timing and any history. They don't cover a run that crashes or runs out of memory.
 
 **The rule**
-- It grants the first asserting requester after the previous grantee. It never grants one that isn't asserting, and grants no one only if no one asserts.
-- Under it, a requester that holds its request waits for at most N−1 other grants.
+- It lets a grantee keep the bus while it asserts, until it has had its burst. Otherwise it grants the first asserting requester after the previous grantee, starting from `--first`. It never decides on one that isn't asserting, and decides on no one only if no one asserts.
+- Under it, a requester that holds its request waits for at most N−1 other grants. Unless bursts are unlimited, its grant is due within (N−1)×B+L cycles, which is the number in a pass's line about cycles.
+- With two or more requesters, any two timings differ in what's due in some cycle of "all hold", as it's run for either of them. So an arbiter that's right for one can't pass under the other.
 
 **A pass**
-- The model that you named was run on each of your scripts, each built-in script and all of the random runs, on a bus of the width that you asked for. Each random run had the length that you asked for.
-- Each was run to its end on a newly started model, which gave the rule's grant in every cycle.
-- The table has each requester's total of grants in those histories, and its longest wait in any of them. The proof stops at the table's cells, which a library lays out.
+- The model that you named was run on each of your scripts, each built-in script and all of the random runs, with L idle cycles after each, on a bus of the width and the timing that you asked for. Each random run had the length that you asked for.
+- Each was run to its end on a newly started model, which gave the grant that was due in every cycle.
+- The table has each requester's total of grants in those histories, and its longest wait in any of them, leaving out the added idle cycles. The proof stops at the table's cells, which a library lays out.
 
 **A failure**
 - A counterexample holds just the cycles that a newly started model was given, up to its first answer that wasn't the rule's.
 - Shrinking never makes it longer, or changes its disagreement. That means the same grant from the rule, and the same mistake from the model, as NOTES.md defines it.
-- All that's printed is the report. Read as a script, it gives the width of the audit's bus, and is exactly a history on which the model showed that disagreement, whatever a file's name or an exception's message holds.
-- The report only says "No shorter history shows it", or "It would have more than K cycles", once every history that this rules out has been replayed without showing the disagreement. The only ones that are skipped end in a cycle where the rule's grant is another, so no model could show it there. If a shorter history may exist, the report says so.
+- All that's printed is the report. Read as a script, it gives the width and the timing of the audit's bus with no help from an option, and is exactly a history on which the model showed that disagreement, whatever a file's name or an exception's message holds.
+- The report only says "No shorter history shows it", or "It would have more than K cycles", once every history that this rules out has been replayed without showing the disagreement. The only ones that are skipped end in a cycle where what's due is something else, so no model could show it there. If a shorter history may exist, the report says so.
 
 **The command**
 - It only exits with 0 after a pass (or for `--help`), and only with 1 after a failure.
 - Once it has found a disagreement, it prints the report and exits with 1, unless it can't write its output. That's so even if the model hangs or won't start during shrinking.
-- The model is only ever started at the width that `-n` gives, and that each script gives, or at 4 if none does. So if two of them differ, nothing is run.
-- A script is read as the requests that its lines list, with one request for each number. Apart from a clash of widths or having no cycles, its text is refused just if a line has a lone carriage return, or is none of these: blank, a `-`, a list of different requesters in range, or a valid width that comes first.
+- The model is only ever started at the width, and judged by the timing, that the options and each of the scripts give, with the default for whatever none of them gives. So if two of them differ, or the first requester isn't on the bus, nothing is run.
+- A script is read as the requests that its lines list, with one request for each number. Apart from those faults in its settings or having no cycles, its text is refused just if a line has a lone carriage return, or is none of these: blank, a `-`, a list of different requesters in range, or a valid setting that's the first of its kind and comes before the cycles.
 
 Nothing is proved about the Python, and a newly started model shares the standard library's state with the earlier ones, apart from logging's. A pass is evidence about the histories that were tried, and a model may still go wrong on another. Each shorter history is tried once, so ruling it out supposes that a newly started model always answers it in the same way.
 
@@ -106,6 +131,6 @@ Nothing is proved about the Python, and a newly started model shares the standar
 - That old models are freed. The figures for memory were measured by hand.
 - That a saved report, when it's replayed, shows its disagreement again.
 - That a correct model gets as far as a pass, and that a hang or a bad file gets its message and the exit code 2.
-- Which requests the built-in scripts and the random runs hold.
+- Which requests the built-in scripts (apart from "all hold") and the random runs hold, including how their bursts end, and that latency doesn't change them or the table.
 - How much the shrinker removes, and how far it searches for a given `--effort`.
-- Reading the command line, the layout of the table, where the report's width line stands among its comments, and the rest of its words, such as the lines above the table and the remark beside each cycle.
+- Reading the command line, the layout of the table, where the report's settings stand among its comments, when a pass has its line about cycles, and the rest of the words, such as the other lines above the table and the remark beside each cycle.
