@@ -1,7 +1,7 @@
 # Notes
 
 ## Open questions
-- With latency, is it right to count a wait among the rule's decisions? I took it so, since latency changes no number in the table. But someone who watches the model's answers also sees the up to L decisions that were made before the request, and so may count more than N−1 other grants. The bound in cycles holds either way.
+- Should cycles with the same remark be folded when their requests differ, as `0` and `0 1` do in one burst of 0's? The ticket says so, but a line has only one list of requests, so the saved report would replay as another history, against rules 5 and 9. I fold only cycles whose requests are the same too. So a burst in which the other requests keep changing still takes many lines.
 
 ## Rules that must always hold
 1. A grantee keeps the bus while it asserts, for at most the burst's B cycles. Otherwise the rule grants the first asserting requester after the previous grantee, in ring order. It decides on no one only when no one asserts. Each decision is due from the model the latency's L cycles later.
@@ -10,10 +10,12 @@
 4. A model never passes if any of its answers differed from the rule's.
 5. A counterexample shows the same disagreement when I replay it on a fresh model.
 6. A counterexample is the shortest history that shows its disagreement, or else the report tells me that it may not be.
-7. A script is either run as just the cycles that its lines list, and then L idle ones, or refused.
+7. A script is either run as just the cycles that its lines stand for, and then L idle ones, or refused.
 8. A script that gives its width, latency, burst or first requester is never run with another.
 9. A saved report, replayed with no option but `--script`, runs on a bus of the width and under the timing that it was found with, and shows the same disagreement.
 10. With two or more requesters, an arbiter that's right for one timing passes under it, and under no other.
+11. A script with counts gives just the same verdict and output as that script with every cycle written out.
+12. Each cycle of a counterexample is covered by exactly one remark, in order.
 
 ## Other rules
 - The bound on waiting is at most N−1 other grants, so a wait of exactly N−1 is fair. That's also what SPEC.md's "before N−1 other grants have gone by" means.
@@ -21,6 +23,7 @@
 - When a burst ends, the rule chooses in that same cycle. Choosing the same requester again is a new grant, with B cycles of its own.
 - An idle cycle ends a burst, and leaves the previous grantee as it was.
 - A wait is the number of grants to others while a request is held. It ends with a grant or a withdrawal, and both kinds count toward the longest wait. A burst is one grant, and one that was already under way counts if it goes on into the wait's first cycle.
+- A wait is counted among the rule's decisions, whatever the latency. So the up to L grants that were decided before a request, and that the model gives after it, aren't part of its wait.
 - Latency changes no number in the table, so it doesn't change the random runs either.
 - Each pattern starts from reset, and the audit stops at the first disagreement. A model that fails gets no table of waits.
 - Two disagreements are the same if the rule's grant is the same and the model makes the same mistake: no grant, the same wrong grantee (asserting in both or in neither, judged L cycles earlier, and nobody asserts before reset), the same bad value, or the same type of exception at the same line. Bad values are compared by their type alone, except for a bool, a float or an int of up to 64 bits. So two bad values of one type, such as the strings "overflow" and "busy", are the same mistake.
@@ -36,6 +39,9 @@
 - The built-in scripts are: all requesters holding for 2×N×B cycles (with unlimited counted as 256), each one alone, and an idle cycle after each one's grant. With 10 requesters or fewer, another tries every set of requests after every grantee.
 - Random runs often have bursts that run out, even at 256, and ones that end early.
 - A script is refused if it has no cycles, even if it gives a width or a timing, or if it names a requester that's out of range. So is a number with a leading zero, which is likely to be a bit pattern.
+- A cycle's line may end with a count from `x1` to `x1000000`, and then stands for that many cycles. Any word on it that starts with a small `x` is taken for a count. It's refused, with its file and line, if it's out of range, has a sign, a comma or a leading zero, or is alone or not last. On a setting's line, a count is refused as a bad value.
+- A report folds three or more cycles in a row into one line if they have the same requests and the same remark. The cycle with the wrong answer always has its own line. Lengths and totals count cycles, not lines.
+- A report's counts stay within what a script may have, so that it replays. A longer stretch gets a line for each 1,000,000 cycles, and what's left is a stretch of its own.
 - A line that gives a setting (the width, latency, burst or first requester) is refused with its file and line if it's repeated, comes after a cycle, or doesn't have a single value in range. The first requester's range is that of the whole audit's width, wherever that's given. Spaces and comments are as on any other line.
 - Settings that differ are refused, even if one is an option at its default, such as `-n 4` or `--burst 1`. The message names the script and both values. If there are several clashes, it's the first, taking the options and then the scripts' lines in order.
 - Only LF or CR LF ends a line. A form feed counts as a space.
