@@ -558,3 +558,68 @@ test "a fault that only shows under one timing is shown again by its report alon
       == found.stdout.lines().filter(line => not line.starts_with("#"))
   })
 }
+
+test "a pass counts each cycle of a line that has a count" with scenarios {
+  with_tool(() => {
+    write_file("bursts.py", timed_source(Bus { requesters: 3, burst: :at_most(4) }))
+    write_file(
+      "bench.txt",
+      "requesters 3\nburst 4\n0 x9  # two bursts and a beat\n2 0   x6\n- x1000\n1 x1\n1 2 x12# both\n",
+    )
+    expect run_command("bursts.py --runs 0 --script bench.txt") == CommandResult {
+      stdout: """
+        PASS: the model gave the rule's grant in 1,115 cycles of 5 patterns.
+        A requester may wait for at most 2 other grants.
+        With latency 0, burst 4 and first 0, that's at most 8 cycles.
+
+        requester  grants  longest wait
+                0      16             2
+                1      15             2
+                2      16             2
+
+        """,
+    }
+  })
+}
+
+test "a bad count gets no verdict, and its message counts lines and not cycles" with scenarios {
+  (text, message) = each(
+    ("0 x50\n1 x0\n", `line 2: "x0" isn't a count from x1 to x1000000`),
+    ("0 1 x1000001\n", `line 1: "x1000001" isn't a count from x1 to x1000000`),
+    ("# From the bench\n- x7\n0 x3 1\n", "line 3: a count must be the last word on its line"),
+    ("0 x9\nx3\n", `line 2: a count must come after a cycle's requesters, or its "-"`),
+    (
+      "latency 1 x2\n0\n",
+      "line 1: the latency must be one number from 0 to 16, without a leading zero",
+    ),
+  )
+
+  with_tool(() => {
+    write_file("a.txt", text)
+    expect run_command("good.py --script a.txt") == refusal("a.txt, {message}")
+  })
+}
+
+type Repeats = Int where 1 <= it <= 9
+
+test "a script with counts gives the same verdict and output as one that's written out" (
+  lines: [([Bool; 3], Repeats); 5],
+  is_faulty: Bool,
+) with scenarios {
+  var folded = "", written_out = ""
+  for (requests, count) in lines {
+    folded.add("{script.format_cycle(requests)} x{count}\n")
+    written_out.add("{script.format_cycle(requests)}\n".repeat(count))
+  }
+
+  with_tool(() => {
+    flaw = if is_faulty { "grant = None if self.beats == 4 else grant" } else { "pass" }
+    write_file("m.py", timed_source(Bus { requesters: 3, latency: 1, burst: :at_most(4) }, flaw))
+    command = "m.py -n 3 --latency 1 --burst 4 --runs 0 --effort 300 --script a"
+    write_file("a", written_out)
+    expected = run_command(command)
+    write_file("a", folded)
+    expect run_command(command) == expected
+    expect expected.exit_code == (if is_faulty { 1 } else { 0 })
+  })
+}

@@ -1,6 +1,7 @@
 // The text form of a request history. Each line is a cycle, and lists the requesters that assert in
-// it, or is a `-` if none does. Lines such as `requesters 3` and `latency 1` may come first, and
-// give the bus's settings. A `#` starts a comment, and blank lines are skipped.
+// it, or is a `-` if none does. If it ends with a count, such as `x16`, it's that many cycles.
+// Lines such as `requesters 3` and `latency 1` may come first, and give the bus's settings. A `#`
+// starts a comment, and blank lines are skipped.
 part proofs/script
 
 import printf
@@ -8,11 +9,20 @@ import ./bus { BurstCycles, Bus, Latency, Requesters }
 import ./replay { History }
 import ./setting { Kind, Setting }
 
+pub const max_count = 1_000_000
+pub type Count = Int where 1 <= it <= max_count
+
+// The cycles of one line, which all have the same requests.
+pub data Stretch { requests: List<Bool>, count: Count }
+
 pub data BadLine { line_number: Int, problem: Problem }
 
 pub type Problem =
   | not_a_requester(word: Text, requesters: Requesters)
   | listed_twice(requester: Size)
+  | bad_count(word: Text)
+  | count_alone
+  | count_not_last
   | lone_carriage_return
   | bad_value(Kind)
   | repeated(Kind)
@@ -22,6 +32,9 @@ pub fn Problem.describe(self) -> Text {
   match self {
     :not_a_requester(word, requesters) => "\"{word}\" isn't a requester from 0 to {requesters - 1}"
     :listed_twice(requester) => "requester {requester} is listed twice"
+    :bad_count(word) => "\"{word}\" isn't a count from x1 to x{max_count}"
+    :count_alone => "a count must come after a cycle's requesters, or its \"-\""
+    :count_not_last => "a count must be the last word on its line"
     :lone_carriage_return => "a carriage return has no line feed after it"
     :bad_value(kind) => "the {kind.noun} must be {kind.range}, without a leading zero"
     :repeated(kind) => "the script has already given its {kind.noun}"
@@ -83,9 +96,30 @@ spec fn is_requester(word: [u8], requesters: Int) -> Bool {
   parsed_int(word) is some(number) and 0 <= number < requesters and word == signed_decimal(number)
 }
 
+// Whether the last of a line's words is meant as a count.
+spec fn has_count(words: [List<u8>]) -> Bool { words.last() is some(word) and word.get(0) == 'x' }
+
+// A line's words, apart from its count.
+spec fn listed_in(content: [u8]) -> List<List<u8>> {
+  words = content.word_list()
+  if has_count(words) { words[..words.size - 1] } else { words }
+}
+
+// How many cycles a line stands for, or none if its count is badly written.
+spec fn count_in(content: [u8]) -> Int? {
+  words = content.word_list()
+  if not has_count(words) { return 1 }
+  digits = words[words.size - 1][1..]
+  number = try parsed_int(digits)
+  if 1 <= number <= 1_000_000 and digits == signed_decimal(number) { number } else { none }
+}
+
 spec fn is_cycle(content: [u8], requesters: Int) -> Bool {
   opaque
-  content.trim() == "-" or is_list(content.word_list(), requesters)
+  listed = listed_in(content)
+  count_in(content) is not none
+    and listed.size > 0
+    and (listed == ["-"] or is_list(listed, requesters))
 }
 
 spec fn is_list(words: [[u8]], requesters: Int) -> Bool {
@@ -95,8 +129,15 @@ spec fn is_list(words: [[u8]], requesters: Int) -> Bool {
 }
 
 spec fn requests_in(content: [u8], requesters: Int) -> List<Bool> {
-  range_list(0, requesters)
-    .map(requester => content.trim() != "-" and content.word_list().has(signed_decimal(requester)))
+  range_list(0, requesters).map(requester => listed_in(content).has(signed_decimal(requester)))
+}
+
+spec fn cycles_in(content: [u8], requesters: Int) -> List<List<Bool>> {
+  repeated(requests_in(content, requesters), count_in(content) else 0)
+}
+
+spec fn repeated(requests: [Bool], count: Int) -> List<List<Bool>> {
+  range_list(0, count).map(_ => requests)
 }
 
 // Splitting a text into lines takes away each CR LF, so any CR that's left was alone.
@@ -124,7 +165,7 @@ pub spec fn is_script(lines: [[u8]], bus: Bus) -> Bool {
 
 // The history that a script's lines stand for.
 pub spec fn history_in(lines: [[u8]], requesters: Int) -> List<List<Bool>> {
-  cycle_lines(lines).map(content => requests_in(content, requesters))
+  cycle_lines(lines).flat_map(content => cycles_in(content, requesters))
 }
 
 // A script whose cycles haven't been read yet, since another script may give their width.
@@ -188,7 +229,8 @@ pub fn Script.history(self, bus: Bus) -> History {
     if not content.is_blank() and parse_kind(content) is none {
       prove contents(@text.lines()).has(content)
       prove cycle_lines(@text.lines()).has(content)
-      history.push(parse_cycle(content, requesters, index + 1))
+      stretch = parse_stretch(content, requesters, index + 1)
+      history.grow_by(stretch.count, stretch.requests)
     }
   }
 
@@ -215,23 +257,33 @@ fn parse_setting(kind: Kind, content: Str) -> Setting? {
   }
 }
 
-fn parse_cycle(content: Str, requesters: Requesters, line_number: Int) -> List<Bool> {
+fn parse_stretch(content: Str, requesters: Requesters, line_number: Int) -> Stretch {
   claim succeeds == is_cycle(content, requesters)
-  claim if succeeds { result == requests_in(content, requesters) }
-
-  // No word is lost: each one stands for a request of its own.
-  claim if succeeds and content.trim() != "-" {
-    result.count(is_asserted => is_asserted) == content.bytes.word_list().size
+  claim if succeeds {
+    result.requests == requests_in(content, requesters) and count_in(content) == result.count
   }
 
+  // No word is lost: apart from a count, each one stands for a request of its own.
+  claim if succeeds and listed_in(content) != ["-"] {
+    result.requests.count(is_asserted => is_asserted) == listed_in(content).size
+  }
+
+  words = content.words().list()
+  count_at = words.find_where(word => word.starts_with("x")) else words.size
+  if count_at == 0 { fail BadLine { line_number, problem: :count_alone } }
+  if count_at < words.size - 1 { fail BadLine { line_number, problem: :count_not_last } }
+
+  requests = parse_requests(words[..count_at], requesters, line_number)
+  word = words.get(count_at) else return Stretch { requests, count: 1 }
+  count = parse_count(word) else fail BadLine { line_number, problem: :bad_count(word) }
+  Stretch { requests, count }
+}
+
+fn parse_requests(words: [Str], requesters: Requesters, line_number: Int) -> List<Bool> {
   var requests = List.filled(requesters, false)
-  if content.trim() == "-" { return requests }
+  if words == ["-"] { return requests }
 
-  for word in content.words() {
-    spec words = content.bytes.word_list()
-    spec done = words.size - _rest.remaining().size
-
-    invariant 0 <= done and _rest.remaining() == words[done..]
+  for done, word in words {
     invariant is_list(words[..done], requesters)
     invariant requests.count(is_asserted => is_asserted) == done
     invariant requests.size == requesters and every number, is_asserted in requests {
@@ -256,6 +308,8 @@ fn parse_requester(word: Str, requesters: Requesters) -> Size? {
   number = try parse_number(word)
   if 0 <= number < requesters { number } else { none }
 }
+
+fn parse_count(word: Str) -> Count? { Count.of(try parse_number(try word.strip_prefix("x"))) }
 
 // Leading zeros are refused, so that a bit pattern such as 0010 can't pass for 10.
 fn parse_number(word: Str) -> Int? {

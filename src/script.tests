@@ -9,7 +9,7 @@ expect format_cycle([true, false, true]) == "0 2"
 expect format_cycle([false, false]) == "-"
 
 test "a word that isn't a requester is refused, with its line" {
-  word = each("12", "-1", "+1", "x", "-", "0,1", "0010", "99999999999999999999")
+  word = each("12", "-1", "+1", "y", "X3", "0x3", "-", "0,1", "0010", "99999999999999999999")
   expect parse("# one\n0\n1 {word}\n", 12) fails BadLine {
     line_number: 3,
     problem: :not_a_requester(word, 12),
@@ -21,6 +21,62 @@ expect parse("0 2 1 0", 3) fails BadLine { line_number: 1, problem: :listed_twic
 
 expect parse("0\r\n# a\r1\n", 3) fails BadLine { line_number: 2, problem: :lone_carriage_return }
 expect parse("0\r0\r", 3) fails BadLine { line_number: 1, problem: :lone_carriage_return }
+
+expect parse("2 0 x2\n-\tx3# idle\r\n1   x1 # x9\n0 # x9", 3)
+  == history_of(3, [[0, 2], [0, 2], [], [], [], [1], [0]])
+
+expect parse("- x1000000", 1).size == 1_000_000
+
+test "a count that's badly written or out of range is refused, with its line" {
+  cycle = each("0 1", "-")
+  word = each(
+    "x",
+    "x0",
+    "x1000001",
+    "x03",
+    "x+3",
+    "x-3",
+    "x1,000",
+    "x1_000",
+    "x3.0",
+    "x1e3",
+    "xx3",
+    "x3x",
+    "x\u{663}",
+    "x99999999999999999999",
+  )
+
+  expect parse("# one\n0 x50\n{cycle} {word}\n", 2) fails BadLine {
+    line_number: 3,
+    problem: :bad_count(word),
+  }
+}
+
+test "a count can only end a line that's a cycle without it" {
+  (line, problem) = each(
+    ("x3", Problem.count_alone),
+    (" x3 # 0", Problem.count_alone),
+    ("x3 0", Problem.count_alone),
+    ("0 x3 1", Problem.count_not_last),
+    ("- x3 -", Problem.count_not_last),
+    ("0 x3 x3", Problem.count_not_last),
+    ("0 x 3", Problem.count_not_last),
+    ("- 0 x3", Problem.not_a_requester("-", 2)),
+    ("-x3", Problem.not_a_requester("-x3", 2)),
+    ("\u{a0} x3", Problem.not_a_requester("\u{a0}", 2)),
+    ("1 1 x3", Problem.listed_twice(1)),
+  )
+
+  expect parse("- x7\n{line}\n", 2) fails BadLine { line_number: 2, problem }
+}
+
+test "a setting can't have a count" {
+  kind = each(Kind.all)
+  expect Script("\n{kind.name} {each("1 x1", "1 x2", "x2", "x2 1")}\n0") fails BadLine {
+    line_number: 2,
+    problem: :bad_value(kind),
+  }
+}
 
 expect Script("# requesters 3\n0").settings == []
 expect Script("\u{feff}requesters 1").settings == [:requesters(1)]
