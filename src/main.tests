@@ -623,3 +623,109 @@ test "a script with counts gives the same verdict and output as one that's writt
     expect expected.exit_code == (if is_faulty { 1 } else { 0 })
   })
 }
+
+test "a long burst takes one line of a report, which replays" with scenarios {
+  with_tool(() => {
+    write_file("short.py", timed_source(Bus { requesters: 2, burst: :at_most(255) }))
+    write_file("full.txt", "0 x255\n0 1 x1000000\n")
+    found = run_command("short.py -n 2 --burst 256 --effort 0 --script full.txt")
+    expect found == CommandResult {
+      exit_code: 1,
+      stdout: """
+        # FAIL: the rule grants 0, but the model grants 1 out of turn.
+        # Found in cycle 256 of the script full.txt.
+        # Shrunk to 256 cycles, and confirmed on a fresh model.
+        # A shorter history may exist, since trying them all would take more than --effort allows.
+        requesters 2
+        latency 0
+        burst 256
+        first 0
+        0 x255  # cycles 1 to 255: both grant 0
+        0 1     # cycle 256: the rule grants 0, but the model grants 1 out of turn
+
+        """,
+    }
+
+    write_file("full.txt", found.stdout)
+    expect run_command("short.py --effort 0 --script full.txt") == found
+  })
+}
+
+// The source of a model that resets its pointer after this many idle cycles in a row.
+fn sleeps_after(cycles: Int) -> Text {
+  count = "self.idle = getattr(self, 'idle', 0) + 1 if grant is None else 0"
+  timed_source(Bus(2), "{count}; self.pointer = 0 if self.idle == {cycles} else self.pointer")
+}
+
+test "a history is shrunk by its cycles, and then folded" with scenarios {
+  with_tool(() => {
+    write_file("sleeps.py", sleeps_after(5))
+    write_file("nap.txt", "0 x2\n- x8\n0 1 x3\n")
+    expect run_command("sleeps.py -n 2 --script nap.txt") == CommandResult {
+      exit_code: 1,
+      stdout: """
+        # FAIL: the rule grants 1, but the model grants 0 out of turn.
+        # Found in cycle 11 of the script nap.txt.
+        # Shrunk to 7 cycles, and confirmed on a fresh model.
+        # No shorter history shows it.
+        requesters 2
+        0     # cycle 1: both grant 0
+        - x5  # cycles 2 to 6: both grant no one
+        0 1   # cycle 7: the rule grants 1, but the model grants 0 out of turn
+
+        """,
+    }
+  })
+}
+
+test "counts and remarks have no commas, and pairs of cycles aren't folded" with scenarios {
+  with_tool(() => {
+    write_file("sleeps.py", sleeps_after(1200))
+    write_file("night.txt", "0 1 2 3 x4\n2 x2\n1 x3\n- x1200\n0 3\n")
+    expect run_command("sleeps.py --effort 0 --script night.txt") == CommandResult {
+      exit_code: 1,
+      stdout: """
+        # FAIL: the rule grants 3, but the model grants 0 out of turn.
+        # Found in cycle 1,210 of the script night.txt.
+        # Shrunk to 1,210 cycles, and confirmed on a fresh model.
+        # A shorter history may exist, since trying them all would take more than --effort allows.
+        requesters 4
+        0 1 2 3  # cycle 1: both grant 0
+        0 1 2 3  # cycle 2: both grant 1
+        0 1 2 3  # cycle 3: both grant 2
+        0 1 2 3  # cycle 4: both grant 3
+        2        # cycle 5: both grant 2
+        2        # cycle 6: both grant 2
+        1 x3     # cycles 7 to 9: both grant 1
+        - x1200  # cycles 10 to 1209: both grant no one
+        0 3      # cycle 1210: the rule grants 3, but the model grants 0 out of turn
+
+        """,
+    }
+  })
+}
+
+test "a script's line is split in a report where the grant that's due changes" with scenarios {
+  with_tool(() => {
+    write_file("piped.py", timed_source(Bus { requesters: 2, latency: 3, burst: :at_most(5) }))
+    write_file("hold.txt", "requesters 2\nlatency 3\nburst 4\n0 1 x20\n")
+    expect run_command("piped.py --effort 0 --script hold.txt") == CommandResult {
+      exit_code: 1,
+      stdout: """
+        # FAIL: the rule grants 1, but the model grants 0 out of turn.
+        # Found in cycle 8 of the script hold.txt.
+        # Shrunk to 8 cycles, and confirmed on a fresh model.
+        # A shorter history may exist, since trying them all would take more than --effort allows.
+        # It would have more than 3 cycles.
+        requesters 2
+        latency 3
+        burst 4
+        first 0
+        0 1 x3  # cycles 1 to 3: both grant no one
+        0 1 x4  # cycles 4 to 7: both grant 0
+        0 1     # cycle 8: the rule grants 1, but the model grants 0 out of turn
+
+        """,
+    }
+  })
+}

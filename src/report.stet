@@ -5,7 +5,7 @@ import ./bus { Bus }
 import ./model { Fault }
 import ./reference { Reference }
 import ./replay { Finding }
-import ./script
+import ./script { Count, Remarked, Stretch }
 import ./setting
 import ./shrink { Shrunk }
 
@@ -83,7 +83,7 @@ pub fn failed(pattern: Str, original: Finding, shrunk: Shrunk?) -> Text {
   // It can't be read at any other width, and by itself it gives the same timing.
   claim script.settings_in(result.lines()) == setting.listed_for(bus)
 
-  claim any script.format(lines, _, _, _) returned text {
+  claim any script.format(lines, _, _) returned text {
     result == text and says_how_short(lines, shrunk)
   }
 
@@ -93,7 +93,7 @@ pub fn failed(pattern: Str, original: Finding, shrunk: Shrunk?) -> Text {
     + ["Found in cycle {original.history.size.with_commas()} of {pattern}."]
     + shrinking_notes(shrunk)
 
-  script.format(heading, shown.bus, shown.history, remarks(shown))
+  script.format(heading, shown.bus, remarks(shown))
 }
 
 fn shrinking_notes(outcome: Shrunk?) -> List<Text> {
@@ -158,20 +158,51 @@ fn exception_message(finding: Finding) -> List<Text> {
 }
 
 // What happens in each cycle. The model's grant is the rule's in all but the last.
-fn remarks(finding: Finding) -> List<Text> {
-  var reference = Reference.new(finding.bus), texts = List<Text>()
-  for index in 0..finding.history.size {
-    expected = name_of(reference.grant_due(index, finding.history))
-    outcome = if index < finding.history.size - 1 {
-      "both grant {expected}"
-    } else {
-      describe(finding)
-    }
+fn remarks(finding: Finding) -> List<Remarked> {
+  history = finding.history
+  last = history.size - 1
+  due = grants_due(finding)
+  var lines = List<Remarked>(), from = 0
+  while from < last {
+    count = foldable(history[from..last], due[from..last])
+    lines.push(Remarked {
+      stretch: Stretch { requests: history[from], count },
+      remark: "{label(from, count)}: both grant {name_of(due[from])}",
+    })
 
-    texts.push("cycle {index + 1}: {outcome}")
+    from += count
   }
 
-  texts
+  lines.push(Remarked {
+    stretch: Stretch { requests: history[last], count: 1 },
+    remark: "{label(last, 1)}: {describe(finding)}",
+  })
+
+  lines
+}
+
+fn grants_due(finding: Finding) -> List<Size?> {
+  var reference = Reference.new(finding.bus), due = List<Size?>()
+  for cycle in 0..finding.history.size { due.push(reference.grant_due(cycle, finding.history)) }
+  due
+}
+
+const min_folded = 3
+
+// How many of these cycles go on the first line. They need the same requests as well as the same
+// grant, and a count that a script may have, or the report wouldn't replay.
+fn foldable(cycles: [List<Bool>], due: [Size?]) -> Count {
+  require cycles.size == due.size
+
+  limit = min(cycles.size, script.max_count)
+  var count = 0
+  while count < limit and cycles[count] == cycles[0] and due[count] == due[0] { count += 1 }
+  if count >= min_folded { count } else { 1 }
+}
+
+// Names the cycles that follow the first `from`.
+fn label(from: Size, count: Count) -> Text {
+  if count == 1 { "cycle {from + 1}" } else { "cycles {from + 1} to {from + count}" }
 }
 
 fn name_of(grant: Size?) -> Text {

@@ -317,22 +317,30 @@ fn parse_number(word: Str) -> Int? {
   if word == "{number}" { number } else { none }
 }
 
+// A line of a script that's being written.
+pub data Remarked { stretch: Stretch, remark: Text }
+
+// The cycles of these lines, written out.
+pub spec fn written_out(body: [Remarked]) -> List<List<Bool>> {
+  body.flat_map(line => repeated(line.stretch.requests, line.stretch.count))
+}
+
 // Writes a script that has the lines of `heading` as comments, then the bus's settings, and then
-// its cycles, with a remark beside each.
-pub fn format(heading: [Text], bus: Bus, history: History, remarks: [Text]) -> Text {
-  require remarks.size == history.size
-  require every requests in history { requests.size == bus.requesters }
+// its cycles, with a remark beside each stretch.
+pub fn format(heading: [Text], bus: Bus, body: [Remarked]) -> Text {
+  require every line in body { line.stretch.requests.size == bus.requesters }
 
   // It reads back as the same settings and history, whatever the comments hold.
   claim settings_in(result.lines()) == setting.listed_for(bus)
-  claim is_script(result.lines(), bus) and history_in(result.lines(), bus.requesters) == history
+  claim is_script(result.lines(), bus)
+    and history_in(result.lines(), bus.requesters) == written_out(body)
 
-  claim result.lines().size == heading.size + setting.listed_for(bus).size + history.size
+  claim result.lines().size == heading.size + setting.listed_for(bus).size + body.size
   claim every index, line in heading {
     result.lines()[index] == "# " + printf.replace_control_chars(line)
   }
 
-  cycles = history.map(requests => format_cycle(requests))
+  cycles = body.map(line => format_stretch(line.stretch))
   longest = cycles.map(cycle => cycle.size).max() else 0
   var lines = heading.map(line => comment(line))
   prove contents(lines) == []
@@ -347,11 +355,11 @@ pub fn format(heading: [Text], bus: Bus, history: History, remarks: [Text]) -> T
 
   for index, cycle in cycles {
     invariant every line in lines { is_plain(line) }
-    invariant is_written(contents(lines), settings, history[..index])
+    invariant is_written(contents(lines), settings, body[..index])
 
     content = cycle.pad_end(longest + 2)
-    proof cycle_reads_back(history[index], longest + 2)
-    lines.push(content + comment(remarks[index]))
+    proof stretch_reads_back(body[index].stretch, longest + 2)
+    lines.push(content + comment(body[index].remark))
   }
 
   var text = ""
@@ -362,7 +370,7 @@ pub fn format(heading: [Text], bus: Bus, history: History, remarks: [Text]) -> T
   }
 
   proof lines_read_back(lines)
-  proof script_reads_back(lines, settings, history, bus)
+  proof script_reads_back(lines, settings, body, bus)
   text
 }
 
@@ -373,6 +381,13 @@ fn format_setting(given: Setting) -> Text {
   claim result == setting_text(given)
 
   "{given.kind().name} {given.value()}"
+}
+
+fn format_stretch(stretch: Stretch) -> Text {
+  claim result == stretch_text(stretch)
+
+  cycle = format_cycle(stretch.requests)
+  if stretch.count == 1 { cycle } else { "{cycle} x{stretch.count}" }
 }
 
 pub fn format_cycle(requests: [Bool]) -> Text {

@@ -169,9 +169,19 @@ test "what's written reads back the same" (cycles: List<[Bool; 12]>) {
   expect parse(history.map(requests => format_cycle(requests)).join("\n"), 12) == history
 }
 
+fn remarked(requests: List<Bool>, count: Count, remark: Str) -> Remarked {
+  Remarked { stretch: Stretch { requests, count }, remark }
+}
+
+test "comments line up after the longest line, with its count" {
+  body = [remarked([true, true], 1, "a"), remarked([false, false], 1200, "b")]
+  expect format([], Bus(2), body) == "requesters 2\n0 1      # a\n- x1200  # b\n"
+}
+
 test "comments line up, and nothing in one can add a cycle" {
   history = history_of(12, [[0, 11], []])
-  text = format(["a\n3", "b\r"], Bus(12), history, ["c\n4", ""])
+  body = [remarked(history[0], 1, "c\n4"), remarked(history[1], 1, "")]
+  text = format(["a\n3", "b\r"], Bus(12), body)
   expect text == "# a\u{fffd}3\n# b\u{fffd}\nrequesters 12\n0 11  # c\u{fffd}4\n-     # \n"
   expect parse(text, 12) == history
 }
@@ -183,7 +193,7 @@ test "unless the timing is the default, all of it is written below the width" {
     (Bus { requesters: 2, first: 1 }, "latency 0\nburst 1\nfirst 1"),
   )
 
-  text = format(["a"], bus, history_of(2, [[1]]), ["b"])
+  text = format(["a"], bus, [remarked([false, true], 1, "b")])
   expect text == "# a\nrequesters 2\n{timing}\n1  # b\n"
   expect setting.settle(Script(text).settings) == bus
 }

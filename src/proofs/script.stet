@@ -24,11 +24,17 @@ spec fn cycle_text(requests: [Bool]) -> List<u8> {
   if words.size == 0 { "-" } else { words.join(" ") }
 }
 
-// Whether this part of a line is read as a cycle with just these requests.
-spec fn spells(content: [u8], requests: [Bool]) -> Bool {
+spec fn stretch_text(stretch: Stretch) -> List<u8> {
+  cycle = cycle_text(stretch.requests)
+  if stretch.count == 1 { cycle } else { cycle + " x" + signed_decimal(stretch.count) }
+}
+
+// Whether this part of a line is read as just these cycles.
+spec fn spells(content: [u8], stretch: Stretch) -> Bool {
   kind_on(content) is none
-    and is_cycle(content, requests.size)
-    and requests_in(content, requests.size) == requests
+    and is_cycle(content, stretch.requests.size)
+    and requests_in(content, stretch.requests.size) == stretch.requests
+    and count_in(content) == stretch.count
 }
 
 spec fn keyword_of(given: Setting) -> List<u8> {
@@ -52,11 +58,11 @@ spec fn value_of(given: Setting) -> List<u8> {
 
 spec fn setting_text(given: Setting) -> List<u8> { keyword_of(given) + (" " + value_of(given)) }
 
-// Whether these are a line for each of the settings, and then one for each of the cycles.
-spec fn is_written(written: [List<u8>], settings: [Setting], history: [List<Bool>]) -> Bool {
-  written.size == settings.size + history.size
+// Whether these are a line for each of the settings, and then one for each of the stretches.
+spec fn is_written(written: [List<u8>], settings: [Setting], body: [Remarked]) -> Bool {
+  written.size == settings.size + body.size
     and (every at, given in settings { written[at] == setting_text(given) })
-    and every at, requests in history { spells(written[settings.size + at], requests) }
+    and every at, line in body { spells(written[settings.size + at], line.stretch) }
 }
 
 // Whether a line has no control characters, and can't be taken to start with a byte order mark.
@@ -83,13 +89,13 @@ proof fn words_read_back(words: [[u8]], rest: [u8]) {
   }
 }
 
-proof fn cycle_reads_back(requests: [Bool], width: Int) {
-  content = cycle_text(requests).pad_end(width, ' ')
-  claim spells(content, requests)
+proof fn stretch_reads_back(stretch: Stretch, width: Int) {
+  content = stretch_text(stretch).pad_end(width, ' ')
+  claim spells(content, stretch)
   claim is_plain(content) and not content.has('#') and not is_blank(content)
 
-  words = words_for(requests)
-  padding = repeated_byte(' ', width - cycle_text(requests).char_count())
+  words = words_for(stretch.requests)
+  padding = repeated_byte(' ', width - stretch_text(stretch).char_count())
   prove padding.word_list() == []
   if words.size > 0 {
     words_read_back(words, padding)
@@ -109,12 +115,12 @@ proof fn setting_reads_back(given: Setting) {
   prove line.word_list() == [keyword_of(given), value_of(given)]
 }
 
-proof fn script_reads_back(lines: [[u8]], settings: [Setting], history: [List<Bool>], bus: Bus) {
+proof fn script_reads_back(lines: [[u8]], settings: [Setting], body: [Remarked], bus: Bus) {
   require every line in lines { is_plain(line) }
-  require every requests in history { requests.size == bus.requesters }
-  require settings == setting.listed_for(bus), is_written(contents(lines), settings, history)
+  require every line in body { line.stretch.requests.size == bus.requesters }
+  require settings == setting.listed_for(bus), is_written(contents(lines), settings, body)
   claim settings_in(lines) == settings
-  claim is_script(lines, bus) and history_in(lines, bus.requesters) == history
+  claim is_script(lines, bus) and history_in(lines, bus.requesters) == written_out(body)
 
   head = contents(lines)[..settings.size]
   rest = contents(lines)[settings.size..]
