@@ -159,12 +159,17 @@ fn exception_message(finding: Finding) -> List<Text> {
 
 // What happens in each cycle. The model's grant is the rule's in all but the last.
 fn remarks(finding: Finding) -> List<Remarked> {
+  claim script.written_out(result) == finding.history
+
   history = finding.history
   last = history.size - 1
   due = grants_due(finding)
   var lines = List<Remarked>(), from = 0
   while from < last {
+    invariant 0 <= from <= last and script.written_out(lines) == history[..from]
+
     count = foldable(history[from..last], due[from..last])
+    prove script.repeated(history[from], count) == history[from..from + count]
     lines.push(Remarked {
       stretch: Stretch { requests: history[from], count },
       remark: "{label(from, count)}: both grant {name_of(due[from])}",
@@ -192,7 +197,10 @@ const min_folded = 3
 // How many of these cycles go on the first line. They need the same requests as well as the same
 // grant, and a count that a script may have, or the report wouldn't replay.
 fn foldable(cycles: [List<Bool>], due: [Size?]) -> Count {
-  require cycles.size == due.size
+  require cycles.size == due.size, cycles.size > 0
+
+  claim result <= cycles.size
+  claim every cycle in 0..result { cycles[cycle] == cycles[0] and due[cycle] == due[0] }
 
   limit = min(cycles.size, script.max_count)
   var count = 0

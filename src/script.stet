@@ -136,7 +136,7 @@ spec fn cycles_in(content: [u8], requesters: Int) -> List<List<Bool>> {
   repeated(requests_in(content, requesters), count_in(content) else 0)
 }
 
-spec fn repeated(requests: [Bool], count: Int) -> List<List<Bool>> {
+pub spec fn repeated(requests: [Bool], count: Int) -> List<List<Bool>> {
   range_list(0, count).map(_ => requests)
 }
 
@@ -230,7 +230,15 @@ pub fn Script.history(self, bus: Bus) -> History {
       prove contents(@text.lines()).has(content)
       prove cycle_lines(@text.lines()).has(content)
       stretch = parse_stretch(content, requesters, index + 1)
+      spec earlier = history
       history.grow_by(stretch.count, stretch.requests)
+      prove history == earlier + cycles_in(content, requesters)
+      prove cycle_lines(@text.lines()[..index + 1]) == cycle_lines(done) + [content]
+      proof flat_map_join(
+        cycle_lines(done),
+        [content],
+        each_line => cycles_in(each_line, requesters),
+      )
     }
   }
 
@@ -354,12 +362,16 @@ pub fn format(heading: [Text], bus: Bus, body: [Remarked]) -> Text {
   }
 
   for index, cycle in cycles {
-    invariant every line in lines { is_plain(line) }
+    invariant every done in lines { is_plain(done) }
     invariant is_written(contents(lines), settings, body[..index])
 
     content = cycle.pad_end(longest + 2)
     proof stretch_reads_back(body[index].stretch, longest + 2)
-    lines.push(content + comment(body[index].remark))
+    prove content == stretch_text(body[index].stretch).pad_end(longest + 2, ' ')
+    line = content + comment(body[index].remark)
+    prove line.cut('#').0 == content
+    prove contents(lines + [line]) == contents(lines) + [content]
+    lines.push(line)
   }
 
   var text = ""

@@ -24,9 +24,14 @@ spec fn cycle_text(requests: [Bool]) -> List<u8> {
   if words.size == 0 { "-" } else { words.join(" ") }
 }
 
+spec fn count_word(count: Int) -> List<u8> { "x" + signed_decimal(count) }
+
+spec fn count_text(count: Int) -> List<u8> {
+  if count == 1 { "" } else { " " + count_word(count) }
+}
+
 spec fn stretch_text(stretch: Stretch) -> List<u8> {
-  cycle = cycle_text(stretch.requests)
-  if stretch.count == 1 { cycle } else { cycle + " x" + signed_decimal(stretch.count) }
+  cycle_text(stretch.requests) + count_text(stretch.count)
 }
 
 // Whether this part of a line is read as just these cycles.
@@ -71,7 +76,8 @@ spec fn is_plain(line: [u8]) -> Bool {
 }
 
 proof fn first_word(word: [u8], rest: [u8]) {
-  require is_number(word), rest.size == 0 or rest[0] == ' '
+  require word.size > 0, every byte in word { byte > ' ' }
+  require rest.size == 0 or rest[0] == ' '
   claim (word + rest).word_list() == [word] + rest.word_list()
 }
 
@@ -89,6 +95,32 @@ proof fn words_read_back(words: [[u8]], rest: [u8]) {
   }
 }
 
+proof fn count_reads_back(count: Count, padding: [u8]) {
+  require every byte in padding { byte == ' ' }
+
+  rest = count_text(count) + padding
+  claim rest.word_list() == if count == 1 { [] } else { [count_word(count)] }
+  claim rest.size == 0 or rest[0] == ' '
+  claim every byte in rest { byte == ' ' or byte == 'x' or '0' <= byte <= '9' }
+
+  prove padding.word_list() == []
+  first_word(count_word(count), padding)
+  prove (" " + (count_word(count) + padding)).word_list()
+    == (count_word(count) + padding).word_list()
+}
+
+proof fn cycle_reads_back(requests: [Bool], rest: [u8]) {
+  require rest.size == 0 or rest[0] == ' '
+
+  words = words_for(requests)
+  claim (cycle_text(requests) + rest).word_list()
+    == (if words.size == 0 { ["-"] } else { words }) + rest.word_list()
+  claim cycle_text(requests).size > 0 and cycle_text(requests)[0] != ' '
+  claim every byte in cycle_text(requests) { byte == ' ' or byte == '-' or '0' <= byte <= '9' }
+
+  if words.size > 0 { words_read_back(words, rest) } else { first_word("-", rest) }
+}
+
 proof fn stretch_reads_back(stretch: Stretch, width: Int) {
   content = stretch_text(stretch).pad_end(width, ' ')
   claim spells(content, stretch)
@@ -96,14 +128,15 @@ proof fn stretch_reads_back(stretch: Stretch, width: Int) {
 
   words = words_for(stretch.requests)
   padding = repeated_byte(' ', width - stretch_text(stretch).char_count())
-  prove padding.word_list() == []
-  if words.size > 0 {
-    words_read_back(words, padding)
-    prove content.trim() != "-"
-  } else {
-    prove content.trim() == "-"
-  }
-
+  rest = count_text(stretch.count) + padding
+  count_reads_back(stretch.count, padding)
+  cycle_reads_back(stretch.requests, rest)
+  int_reads_back(stretch.count, 0)
+  prove content == cycle_text(stretch.requests) + rest
+  prove has_count(content.word_list()) == (stretch.count > 1)
+  prove listed_in(content) == if words.size == 0 { ["-"] } else { words }
+  prove count_word(stretch.count)[1..] == signed_decimal(stretch.count)
+  prove count_in(content) == stretch.count
   prove utf8_chars(content)[0] == content[0]
 }
 
@@ -133,6 +166,12 @@ proof fn script_reads_back(lines: [[u8]], settings: [Setting], body: [Remarked],
   prove rest.filter(content => kind_on(content) is none) == rest
   prove cycle_lines(lines) == rest
   prove is_well_formed(lines)
+  flat_map_same(
+    rest,
+    content => cycles_in(content, bus.requesters),
+    body,
+    line => repeated(line.stretch.requests, line.stretch.count),
+  )
 }
 
 proof fn lines_read_back(lines: [[u8]]) {
