@@ -5,6 +5,7 @@ import ./bus { Bus }
 import ./model { Fault }
 import ./reference { Reference }
 import ./replay { Finding }
+import ./rule { grant_in, turn_after }
 import ./script { Count, Remarked, Stretch }
 import ./setting
 import ./shrink { Shrunk }
@@ -71,6 +72,39 @@ spec fn says_how_short(heading: [Text], outcome: Shrunk?) -> Bool {
     }
 }
 
+// How many cycles these lines stand for.
+spec fn length_of(lines: [Remarked]) -> Int { lines.sum(line => line.stretch.count) }
+
+// Whether a line's remark names just the cycles that it stands for, if `from` come before them.
+// Unless it's the last, it also gives the grant that was due in each of them.
+spec fn covers(line: Remarked, from: Int, finding: Finding) -> Bool {
+  opaque
+  to = from + line.stretch.count
+  span = if to == from + 1 {
+    "cycle " + signed_decimal(to)
+  } else {
+    "cycles " + signed_decimal(from + 1) + " to " + signed_decimal(to)
+  }
+
+  if to >= finding.history.size {
+    return to == from + 1 and line.remark.bytes.starts_with(span + ": ")
+  }
+
+  every cycle in from..to {
+    due = grant_in(cycle, finding.history, finding.bus)
+    line.remark
+      == span
+        + ": both grant "
+        + (if due is some(grantee) { signed_decimal(grantee) } else { "no one" })
+  }
+}
+
+// Whether each cycle is covered by exactly one remark, in order.
+spec fn covers_each_once(lines: [Remarked], finding: Finding) -> Bool {
+  length_of(lines) == finding.history.size
+    and every index, line in lines { covers(line, length_of(lines[..index]), finding) }
+}
+
 // The whole report is a script, so that it can be saved and replayed.
 pub fn failed(pattern: Str, original: Finding, shrunk: Shrunk?) -> Text {
   // It reads back as the shrunk history, or as the original if there's none.
@@ -83,8 +117,10 @@ pub fn failed(pattern: Str, original: Finding, shrunk: Shrunk?) -> Text {
   // It can't be read at any other width, and by itself it gives the same timing.
   claim script.settings_in(result.lines()) == setting.listed_for(bus)
 
-  claim any script.format(lines, _, _) returned text {
-    result == text and says_how_short(lines, shrunk)
+  claim any script.format(lines, _, body) returned text {
+    result == text
+      and says_how_short(lines, shrunk)
+      and covers_each_once(body, shrunk?.finding else original)
   }
 
   shown = shrunk?.finding else original
@@ -160,6 +196,7 @@ fn exception_message(finding: Finding) -> List<Text> {
 // What happens in each cycle. The model's grant is the rule's in all but the last.
 fn remarks(finding: Finding) -> List<Remarked> {
   claim script.written_out(result) == finding.history
+  claim covers_each_once(result, finding)
 
   history = finding.history
   last = history.size - 1
@@ -167,6 +204,8 @@ fn remarks(finding: Finding) -> List<Remarked> {
   var lines = List<Remarked>(), from = 0
   while from < last {
     invariant 0 <= from <= last and script.written_out(lines) == history[..from]
+    invariant length_of(lines) == from
+    invariant every index, line in lines { covers(line, length_of(lines[..index]), finding) }
 
     count = foldable(history[from..last], due[from..last])
     prove script.repeated(history[from], count) == history[from..from + count]
@@ -187,8 +226,19 @@ fn remarks(finding: Finding) -> List<Remarked> {
 }
 
 fn grants_due(finding: Finding) -> List<Size?> {
+  claim result.size == finding.history.size
+    and every cycle, grant in result { grant == grant_in(cycle, finding.history, finding.bus) }
+
   var reference = Reference.new(finding.bus), due = List<Size?>()
-  for cycle in 0..finding.history.size { due.push(reference.grant_due(cycle, finding.history)) }
+  for cycle in 0..finding.history.size {
+    invariant reference.bus == finding.bus
+      and reference.turn == turn_after(cycle - finding.bus.latency, finding.history, finding.bus)
+    invariant due.size == cycle
+      and every earlier, grant in due { grant == grant_in(earlier, finding.history, finding.bus) }
+
+    due.push(reference.grant_due(cycle, finding.history))
+  }
+
   due
 }
 
@@ -201,6 +251,14 @@ fn foldable(cycles: [List<Bool>], due: [Size?]) -> Count {
 
   claim result <= cycles.size
   claim every cycle in 0..result { cycles[cycle] == cycles[0] and due[cycle] == due[0] }
+
+  // It takes the whole of a stretch of three or more, as far as a count goes, and never just two.
+  claim result != 2
+  claim every length in 3..=min(cycles.size, 1_000_000) {
+    if every cycle in 0..length { cycles[cycle] == cycles[0] and due[cycle] == due[0] } {
+      result >= length
+    }
+  }
 
   limit = min(cycles.size, script.max_count)
   var count = 0

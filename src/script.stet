@@ -333,6 +333,13 @@ pub spec fn written_out(body: [Remarked]) -> List<List<Bool>> {
   body.flat_map(line => repeated(line.stretch.requests, line.stretch.count))
 }
 
+// Whether this line of text stands for that many cycles, and has that remark as its whole comment.
+spec fn shows(text: [u8], line: Remarked) -> Bool {
+  (content, comment) = text.cut('#')
+  count_in(content) == line.stretch.count
+    and comment == " " + printf.replace_control_chars(line.remark)
+}
+
 // Writes a script that has the lines of `heading` as comments, then the bus's settings, and then
 // its cycles, with a remark beside each stretch.
 pub fn format(heading: [Text], bus: Bus, body: [Remarked]) -> Text {
@@ -346,6 +353,10 @@ pub fn format(heading: [Text], bus: Bus, body: [Remarked]) -> Text {
   claim result.lines().size == heading.size + setting.listed_for(bus).size + body.size
   claim every index, line in heading {
     result.lines()[index] == "# " + printf.replace_control_chars(line)
+  }
+
+  claim every index, line in body {
+    shows(result.lines()[heading.size + setting.listed_for(bus).size + index], line)
   }
 
   cycles = body.map(line => format_stretch(line.stretch))
@@ -364,6 +375,8 @@ pub fn format(heading: [Text], bus: Bus, body: [Remarked]) -> Text {
   for index, cycle in cycles {
     invariant every done in lines { is_plain(done) }
     invariant is_written(contents(lines), settings, body[..index])
+    invariant lines.size == heading.size + settings.size + index
+    invariant every at in 0..index { shows(lines[heading.size + settings.size + at], body[at]) }
 
     content = cycle.pad_end(longest + 2)
     proof stretch_reads_back(body[index].stretch, longest + 2)
@@ -371,6 +384,7 @@ pub fn format(heading: [Text], bus: Bus, body: [Remarked]) -> Text {
     line = content + comment(body[index].remark)
     prove line.cut('#').0 == content
     prove contents(lines + [line]) == contents(lines) + [content]
+    prove shows(line, body[index])
     lines.push(line)
   }
 
