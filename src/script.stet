@@ -168,6 +168,33 @@ pub spec fn history_in(lines: [[u8]], requesters: Int) -> List<List<Bool>> {
   cycle_lines(lines).flat_map(content => cycles_in(content, requesters))
 }
 
+// Wherever it stands, a cycle's line with a count is read just as that many lines without it are.
+pub proof fn a_count_only_repeats(
+  above: [List<u8>],
+  counted: [u8],
+  plain: [u8],
+  count: Int,
+  below: [List<u8>],
+  bus: Bus,
+) {
+  require 1 <= count <= 1_000_000, has_no_carriage_return([counted, plain])
+  require cycle_lines([counted, plain]).size == 2
+  require plain.cut('#').0.word_list().size > 0, not has_count(plain.cut('#').0.word_list())
+  require counted.cut('#').0.word_list()
+    == plain.cut('#').0.word_list() + ["x" + signed_decimal(count)]
+
+  short = above + [counted] + below
+  copies = range_list(0, count).map(_ => plain)
+  long = above + copies + below
+  claim is_script(short, bus) == is_script(long, bus)
+  claim settings_in(short) == settings_in(long)
+  claim history_in(short, bus.requesters) == history_in(long, bus.requesters)
+
+  count_is_copies(counted, plain, count, bus.requesters)
+  cycles_between(above, [counted], below, bus)
+  cycles_between(above, copies, below, bus)
+}
+
 // A script whose cycles haven't been read yet, since another script may give their width.
 pub type Script { pub readonly text: Text, pub readonly settings: List<Setting> }
   claim is_well_formed(@text.lines()) and @settings == settings_in(@text.lines())

@@ -1,4 +1,5 @@
-// Why a script that's written reads back as the same settings and history.
+// Why a script that's written reads back as the same settings and history, and why a count only
+// repeats its line.
 part of script
 
 // The numbers of the requesters that assert.
@@ -183,4 +184,74 @@ proof fn lines_read_back(lines: [[u8]]) {
     rest = lines[1..].flat_map(line => line + "\n")
     prove lines.flat_map(line => line + "\n") == lines[0] + "\n" + rest
   }
+}
+
+proof fn copies_of_a_cycle(plain: [u8], count: Int, requesters: Int) {
+  content = plain.cut('#').0
+
+  require count >= 0, cycle_lines([plain]) == [content], count_in(content) == 1
+  decreases count
+
+  copies = range_list(0, count).map(_ => plain)
+  claim cycle_lines(copies) == range_list(0, count).map(_ => content)
+  claim history_in(copies, requesters) == repeated(requests_in(content, requesters), count)
+
+  if count > 0 {
+    copies_of_a_cycle(plain, count - 1, requesters)
+    fewer = range_list(0, count - 1).map(_ => plain)
+    prove copies == fewer + [plain]
+    lines_join(fewer, [plain], requesters)
+  }
+}
+
+proof fn count_is_copies(counted: [u8], plain: [u8], count: Int, requesters: Int) {
+  short = counted.cut('#').0
+  long = plain.cut('#').0
+
+  require 1 <= count <= 1_000_000, cycle_lines([counted, plain]).size == 2
+  require long.word_list().size > 0, not has_count(long.word_list())
+  require short.word_list() == long.word_list() + [count_word(count)]
+
+  copies = range_list(0, count).map(_ => plain)
+  claim cycle_lines([counted]) == [short]
+    and cycle_lines(copies) == range_list(0, count).map(_ => long)
+  claim is_cycle(short, requesters) == is_cycle(long, requesters)
+  claim history_in([counted], requesters) == history_in(copies, requesters)
+
+  int_reads_back(count, 0)
+  prove count_word(count)[1..] == signed_decimal(count)
+  prove count_in(short) == count and listed_in(short) == listed_in(long)
+  prove cycle_lines([counted]) == [short] and cycle_lines([plain]) == [long]
+  copies_of_a_cycle(plain, count, requesters)
+}
+
+proof fn lines_join(a: [List<u8>], b: [List<u8>], requesters: Int) {
+  claim contents(a + b) == contents(a) + contents(b)
+  claim cycle_lines(a + b) == cycle_lines(a) + cycle_lines(b)
+  claim settings_in(a + b) == settings_in(a) + settings_in(b)
+  claim history_in(a + b, requesters) == history_in(a, requesters) + history_in(b, requesters)
+}
+
+// What some cycles' lines add to the lines around them.
+proof fn cycles_between(above: [List<u8>], middle: [List<u8>], below: [List<u8>], bus: Bus) {
+  require middle.size > 0, cycle_lines(middle).size == middle.size, has_no_carriage_return(middle)
+
+  all = above + middle + below
+  claim settings_in(all) == settings_in(above) + settings_in(below)
+  claim cycle_lines(all) == cycle_lines(above) + cycle_lines(middle) + cycle_lines(below)
+  claim history_in(all, bus.requesters)
+    == history_in(above, bus.requesters)
+      + history_in(middle, bus.requesters)
+      + history_in(below, bus.requesters)
+  claim is_well_formed(all)
+    == (is_well_formed(above)
+      and has_no_carriage_return(below)
+      and every content in contents(below) { kind_on(content) is none })
+
+  lines_join(above, middle, bus.requesters)
+  lines_join(above + middle, below, bus.requesters)
+  prove contents(middle).size == middle.size
+  prove every content in contents(middle) { kind_on(content) is none }
+  prove settings_in(middle) == []
+  prove kind_on(contents(all)[contents(above).size]) is none
 }
