@@ -33,6 +33,13 @@ That report is itself a script. After the width of the bus, and any timing, each
     $ tmp/main models/parks_when_idle.py > tmp/found.txt
     $ tmp/main models/parks_when_idle.py --script tmp/found.txt
 
+A cycle's line may end with a count, from `x1` to `x1000000`, and then stands for that many cycles. A count has no sign, comma or leading zero, and is the last word before any comment. A report uses one for three or more cycles in a row that have the same requests and the same remark:
+
+    0 x255  # cycles 1 to 255: both grant 0
+    0 1     # cycle 256: the rule grants 0, but the model grants 1 out of turn
+
+A count only saves writing, and each of its cycles is still stored and run. A million take about 7 seconds and 80 MB with 4 requesters, or 100 seconds and 2 GB with 1,024.
+
 A script may give the width of its bus in one line, such as `requesters 3`, before its first cycle. The whole audit then runs at that width, and so do any scripts that don't give one. If another script or `-n` gives a different width, the audit is refused.
 
 A line that lists a requester twice is refused, which catches most bit patterns, such as `1 0 1 1`. But a pattern such as `1 0` can't be told from a list, and is read as requesters 1 and 0. Lines end in LF or CR LF, and any other carriage return is refused, even in a comment.
@@ -50,7 +57,7 @@ A line that lists a requester twice is refused, which catches most bit patterns,
 
 It exits with 0 if the model passes, 1 if it disagrees with the rule, and 2 if there's no verdict, as when a file is missing, a script is refused or the model hangs. Two other codes also come without a verdict:
 - 101 if the model kills its process, as with `os._exit`, or the system kills it for lack of memory. A `MemoryError` in the model is treated like any other exception.
-- 102 if the command itself runs out of memory, as it does for an absurd width or `--runs`.
+- 102 if the command itself runs out of memory, as it does for an absurd width, `--runs` or total of counts.
 
 The shrinker first removes cycles and requests, and then tries all of the shorter histories, as far as `--effort` allows. Their number doubles with each requester in each cycle. By default it tries those of up to 4 cycles for 4 requesters, or 2 cycles for 8. If that doesn't settle the shortest, the report says that a shorter history may exist.
 
@@ -64,7 +71,7 @@ In a pass, a burst counts as one grant, and a wait includes one that was already
 
     With latency 1, burst 4 and first 0, that's at most 13 cycles.
 
-A failure report lists every cycle up to the wrong answer, with what was due in each. Unless the timing is the default, it has all of it below its width, so it still replays with no other option:
+A failure report covers every cycle up to the wrong answer, with what was due in each. Unless the timing is the default, it has all of it below its width, so it still replays with no other option:
 
     requesters 2
     latency 1
@@ -73,7 +80,7 @@ A failure report lists every cycle up to the wrong answer, with what was due in 
 
 Your own scripts may have any of those lines, in any order, before their first cycle. Each sets the whole audit, and is refused if another script or an option gives a different value.
 
-The built-in script "all hold" lasts 2×N×B cycles, with unlimited counted as 256, so long bursts on a wide bus are costly. With 1,024 requesters and bursts of 256, it takes about 20 seconds and 540 MB. A fault in the middle of it is too long for the default `--effort` to shrink: one took 4 minutes and 5 GB, and its report was 1 GB. With 256 requesters, the same fault shrank to 4 cycles in 40 seconds.
+The built-in script "all hold" lasts 2×N×B cycles, with unlimited counted as 256, so long bursts on a wide bus are costly. With 1,024 requesters and bursts of 256, it takes about 20 seconds and 540 MB. A fault in the middle of it is too long for the default `--effort` to shrink: one took nearly 5 minutes and 5 GB, and was left at 245,249 cycles, in about 200 lines. With 256 requesters, such a fault shrank to 4 cycles in 40 seconds.
 
 ## Writing a model
 
@@ -110,13 +117,15 @@ These hold for any number of requesters, any timing and any history. They don't 
 - A counterexample holds just the cycles that a newly started model was given, up to its first answer that wasn't the rule's.
 - Shrinking never makes it longer, or changes its disagreement. That means the same grant from the rule, and the same mistake from the model, as NOTES.md defines it.
 - All that's printed is the report. Read as a script, it gives the width and the timing of the audit's bus with no help from an option, and is exactly a history on which the model showed that disagreement, whatever a file's name or an exception's message holds.
+- Each of its cycles is covered by exactly one remark, in order. A remark names just the cycles that its line stands for, and unless it's the last, the grant that was due in each of them. The cycle with the wrong answer has a line of its own.
 - The report only says "No shorter history shows it", or "It would have more than K cycles", once every history that this rules out has been replayed without showing the disagreement. The only ones that are skipped end in a cycle where what's due is something else, so no model could show it there. If a shorter history may exist, the report says so.
 
 **The command**
 - It only exits with 0 after a pass (or for `--help`), and only with 1 after a failure.
 - Once it has found a disagreement, it prints the report and exits with 1, unless it can't write its output. That's so even if the model hangs or won't start during shrinking.
 - The model is only ever started at the width, and judged by the timing, that the options and each of the scripts give, with the default for whatever none of them gives. So if two of them differ, or the first requester isn't on the bus, nothing is run.
-- A script is read as the requests that its lines list, with one request for each number. Apart from those faults in its settings or having no cycles, its text is refused just if a line has a lone carriage return, or is none of these: blank, a `-`, a list of different requesters in range, or a valid setting that's the first of its kind and comes before the cycles.
+- A script is read as the requests that its lines list, with one request for each number, and as many cycles for each line as its count. Apart from those faults in its settings or having no cycles, its text is refused just if a line has a lone carriage return, or is none of these: blank, a `-` or a list of different requesters in range (either of which may end with a valid count), or a valid setting that's the first of its kind and comes before the cycles.
+- Writing out a line that has a count changes neither a script's settings, nor its cycles, nor whether it's refused.
 
 Nothing is proved about the Python, and a newly started model shares the standard library's state with the earlier ones, apart from logging's. A pass is evidence about the histories that were tried, and a model may still go wrong on another. Each shorter history is tried once, so ruling it out supposes that a newly started model always answers it in the same way.
 
@@ -130,7 +139,9 @@ Nothing is proved about the Python, and a newly started model shares the standar
 - That a newly started model keeps neither the globals nor the logging setup of the one before, and the rest of the Python that calls it. That includes how it names a bad value or an exception, on which "the same mistake" depends.
 - That old models are freed. The figures for memory were measured by hand.
 - That a saved report, when it's replayed, shows its disagreement again.
+- That a script with counts gets the very same output as one that's written out. The proof stops at the settings and cycles that the audit is given.
+- That a report folds each whole stretch of three or more cycles and no pair, and how its remarks line up.
 - That a correct model gets as far as a pass, and that a hang or a bad file gets its message and the exit code 2.
 - Which requests the built-in scripts (apart from "all hold") and the random runs hold, including how their bursts end, and that latency doesn't change them or the table.
 - How much the shrinker removes, and how far it searches for a given `--effort`.
-- Reading the command line, the layout of the table, where the report's settings stand among its comments, when a pass has its line about cycles, and the rest of the words, such as the other lines above the table and the remark beside each cycle.
+- Reading the command line, the layout of the table, where the report's settings stand among its comments, when a pass has its line about cycles, and the rest of the words, such as the other lines above the table and how the last remark describes the mistake.
