@@ -208,7 +208,6 @@ fn remarks(finding: Finding) -> List<Remarked> {
     invariant every index, line in lines { covers(line, length_of(lines[..index]), finding) }
 
     count = foldable(history[from..last], due[from..last])
-    prove script.repeated(history[from], count) == history[from..from + count]
     lines.push(Remarked {
       stretch: Stretch { requests: history[from], count },
       remark: "{label(from, count)}: both grant {name_of(due[from])}",
@@ -233,8 +232,6 @@ fn grants_due(finding: Finding) -> List<Size?> {
   for cycle in 0..finding.history.size {
     invariant reference.bus == finding.bus
       and reference.turn == turn_after(cycle - finding.bus.latency, finding.history, finding.bus)
-    invariant due.size == cycle
-      and every earlier, grant in due { grant == grant_in(earlier, finding.history, finding.bus) }
 
     due.push(reference.grant_due(cycle, finding.history))
   }

@@ -136,7 +136,7 @@ spec fn cycles_in(content: [u8], requesters: Int) -> List<List<Bool>> {
   repeated(requests_in(content, requesters), count_in(content) else 0)
 }
 
-pub spec fn repeated(requests: [Bool], count: Int) -> List<List<Bool>> {
+spec fn repeated(requests: [Bool], count: Int) -> List<List<Bool>> {
   range_list(0, count).map(_ => requests)
 }
 

@@ -103,11 +103,6 @@ proof fn count_reads_back(count: Count, padding: [u8]) {
   claim rest.word_list() == if count == 1 { [] } else { [count_word(count)] }
   claim rest.size == 0 or rest[0] == ' '
   claim every byte in rest { byte == ' ' or byte == 'x' or '0' <= byte <= '9' }
-
-  prove padding.word_list() == []
-  first_word(count_word(count), padding)
-  prove (" " + (count_word(count) + padding)).word_list()
-    == (count_word(count) + padding).word_list()
 }
 
 proof fn cycle_reads_back(requests: [Bool], rest: [u8]) {
@@ -252,6 +247,5 @@ proof fn cycles_between(above: [List<u8>], middle: [List<u8>], below: [List<u8>]
   lines_join(above + middle, below, bus.requesters)
   prove contents(middle).size == middle.size
   prove every content in contents(middle) { kind_on(content) is none }
-  prove settings_in(middle) == []
   prove kind_on(contents(all)[contents(above).size]) is none
 }
