@@ -80,7 +80,7 @@ A failure report covers every cycle up to the wrong answer, with what was due in
 
 Your own scripts may have any of those lines, in any order, before their first cycle. Each sets the whole audit, and is refused if another script or an option gives a different value.
 
-The built-in script "all hold" lasts 2×N×B cycles, with unlimited counted as 256, so long bursts on a wide bus are costly. With 1,024 requesters and bursts of 256, it takes about 20 seconds and 540 MB. A fault in the middle of it is too long for the default `--effort` to shrink: one took nearly 5 minutes and 5 GB, and was left at 245,249 cycles, in about 200 lines. With 256 requesters, such a fault shrank to 4 cycles in 40 seconds.
+The built-in script "all hold" lasts 2×N×B cycles, with unlimited counted as 256, so long bursts on a wide bus are costly. With 1,024 requesters and bursts of 256, it takes about 20 seconds and 540 MB. A fault in the middle of it is too long for the default `--effort` to shrink: one took nearly 5 minutes and 5 GB, and was left at 245,249 cycles, in about 200 lines. With 256 requesters, the same fault shrank to 2 cycles in 35 seconds.
 
 ## Writing a model
 
