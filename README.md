@@ -55,6 +55,8 @@ A line that lists a requester twice is refused, which catches most bit patterns,
 | `--seed` | 1 | Chooses the random histories. |
 | `--effort` | 2000000 | How many cycles to spend on each of the two stages of shrinking. With a simple model, the default takes up to about 20 seconds, or 40 for 1,000 requesters. A model that's slow to start takes longer, since it's started tens of thousands of times. |
 
+If any option but `--script` is given twice, its last value counts.
+
 It exits with 0 if the model passes, 1 if it disagrees with the rule, and 2 if there's no verdict, as when a file is missing, a script is refused or the model hangs. Two other codes also come without a verdict:
 - 101 if the model kills its process, as with `os._exit`, or the system kills it for lack of memory. A `MemoryError` in the model is treated like any other exception.
 - 102 if the command itself runs out of memory, as it does for an absurd width, `--runs` or total of counts.
@@ -101,12 +103,12 @@ Each history gets a fresh model, whose file is run again from the top. But all o
 
 ## What's proved
 
-These hold for any number of requesters, any timing and any history. They don't cover a run that crashes or runs out of memory.
+These hold for any number of requesters, any timing and any history. They don't cover a run that crashes, is interrupted or runs out of memory, and they don't say that a run ends.
 
 **The rule**
 - It lets a grantee keep the bus while it asserts, until it has had its burst. Otherwise it grants the first asserting requester after the previous grantee, starting from `--first`. It never decides on one that isn't asserting, and decides on no one only if no one asserts.
-- Under it, a requester that holds its request waits for at most N−1 other grants. Unless bursts are unlimited, its grant is due within (N−1)×B+L cycles, which is the number in a pass's line about cycles.
-- With two or more requesters, any two timings differ in what's due in some cycle of "all hold", as it's run for either of them. So an arbiter that's right for one can't pass under the other.
+- Under it, a requester that holds its request waits for at most N−1 other grants, not counting any that were decided before it asked and are still due. Unless bursts are unlimited, its grant is due within (N−1)×B+L cycles, which is the number in a pass's line about cycles.
+- With two or more requesters, any two timings differ in what's due in some cycle of "all hold", as it's run for either of them. So an arbiter that's right for one can't pass under the other. That's only for the timings that the options allow, so an arbiter that cuts a burst off after 1,024 cycles or more may pass as `unlimited`.
 
 **A pass**
 - The model that you named was run on each of your scripts, each built-in script and all of the random runs, with L idle cycles after each, on a bus of the width and the timing that you asked for. Each random run had the length that you asked for.
@@ -116,15 +118,19 @@ These hold for any number of requesters, any timing and any history. They don't 
 **A failure**
 - A counterexample holds just the cycles that a newly started model was given, up to its first answer that wasn't the rule's.
 - Shrinking never makes it longer, or changes its disagreement. That means the same grant from the rule, and the same mistake from the model, as NOTES.md defines it.
-- All that's printed is the report. Read as a script, it gives the width and the timing of the audit's bus with no help from an option, and is exactly a history on which the model showed that disagreement, whatever a file's name or an exception's message holds.
+- Standard output holds just the report. Read as a script, it gives the audit's width and timing, and exactly a history on which the model showed that disagreement. No file's name or exception's message can change that.
 - Each of its cycles is covered by exactly one remark, in order. A remark names just the cycles that its line stands for, and unless it's the last, the grant that was due in each of them. The cycle with the wrong answer has a line of its own.
-- The report only says "No shorter history shows it", or "It would have more than K cycles", once every history that this rules out has been replayed without showing the disagreement. The only ones that are skipped end in a cycle where what's due is something else, so no model could show it there. If a shorter history may exist, the report says so.
+- The report only says "No shorter history shows it", or "It would have more than K cycles", once it has tried every history that this rules out, and none showed the disagreement. It skips only those on which no model could show it, because a different grant is due in their last cycle. If the shortest isn't settled, the report says that a shorter history may exist, or that the model didn't repeat itself.
 
 **The command**
 - It only exits with 0 after a pass (or for `--help`), and only with 1 after a failure.
-- Once it has found a disagreement, it prints the report and exits with 1, unless it can't write its output. That's so even if the model hangs or won't start during shrinking.
-- The model is only ever started at the width, and judged by the timing, that the options and each of the scripts give, with the default for whatever none of them gives. So if two of them differ, or the first requester isn't on the bus, nothing is run.
-- A script is read as the requests that its lines list, with one request for each number, and as many cycles for each line as its count. Apart from those faults in its settings or having no cycles, its text is refused just if a line has a lone carriage return, or is none of these: blank, a `-` or a list of different requesters in range (either of which may end with a valid count), or a valid setting that's the first of its kind and comes before the cycles.
+- Once it has found a disagreement and the shrinking ends, it prints the report and exits with 1, unless it can't write its output. That's so even if the model hangs or won't start during shrinking.
+- The audit uses the width and the timing that the options and the scripts give, and the default for whatever none of them gives. Nothing is run if a script differs from an option or from another script, or if the first requester isn't on the bus.
+- A script is read as the requests that its lines list, with one request for each number, and as many cycles for each line as its count.
+- A script has to be UTF-8, have a cycle, and fit the other settings. Beyond that, it's accepted just if it has no lone carriage return, and each line, without its comment, is one of these:
+  - blank
+  - a `-`, or a list of different requesters in range, with or without a valid count
+  - a valid setting that's the first of its kind, and comes before the cycles
 - Writing out a line that has a count changes neither a script's settings, nor its cycles, nor whether it's refused.
 
 Nothing is proved about the Python, and a newly started model shares the standard library's state with the earlier ones, apart from logging's. A pass is evidence about the histories that were tried, and a model may still go wrong on another. Each shorter history is tried once, so ruling it out supposes that a newly started model always answers it in the same way.
@@ -143,5 +149,5 @@ Nothing is proved about the Python, and a newly started model shares the standar
 - That a report folds each whole stretch of three or more cycles and no pair, and how its remarks line up.
 - That a correct model gets as far as a pass, and that a hang or a bad file gets its message and the exit code 2.
 - Which requests the built-in scripts (apart from "all hold") and the random runs hold, including how their bursts end, and that latency doesn't change them or the table.
-- How much the shrinker removes, and how far it searches for a given `--effort`.
+- That shrinking ends, how much it removes, and how far it searches for a given `--effort`.
 - Reading the command line, the layout of the table, where the report's settings stand among its comments, when a pass has its line about cycles, and the rest of the words, such as the other lines above the table and how the last remark describes the mistake.
