@@ -1,8 +1,5 @@
 # Notes
 
-## Open questions
-- Should cycles with the same remark be folded when their requests differ, as `0` and `0 1` do in one burst of 0's? The ticket says so, but a line has only one list of requests, so the saved report would replay as another history, against rules 5 and 9. I fold only cycles whose requests are the same too. So a burst in which the other requests keep changing still takes many lines.
-
 ## Rules that must always hold
 1. A grantee keeps the bus while it asserts, for at most the burst's B cycles. Otherwise the rule grants the first asserting requester after the previous grantee, in ring order. It decides on no one only when no one asserts. Each decision is due from the model the latency's L cycles later.
 2. Nobody is granted the bus without asking for it in the cycle of the decision.
@@ -16,6 +13,7 @@
 10. With two or more requesters, an arbiter that's right for one timing passes under it, and under no other.
 11. A script with counts gives just the same verdict and output as that script with every cycle written out.
 12. Each cycle of a counterexample is covered by exactly one remark, in order.
+13. A report only folds cycles whose requests are the same, since a saved report must replay.
 
 ## Other rules
 - The bound on waiting is at most N−1 other grants, so a wait of exactly N−1 is fair. That's also what SPEC.md's "before N−1 other grants have gone by" means.
@@ -40,7 +38,7 @@
 - Random runs often have bursts that run out, even at 256, and ones that end early.
 - A script is refused if it has no cycles, even if it gives a width or a timing, or if it names a requester that's out of range. So is a number with a leading zero, which is likely to be a bit pattern.
 - A cycle's line may end with a count from `x1` to `x1000000`, and then stands for that many cycles. Any word on it that starts with a small `x` is taken for a count. It's refused, with its file and line, if it's out of range, has a sign, a comma or a leading zero, or is alone or not last. On a setting's line, a count is refused as a bad value.
-- A report folds three or more cycles in a row into one line if they have the same requests and the same remark. The cycle with the wrong answer always has its own line. Lengths and totals count cycles, not lines.
+- A report folds three or more cycles in a row into one line if they have the same requests and the same remark, so a burst in which the other requests keep changing still takes many lines. The cycle with the wrong answer always has its own line. Lengths and totals count cycles, not lines.
 - A report's counts stay within what a script may have, so that it replays. A longer stretch gets a line for each 1,000,000 cycles, and what's left is a stretch of its own.
 - A line that gives a setting (the width, latency, burst or first requester) is refused with its file and line if it's repeated, comes after a cycle, or doesn't have a single value in range. The first requester's range is that of the whole audit's width, wherever that's given. Spaces and comments are as on any other line.
 - Settings that differ are refused, even if one is an option at its default, such as `-n 4` or `--burst 1`. The message names the script and both values. If there are several clashes, it's the first, taking the options and then the scripts' lines in order.
