@@ -2,7 +2,8 @@
 import server/scenarios { CommandResult, run_command, write_file }
 import ./model { Simulator }
 import ./samples {
-  counter_overflow, fixed_priority, parks_when_idle, round_robin, source_with, timed_source,
+  counter_overflow, fixed_priority, parks_after, parks_when_idle, round_robin,
+  second_burst_is_off_by, source_with, timed_source,
 }
 
 fn with_tool(scene: fn()) {
@@ -651,15 +652,9 @@ test "a long burst takes one line of a report, which replays" with scenarios {
   })
 }
 
-// The source of a model that resets its pointer after this many idle cycles in a row.
-fn sleeps_after(cycles: Int) -> Text {
-  count = "self.idle = getattr(self, 'idle', 0) + 1 if grant is None else 0"
-  timed_source(Bus(2), "{count}; self.pointer = 0 if self.idle == {cycles} else self.pointer")
-}
-
 test "a history is shrunk by its cycles, and then folded" with scenarios {
   with_tool(() => {
-    write_file("sleeps.py", sleeps_after(5))
+    write_file("sleeps.py", timed_source(Bus(2), parks_after(5, on: 0)))
     write_file("nap.txt", "0 x2\n- x8\n0 1 x3\n")
     expect run_command("sleeps.py -n 2 --script nap.txt") == CommandResult {
       exit_code: 1,
@@ -680,7 +675,7 @@ test "a history is shrunk by its cycles, and then folded" with scenarios {
 
 test "counts and remarks have no commas, and pairs of cycles aren't folded" with scenarios {
   with_tool(() => {
-    write_file("sleeps.py", sleeps_after(1200))
+    write_file("sleeps.py", timed_source(Bus(4), parks_after(1200, on: 0)))
     write_file("night.txt", "0 1 2 3 x4\n2 x2\n1 x3\n- x1200\n0 3\n")
     expect run_command("sleeps.py --effort 0 --script night.txt") == CommandResult {
       exit_code: 1,
@@ -724,6 +719,77 @@ test "a script's line is split in a report where the grant that's due changes" w
         0 1 x3  # cycles 1 to 3: both grant no one
         0 1 x4  # cycles 4 to 7: both grant 0
         0 1     # cycle 8: the rule grants 1, but the model grants 0 out of turn
+
+        """,
+    }
+  })
+}
+
+test "a pointer that's reset after 8 idle cycles is found, even with long bursts" with scenarios {
+  with_tool(() => {
+    bus = Bus { requesters: 8, burst: :at_most(256) }
+    write_file("parks.py", timed_source(bus, parks_after(8, on: 0)))
+    found = run_command("parks.py -n 8 --burst 256")
+    expect found.exit_code == 1
+    expect found.stdout == """
+      # FAIL: the rule grants 1, but the model grants 0 out of turn.
+      # Found in cycle 1,026 of the built-in script "long idle".
+      # Shrunk to 10 cycles, and confirmed on a fresh model.
+      # A shorter history may exist, since trying them all would take more than --effort allows.
+      # It would have more than 2 cycles.
+      requesters 8
+      latency 0
+      burst 256
+      first 0
+      0     # cycle 1: both grant 0
+      - x8  # cycles 2 to 9: both grant no one
+      0 1   # cycle 10: the rule grants 1, but the model grants 0 out of turn
+
+      """
+  })
+}
+
+test "a pointer that parks on requester 1 after 1,024 idle cycles is found" with scenarios {
+  with_tool(() => {
+    write_file("sleeps.py", timed_source(Bus(4), parks_after(1024, on: 1)))
+    expect run_command("sleeps.py --effort 0") == CommandResult {
+      exit_code: 1,
+      stdout: """
+        # FAIL: the rule grants 0, but the model grants 1 out of turn.
+        # Found in cycle 2,052 of the built-in script "long idle".
+        # Shrunk to 2,052 cycles, and confirmed on a fresh model.
+        # A shorter history may exist, since trying them all would take more than --effort allows.
+        requesters 4
+        0        # cycle 1: both grant 0
+        - x1024  # cycles 2 to 1025: both grant no one
+        0 1 2 3  # cycle 1026: both grant 1
+        3        # cycle 1027: both grant 3
+        - x1024  # cycles 1028 to 2051: both grant no one
+        0 1 2 3  # cycle 2052: the rule grants 0, but the model grants 1 out of turn
+
+        """,
+    }
+  })
+}
+
+test "a second burst in a row that's a cycle short is found" with scenarios {
+  with_tool(() => {
+    bus = Bus { requesters: 4, burst: :at_most(256) }
+    write_file("again.py", timed_source(bus, second_burst_is_off_by(-1)))
+    expect run_command("again.py --burst 256 --effort 0") == CommandResult {
+      exit_code: 1,
+      stdout: """
+        # FAIL: the rule grants 0, but the model grants 1 out of turn.
+        # Found in cycle 512 of the built-in script "back to back".
+        # Shrunk to 512 cycles, and confirmed on a fresh model.
+        # A shorter history may exist, since trying them all would take more than --effort allows.
+        requesters 4
+        latency 0
+        burst 256
+        first 0
+        0 x257        # cycles 1 to 257: both grant 0
+        0 1 2 3 x254  # cycles 258 to 511: both grant 0
+        0 1 2 3       # cycle 512: the rule grants 0, but the model grants 1 out of turn
 
         """,
     }

@@ -59,6 +59,18 @@ pub fn timed_model(bus: Bus, flaw: Str = "pass") -> Model {
   Model.load(timed_source(bus, flaw), bus)
 }
 
+// A flaw for a timed model, which moves its pointer after this many idle cycles in a row.
+pub fn parks_after(cycles: Int, on: Int) -> Text {
+  "self.idle = 0 if any(requests) else vars(self).get('idle', 0) + 1; "
+    + "self.pointer = {on} if self.idle == {cycles} else self.pointer"
+}
+
+// Another, which adds this many cycles to a burst that comes straight after the grantee's own.
+pub fn second_burst_is_off_by(cycles: Int) -> Text {
+  "self.beats -= {cycles} * (self.beats == 1 and vars(self).get('last') == self.owner); "
+    + "self.last = self.owner"
+}
+
 // Builds a history from the requesters that assert in each cycle.
 pub fn history_of(requesters: Requesters, cycles: List<List<Int>>) -> History {
   cycles.map(asserting => List.filled_by(requesters, requester => asserting.has(requester)))
