@@ -1,6 +1,8 @@
-import ./bus { Burst, Bus, Latency }
+import ./bus { Burst, BurstCycles, Bus, Latency }
 import ./model { Simulator }
-import ./samples { history_of, round_robin, timed_model, timed_source }
+import ./samples {
+  history_of, parks_after, round_robin, second_burst_is_off_by, timed_model, timed_source,
+}
 
 test "grants add up over the patterns, and the longest wait in any of them is kept" {
   busy = Pattern.script("busy", history_of(3, [[0, 1, 2], [1, 2], [2]]))
@@ -142,4 +144,36 @@ test "random runs find faults in long bursts that the built-in scripts miss" {
   model = timed_model(Bus { requesters: 4, burst: :at_most(256) }, flaw)
   expect run(model, patterns.built_ins(4)) is :passed(_)
   expect run(model, patterns.random_runs(100, 1, 1000)) is :failed(_, _)
+}
+
+type Width = Int where 2 <= it <= 12
+type IdleCycles = Int where 1 <= it <= 1024
+
+// The built-in scripts have to find these faults by themselves, so that the seed doesn't matter.
+test "an arbiter that parks on any requester, after up to 1,024 idle cycles, never passes" (
+  requesters: Width,
+  latency: Latency,
+  burst: Burst,
+  first: u8,
+  parked_on: u8,
+  idle: IdleCycles,
+) {
+  set_time_limit(120s)
+  bus = Bus { requesters, latency, burst, first: Int(first) % requesters }
+  model = timed_model(bus, parks_after(idle, on: Int(parked_on) % requesters))
+  expect run(model, patterns.built_ins(requesters)) is :failed(_, _)
+}
+
+test "an arbiter whose second burst in a row is too short never passes" (
+  requesters: Width,
+  latency: Latency,
+  cycles: BurstCycles,
+  first: u8,
+  missing: u8,
+) {
+  set_time_limit(120s)
+  if cycles == 1 { return }  // No burst is shorter than that.
+  bus = Bus { requesters, latency, burst: :at_most(cycles), first: Int(first) % requesters }
+  model = timed_model(bus, second_burst_is_off_by(-1 - Int(missing) % (cycles - 1)))
+  expect run(model, patterns.built_ins(requesters)) is :failed(_, _)
 }
