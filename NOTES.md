@@ -14,6 +14,7 @@
 11. A script with counts gives just the same verdict and output as that script with every cycle written out.
 12. Each cycle of a counterexample is covered by exactly one remark, in order.
 13. A report only folds cycles whose requests are the same, since a saved report must replay.
+14. An arbiter that parks its pointer on a fixed requester after up to 1,024 idle cycles never passes, on a bus of two or more.
 
 ## Other rules
 - The bound on waiting is at most N−1 other grants, so a wait of exactly N−1 is fair. That's also what SPEC.md's "before N−1 other grants have gone by" means.
@@ -34,7 +35,9 @@
 - A model that can't be started again during shrinking still fails, and is reported as not repeating itself.
 - Fresh models may share one Python, within the limits that README.md gives. A fresh model runs its file again from the top, with none of an earlier one's loggers or log handlers. Other state that it keeps inside a library module, such as `random`'s, isn't reset. "No shorter history shows it" supposes that a fresh model always answers a history in the same way.
 - Old models are freed as the audit goes, so one with a 12 MB table stays under 200 MB, however many histories are tried. That doesn't hold for a model that a library keeps for good, as `atexit` does.
-- The built-in scripts are: all requesters holding for 2×N×B cycles (with unlimited counted as 256), each one alone, and an idle cycle after each one's grant. With 10 requesters or fewer, another tries every set of requests after every grantee.
+- The built-in scripts are: all requesters holding for 2×N×B cycles (with unlimited counted as 256), each one alone, and an idle cycle after each one's grant. With 10 requesters or fewer, another tries every set of requests after every grantee. Two more follow those, before the random runs:
+  - "long idle" is requester 0 alone for a cycle, 1,024 idle cycles and everybody for a cycle, and then the same from requester N−1.
+  - "back to back" is requester 0 alone for B+1 cycles, and then everybody for B, with unlimited counted as 256.
 - Random runs often have bursts that run out, even at 256, and ones that end early.
 - A script is refused if it has no cycles, even if it gives a width or a timing, or if it names a requester that's out of range. So is a number with a leading zero, which is likely to be a bit pattern.
 - A cycle's line may end with a count from `x1` to `x1000000`, and then stands for that many cycles. Any word on it that starts with a small `x` is taken for a count. It's refused, with its file and line, if it's out of range, has a sign, a comma or a leading zero, or is alone or not last. On a setting's line, a count is refused as a bad value.

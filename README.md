@@ -7,14 +7,14 @@
 Build it with `stet build`, which needs Python 3.11 or later and a C compiler. That writes tmp/main, and the folder tmp/main.foreign, which has to stay beside it.
 
     $ tmp/main models/round_robin.py -n 4
-    PASS: the model gave the rule's grant in 100,156 cycles of 104 patterns.
+    PASS: the model gave the rule's grant in 102,211 cycles of 106 patterns.
     A requester may wait for at most 3 other grants.
 
     requester  grants  longest wait
-            0  19,155             3
-            1  19,190             3
+            0  19,159             3
+            1  19,192             3
             2  19,158             3
-            3  19,298             3
+            3  19,299             3
 
 The other files in models/ are faulty on purpose.
 
@@ -60,6 +60,8 @@ If any option but `--script` is given twice, its last value counts.
 It exits with 0 if the model passes, 1 if it disagrees with the rule, and 2 if there's no verdict, as when a file is missing, a script is refused or the model hangs. Two other codes also come without a verdict:
 - 101 if the model kills its process, as with `os._exit`, or the system kills it for lack of memory. A `MemoryError` in the model is treated like any other exception.
 - 102 if the command itself runs out of memory, as it does for an absurd width, `--runs` or total of counts.
+
+The built-in scripts leave the bus idle for at most 1,024 cycles in a row, and then see whose turn it is. A fault that needs a longer idle stretch needs a script, with a line such as `- x5000`.
 
 The shrinker first removes cycles and requests, and then tries all of the shorter histories, as far as `--effort` allows. Their number doubles with each requester in each cycle. By default it tries those of up to 4 cycles for 4 requesters, or 2 cycles for 8. If that doesn't settle the shortest, the report says that a shorter history may exist.
 

@@ -136,9 +136,10 @@ test "random runs find faults in long bursts that the built-in scripts miss" {
   flaw = each(
     // The pointer skips a requester after a burst that's given up one cycle short.
     "self.pointer += vars(self).get('had') == 255 and self.beats == 1; self.had = self.beats",
-    // A burst that follows the grantee's own is cut short, once somebody else asks.
+    // A burst that follows the grantee's own is cut short, once somebody else asks. That's only for
+    // requesters other than 0, which "back to back" tries.
     "self.run = self.run + 1 if vars(self).get('last', -1) == self.owner else 1; "
-      + "self.last = self.owner; self.beats += 256 * (self.run > 257 and sum(requests) > 1)",
+      + "self.last = self.owner; self.beats += 256 * (self.run > 257 and sum(requests) > 1 and self.owner > 0)",
   )
 
   model = timed_model(Bus { requesters: 4, burst: :at_most(256) }, flaw)

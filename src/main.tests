@@ -24,13 +24,13 @@ test "a model that passes gets each requester's grants and longest wait" with sc
     write_file("b", "-\n1\n")
     expect run_command("good.py -n 3 --runs 0 --script a --script b") == CommandResult {
       stdout: """
-        PASS: the model gave the rule's grant in 74 cycles of 6 patterns.
+        PASS: the model gave the rule's grant in 2,129 cycles of 8 patterns.
         A requester may wait for at most 2 other grants.
 
         requester  grants  longest wait
-                0      22             2
-                1      23             2
-                2      22             2
+                0      26             2
+                1      25             2
+                2      23             2
 
         """,
     }
@@ -83,8 +83,9 @@ test "a correct model passes on a bus of any width" with scenarios {
   requesters = each(1, 11, 70)
   with_tool(() => {
     passed = run_command("good.py -n {requesters} --runs 3 --cycles 50")
-    (cycles, count) = if requesters == 1 { (161, 7) } else { (150 + 7 * requesters, 6) }
-    expect passed.exit_code == 0 and passed.stdout.contains("{cycles} cycles of {count} patterns")
+    (cycles, count) = if requesters == 1 { (2216, 9) } else { (2205 + 7 * requesters, 8) }
+    expect passed.exit_code == 0
+      and passed.stdout.contains("{cycles.with_commas()} cycles of {count} patterns")
   })
 }
 
@@ -220,16 +221,16 @@ test "the whole audit runs at the width that any of its scripts gives" with scen
     )
     expect run_command("good.py --runs 0 --script plain.txt --script six.txt") == CommandResult {
       stdout: """
-        PASS: the model gave the rule's grant in 815 cycles of 6 patterns.
+        PASS: the model gave the rule's grant in 2,870 cycles of 8 patterns.
         A requester may wait for at most 5 other grants.
 
         requester  grants  longest wait
-                0     134             5
-                1     134             5
+                0     138             5
+                1     136             5
                 2     134             5
                 3     133             5
                 4     133             5
-                5     134             5
+                5     135             5
 
         """,
     }
@@ -384,14 +385,14 @@ test "a pass with latency counts the idle cycles, and gives the wait in cycles" 
     write_file("registered.py", timed_source(Bus { requesters: 3, latency: 1 }))
     expect run_command("registered.py -n 3 --latency 1 --runs 0") == CommandResult {
       stdout: """
-        PASS: the model gave the rule's grant in 73 cycles of 4 patterns.
+        PASS: the model gave the rule's grant in 2,130 cycles of 6 patterns.
         A requester may wait for at most 2 other grants.
         With latency 1, burst 1 and first 0, that's at most 3 cycles.
 
         requester  grants  longest wait
-                0      21             2
-                1      21             2
-                2      21             2
+                0      25             2
+                1      23             2
+                2      22             2
 
         """,
     }
@@ -407,15 +408,15 @@ test "options and scripts can each give a part of the timing" with scenarios {
     passed = run_command("bursts.py --latency 1 --runs 0 --script plain.txt --script bench.txt")
     expect passed == CommandResult {
       stdout: """
-        PASS: the model gave the rule's grant in 199 cycles of 6 patterns.
+        PASS: the model gave the rule's grant in 2,262 cycles of 8 patterns.
         A requester may wait for at most 3 other grants.
         With latency 1, burst 4 and first 2, that's at most 13 cycles.
 
         requester  grants  longest wait
-                0      24             3
-                1      25             3
+                0      28             3
+                1      27             3
                 2      23             3
-                3      25             3
+                3      26             3
 
         """,
     }
@@ -429,14 +430,14 @@ test "unlimited bursts have no bound in cycles" with scenarios {
     passed = run_command("holds.py -n 3 --burst unlimited --runs 0 --script late.txt")
     expect passed == CommandResult {
       stdout: """
-        PASS: the model gave the rule's grant in 1,605 cycles of 5 patterns.
+        PASS: the model gave the rule's grant in 4,170 cycles of 7 patterns.
         A requester may wait for at most 2 other grants.
         With latency 0, burst unlimited and first 0, that depends on how long the others hold the bus.
 
         requester  grants  longest wait
-                0      13             1
-                1      11             1
-                2      11             2
+                0      16             1
+                1      12             1
+                2      12             2
 
         """,
     }
@@ -569,14 +570,14 @@ test "a pass counts each cycle of a line that has a count" with scenarios {
     )
     expect run_command("bursts.py --runs 0 --script bench.txt") == CommandResult {
       stdout: """
-        PASS: the model gave the rule's grant in 1,115 cycles of 5 patterns.
+        PASS: the model gave the rule's grant in 3,176 cycles of 7 patterns.
         A requester may wait for at most 2 other grants.
         With latency 0, burst 4 and first 0, that's at most 8 cycles.
 
         requester  grants  longest wait
-                0      16             2
-                1      15             2
-                2      16             2
+                0      20             2
+                1      17             2
+                2      17             2
 
         """,
     }
@@ -725,30 +726,6 @@ test "a script's line is split in a report where the grant that's due changes" w
   })
 }
 
-test "a pointer that's reset after 8 idle cycles is found, even with long bursts" with scenarios {
-  with_tool(() => {
-    bus = Bus { requesters: 8, burst: :at_most(256) }
-    write_file("parks.py", timed_source(bus, parks_after(8, on: 0)))
-    found = run_command("parks.py -n 8 --burst 256")
-    expect found.exit_code == 1
-    expect found.stdout == """
-      # FAIL: the rule grants 1, but the model grants 0 out of turn.
-      # Found in cycle 1,026 of the built-in script "long idle".
-      # Shrunk to 10 cycles, and confirmed on a fresh model.
-      # A shorter history may exist, since trying them all would take more than --effort allows.
-      # It would have more than 2 cycles.
-      requesters 8
-      latency 0
-      burst 256
-      first 0
-      0     # cycle 1: both grant 0
-      - x8  # cycles 2 to 9: both grant no one
-      0 1   # cycle 10: the rule grants 1, but the model grants 0 out of turn
-
-      """
-  })
-}
-
 test "a pointer that parks on requester 1 after 1,024 idle cycles is found" with scenarios {
   with_tool(() => {
     write_file("sleeps.py", timed_source(Bus(4), parks_after(1024, on: 1)))
@@ -790,6 +767,23 @@ test "a second burst in a row that's a cycle short is found" with scenarios {
         0 x257        # cycles 1 to 257: both grant 0
         0 1 2 3 x254  # cycles 258 to 511: both grant 0
         0 1 2 3       # cycle 512: the rule grants 0, but the model grants 1 out of turn
+
+        """,
+    }
+  })
+}
+
+test "a bus of one gets the long idle stretches and the second burst too" with scenarios {
+  with_tool(() => {
+    write_file("single.py", timed_source(Bus { requesters: 1, burst: :at_most(3) }))
+    expect run_command("single.py -n 1 --burst 3 --runs 0") == CommandResult {
+      stdout: """
+        PASS: the model gave the rule's grant in 2,074 cycles of 6 patterns.
+        A requester may wait for at most 0 other grants.
+        With latency 0, burst 3 and first 0, that's at most 0 cycles.
+
+        requester  grants  longest wait
+                0      13             0
 
         """,
     }

@@ -16,10 +16,14 @@ pub table BuiltIn | title: Str {
   each_alone      | "each alone"
   idle_gaps       | "idle gaps"
   every_case      | "every case"
+  long_idle       | "long idle"
+  back_to_back    | "back to back"
 }
 
 // `every_case` doubles in length with each requester, so a wider bus goes without it.
 const max_requesters_for_every_case = 10
+
+const long_idle_cycles = 1024
 
 pub fn built_ins(requesters: Requesters) -> List<Pattern> {
   claim every kind: BuiltIn {
@@ -64,8 +68,8 @@ pub fn Pattern.history(self, bus: Bus) -> History {
 }
 
 pub fn BuiltIn.history(self, bus: Bus) -> History {
-  claim result.size >= 2 * bus.requesters
-    and every requests in result { requests.size == bus.requesters }
+  claim self is :long_idle | :back_to_back or result.size >= 2 * bus.requesters
+  claim every requests in result { requests.size == bus.requesters }
 
   claim if self is :all_hold {
     result.size == 2 * bus.requesters * bus.burst.nominal_cycles() and every requests in result {
@@ -74,27 +78,46 @@ pub fn BuiltIn.history(self, bus: Bus) -> History {
   }
 
   requesters = bus.requesters
+  burst = bus.burst.nominal_cycles()
   nobody = List.filled(requesters, false)
   everybody = List.filled(requesters, true)
 
-  // Each script has a part for each requester.
   var history: History = []
-  for requester in 0..requesters {
-    alone = List.filled_by(requesters, other => other == requester)
-    match self {
-      // Two laps of the ring, in which everybody has the longest wait that's allowed.
-      :all_hold => history.grow_by(2 * bus.burst.nominal_cycles(), everybody)
-      :each_alone => history.append([alone, alone])
-      :idle_gaps => history.append([alone, nobody, everybody])
+  match self {
+    // Two laps of the ring, in which everybody has the longest wait that's allowed.
+    :all_hold => history.grow_by(2 * requesters * burst, everybody)
+    :each_alone => for requester in 0..requesters { history.grow_by(2, alone(requester, bus)) }
+    :idle_gaps => for requester in 0..requesters {
+      history.append([alone(requester, bus), nobody, everybody])
+    }
 
-      // Every set of requests, straight after a grant to this requester.
-      :every_case => for bits in 0..1 << requesters {
-        history.append([alone, List.filled_by(requesters, other => (bits >> other) % 2 == 1)])
+    // Every set of requests, straight after a grant to each requester.
+    :every_case => for requester in 0..requesters {
+      for bits in 0..1 << requesters {
+        asserting = List.filled_by(requesters, other => (bits >> other) % 2 == 1)
+        history.append([alone(requester, bus), asserting])
       }
+    }
+
+    // It's done twice, since a pointer may happen to park on the requester that's next anyway.
+    :long_idle => for requester in [0, requesters - 1] {
+      history.push(alone(requester, bus))
+      history.grow_by(long_idle_cycles, nobody)
+      history.push(everybody)
+    }
+
+    // The others only ask once a second burst has begun, and until it has run out.
+    :back_to_back => {
+      history.grow_by(burst + 1, alone(0, bus))
+      history.grow_by(burst, everybody)
     }
   }
 
   history
+}
+
+fn alone(requester: Int, bus: Bus) -> List<Bool> {
+  List.filled_by(bus.requesters, other => other == requester)
 }
 
 // An arbiter that's right for another timing can't get through "all hold".

@@ -5,7 +5,7 @@ models=$(dirname "$0")/../models
 
 echo '0 3 x1000000' > trace
 "$PROGRAM" "$models/round_robin.py" --runs 0 --script trace > folded
-grep -qF "PASS: the model gave the rule's grant in 1,000,156 cycles of 5 patterns." folded
+grep -qF "PASS: the model gave the rule's grant in 1,002,211 cycles of 7 patterns." folded
 awk 'BEGIN { for (i = 0; i < 1000000; i++) print "0 3" }' > trace
 "$PROGRAM" "$models/round_robin.py" --runs 0 --script trace > written_out
 cmp folded written_out

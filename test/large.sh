@@ -4,11 +4,11 @@ set -eu
 models=$(dirname "$0")/../models
 
 "$PROGRAM" "$models/round_robin.py" -n 1024 --runs 10 > out
-grep -qF "PASS: the model gave the rule's grant in 17,168 cycles of 13 patterns." out
+grep -qF "PASS: the model gave the rule's grant in 19,223 cycles of 15 patterns." out
 test "$(grep -c ' 1,023$' out)" = 1024
 
 "$PROGRAM" "$models/round_robin.py" --runs 1 --cycles 1000000 > out
-grep -qF "PASS: the model gave the rule's grant in 1,000,156 cycles of 5 patterns." out
+grep -qF "PASS: the model gave the rule's grant in 1,002,211 cycles of 7 patterns." out
 
 # This model only goes wrong when all four assert, which first happens at the end of a long trace.
 sed 's/if not self.latches:/if self.latches in (0, 15):/' "$models/round_robin.py" > drops.py

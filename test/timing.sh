@@ -19,7 +19,7 @@ class Arbiter:
         return self.pipeline.pop(0)
 END
 "$PROGRAM" slow.py -n 1024 --latency 16 --burst 256 --first 1023 --runs 10 > out
-grep -qF "PASS: the model gave the rule's grant in 539,616 cycles of 13 patterns." out
+grep -qF "PASS: the model gave the rule's grant in 542,213 cycles of 15 patterns." out
 grep -qF "With latency 16, burst 256 and first 1023, that's at most 261,904 cycles." out
 test "$(grep -c ' 1,023$' out)" = 1024
 
@@ -38,4 +38,4 @@ grep -qF 'Found in cycle 273 of the script found.' again
 
 # At the default timing, a seed still gives the random runs that README.md shows.
 "$PROGRAM" "$(dirname "$0")/../models/round_robin.py" > out
-test "$(awk 'NR > 4 { printf "%s ", $2 }' out)" = '19,155 19,190 19,158 19,298 '
+test "$(awk 'NR > 4 { printf "%s ", $2 }' out)" = '19,159 19,192 19,158 19,299 '

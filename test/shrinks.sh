@@ -1,0 +1,45 @@
+#!/bin/sh
+# Runs the built program, $PROGRAM, on faults that it finds late, and shrinks at the default effort.
+set -eu
+
+# Audits a model, and compares the report with standard input.
+expect_report() {
+  code=0
+  "$PROGRAM" "$@" > found < /dev/null || code=$?
+  test "$code" = 1
+  diff - found
+}
+
+cat > parks.py <<'END'
+class Arbiter:
+    def __init__(self, requesters):
+        self.pointer, self.owner, self.left = 0, None, 0
+        self.idle = 0
+
+    def step(self, requests):
+        n = len(requests)
+        if self.owner is None or not requests[self.owner] or self.left == 0:
+            ring = [(self.pointer + k) % n for k in range(n)]
+            chosen = next((r for r in ring if requests[r]), None)
+            self.owner, self.left = chosen, 256
+        if self.owner is not None:
+            self.pointer, self.left = (self.owner + 1) % n, self.left - 1
+        self.idle = 0 if any(requests) else self.idle + 1
+        if self.idle == 8:
+            self.pointer = 0
+        return self.owner
+END
+expect_report parks.py -n 8 --burst 256 <<'END'
+# FAIL: the rule grants 1, but the model grants 0 out of turn.
+# Found in cycle 1,026 of the built-in script "long idle".
+# Shrunk to 10 cycles, and confirmed on a fresh model.
+# A shorter history may exist, since trying them all would take more than --effort allows.
+# It would have more than 2 cycles.
+requesters 8
+latency 0
+burst 256
+first 0
+0     # cycle 1: both grant 0
+- x8  # cycles 2 to 9: both grant no one
+0 1   # cycle 10: the rule grants 1, but the model grants 0 out of turn
+END
