@@ -3,6 +3,7 @@
 // Exits with 0 if the model passes, 1 if it disagrees with the rule, and 2 if there's no verdict.
 import cli
 import io
+import printf
 import system
 import ./audit { HungIn }
 import ./bus { Burst, Bus, Latency, Requesters }
@@ -218,6 +219,19 @@ spec fn is_asked_for(bus: Bus, options: Options) -> Bool {
     }
 }
 
+// Whether standard error has been told of a disagreement in this cycle.
+spec fn was_announced(pattern: Str, cycle: Int) -> Bool {
+  any io.print_error(line) returned _ {
+    line.bytes.starts_with(
+      "# The model disagrees in cycle "
+        + decimal_with_commas(cycle)
+        + " of "
+        + printf.replace_control_chars(pattern)
+        + ". "
+    )
+  }
+}
+
 // Prints the verdict, and returns whether the model passed.
 fn run(options: Options) -> Bool {
   // It only says yes if every replay ran to its end in agreement with the rule.
@@ -307,6 +321,17 @@ fn run(options: Options) -> Bool {
   // Once a disagreement is found, only a failure to print the report can keep it from the user.
   claim if fails {
     after audit.run(_, _) returned :failed(_, _) { io.write_stdout failed }
+  }
+
+  // Shrinking may be cut short, so the user is told of it before the model is started again.
+  claim before replay.run(_, _) {
+    if options.effort > 0 and replay.run returned :disagreed(_) { io.print_error returned _ }
+  }
+
+  claim before shrink.run(_, finding, effort) {
+    effort == 0 or any audit.run(_, _) returned :failed(pattern, found) {
+      found == finding and was_announced(pattern, finding.history.size)
+    }
   }
 
   claim never uses files except [files.read]
