@@ -15,6 +15,7 @@
 12. Each cycle of a counterexample is covered by exactly one remark, in order.
 13. A report only folds cycles whose requests are the same, since a saved report must replay.
 14. An arbiter that parks its pointer on a fixed requester after up to 1,024 idle cycles never passes, on a bus of two or more.
+15. I'm told of a disagreement before any shrinking starts.
 
 ## Other rules
 - The bound on waiting is at most N−1 other grants, so a wait of exactly N−1 is fair. That's also what SPEC.md's "before N−1 other grants have gone by" means.

@@ -28,7 +28,11 @@ The other files in models/ are faulty on purpose.
     -    # cycle 2: both grant no one
     0 1  # cycle 3: the rule grants 1, but the model grants 0 out of turn
 
-That report is itself a script. After the width of the bus, and any timing, each line is a cycle, and lists the requesters that assert in it, or is a `-` if none does. A `#` starts a comment. So you can save it, and replay it with no other option as you mend the model:
+Shrinking can take minutes, so as soon as a disagreement is found, a line on standard error says where. It's left out with `--effort 0`.
+
+    # The model disagrees in cycle 3 of the built-in script "idle gaps". Shrinking now; --effort 0 skips that.
+
+The report is itself a script. After the width of the bus, and any timing, each line is a cycle, and lists the requesters that assert in it, or is a `-` if none does. A `#` starts a comment. So you can save it, and replay it with no other option as you mend the model:
 
     $ tmp/main models/parks_when_idle.py > tmp/found.txt
     $ tmp/main models/parks_when_idle.py --script tmp/found.txt
@@ -100,7 +104,7 @@ A model is one Python file, which may import the standard library. It runs in a 
 Each history gets a fresh model, whose file is run again from the top. But all of an audit's models share one Python, which has these limits:
 - What a model changes in a library module carries over to the next, apart from its logging setup. That can fail a correct model, or stop it from starting again.
 - The order of a set of strings is fixed for one audit, but not for the next. A model that depends on it can get a confirmed counterexample that then replays differently.
-- A model that kills its process ends the whole audit. If that's during shrinking, the disagreement that was found isn't reported.
+- A model that kills its process ends the whole audit. If that's during shrinking, you only have the line on standard error, and `--effort 0` may get you a report.
 - Old models are freed as the audit goes, so one with a 12 MB table takes about 40 to 70 MB in all. But a library may keep them for good, as when each registers a function with `atexit` or leaves a thread running, and then memory grows with each history.
 
 ## What's proved
@@ -126,6 +130,7 @@ These hold for any number of requesters, any timing and any history. They don't 
 
 **The command**
 - It only exits with 0 after a pass (or for `--help`), and only with 1 after a failure.
+- Unless `--effort` is 0, it writes a disagreement's cycle and pattern to standard error before it starts the model again.
 - Once it has found a disagreement and the shrinking ends, it prints the report and exits with 1, unless it can't write its output. That's so even if the model hangs or won't start during shrinking.
 - The audit uses the width and the timing that the options and the scripts give, and the default for whatever none of them gives. Nothing is run if a script differs from an option or from another script, or if the first requester isn't on the bus.
 - A script is read as the requests that its lines list, with one request for each number, and as many cycles for each line as its count.

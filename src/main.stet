@@ -350,6 +350,7 @@ fn run(options: Options) -> Bool {
       true
     }
     :failed(pattern, finding) => {
+      if options.effort > 0 { io.print_error(report.found(pattern, finding)) }
       shrunk = shrink.run(model, finding, options.effort)
       io.write_stdout(report.failed(pattern, finding, shrunk))
       false

@@ -18,6 +18,13 @@ fn refusal(message: Str) -> CommandResult {
   CommandResult { exit_code: 2, stderr: "bus-audit: {message}\n" }
 }
 
+// What an audit that shrinks gives, if this is its report.
+fn failure(stdout: Str) -> CommandResult {
+  [place] = stdout.lines().filter_map(line => line.strip_prefix("# Found in ")) else panic("where?")
+  stderr = "# The model disagrees in {place} Shrinking now; --effort 0 skips that.\n"
+  CommandResult { exit_code: 1, stdout, stderr }
+}
+
 test "a model that passes gets each requester's grants and longest wait" with scenarios {
   with_tool(() => {
     write_file("a", "0 1 2\n1 2\n2\n")
@@ -40,19 +47,16 @@ test "a model that passes gets each requester's grants and longest wait" with sc
 test "a model that fails gets the shrunk history that shows it" with scenarios {
   with_tool(() => {
     write_file("a", "-\n0 1 3\n0 1 3\n2\n")
-    expect run_command("unfair.py --script a") == CommandResult {
-      exit_code: 1,
-      stdout: """
-        # FAIL: the rule grants 1, but the model grants 0 out of turn.
-        # Found in cycle 3 of the script a.
-        # Shrunk to 2 cycles, and confirmed on a fresh model.
-        # No shorter history shows it.
-        requesters 4
-        0    # cycle 1: both grant 0
-        0 1  # cycle 2: the rule grants 1, but the model grants 0 out of turn
+    expect run_command("unfair.py --script a") == failure("""
+      # FAIL: the rule grants 1, but the model grants 0 out of turn.
+      # Found in cycle 3 of the script a.
+      # Shrunk to 2 cycles, and confirmed on a fresh model.
+      # No shorter history shows it.
+      requesters 4
+      0    # cycle 1: both grant 0
+      0 1  # cycle 2: the rule grants 1, but the model grants 0 out of turn
 
-        """,
-    }
+      """)
   })
 }
 
@@ -129,24 +133,19 @@ test "a report that was found with -n still fails when it's replayed without" wi
     found = run_command("mask.py -n 3")
     write_file("found.txt", found.stdout)
     replayed = run_command("mask.py --script found.txt")
-    expect replayed == CommandResult {
-      exit_code: 1,
-      stdout: """
-        # FAIL: the rule grants 1, but the model grants 0 out of turn.
-        # Found in cycle 2 of the script found.txt.
-        # Shrunk to 2 cycles, and confirmed on a fresh model.
-        # No shorter history shows it.
-        requesters 3
-        0    # cycle 1: both grant 0
-        0 1  # cycle 2: the rule grants 1, but the model grants 0 out of turn
+    expect replayed == failure("""
+      # FAIL: the rule grants 1, but the model grants 0 out of turn.
+      # Found in cycle 2 of the script found.txt.
+      # Shrunk to 2 cycles, and confirmed on a fresh model.
+      # No shorter history shows it.
+      requesters 3
+      0    # cycle 1: both grant 0
+      0 1  # cycle 2: the rule grants 1, but the model grants 0 out of turn
 
-        """,
-    }
+      """)
 
-    expect found == CommandResult {
-      exit_code: 1,
-      stdout: replayed.stdout.replace("the script found.txt", `the built-in script "all hold"`),
-    }
+    expect found
+      == failure(replayed.stdout.replace("the script found.txt", `the built-in script "all hold"`))
 
     expect run_command("mask.py -n 3 --script found.txt") == replayed
     expect run_command("mask.py -n 4 --script found.txt")
@@ -177,18 +176,15 @@ test "a model that doesn't repeat itself still fails, and the report says so" wi
     write_file("a", "-\n1\n")
     Simulator.step.answer_next(:ok(none))
     Simulator.step.answer_next(:ok(none))
-    expect run_command("good.py --script a") == CommandResult {
-      exit_code: 1,
-      stdout: """
-        # FAIL: the rule grants 1, but the model grants no one.
-        # Found in cycle 2 of the script a.
-        # The model didn't repeat itself on a replay, so this is the history as it was found.
-        requesters 4
-        -  # cycle 1: both grant no one
-        1  # cycle 2: the rule grants 1, but the model grants no one
+    expect run_command("good.py --script a") == failure("""
+      # FAIL: the rule grants 1, but the model grants no one.
+      # Found in cycle 2 of the script a.
+      # The model didn't repeat itself on a replay, so this is the history as it was found.
+      requesters 4
+      -  # cycle 1: both grant no one
+      1  # cycle 2: the rule grants 1, but the model grants no one
 
-        """,
-    }
+      """)
   })
 }
 
@@ -448,30 +444,25 @@ test "a report carries its timing, and is refused under another" with scenarios 
   with_tool(() => {
     write_file("long.py", timed_source(Bus { requesters: 2, latency: 1, burst: :at_most(3) }))
     found = run_command("long.py -n 2 --latency 1 --burst 2")
-    expect found == CommandResult {
-      exit_code: 1,
-      stdout: """
-        # FAIL: the rule grants 1, but the model grants 0 out of turn.
-        # Found in cycle 4 of the built-in script "all hold".
-        # Shrunk to 4 cycles, and confirmed on a fresh model.
-        # No shorter history shows it.
-        requesters 2
-        latency 1
-        burst 2
-        first 0
-        0    # cycle 1: both grant no one
-        0    # cycle 2: both grant 0
-        0 1  # cycle 3: both grant 0
-        -    # cycle 4: the rule grants 1, but the model grants 0 out of turn
+    expect found == failure("""
+      # FAIL: the rule grants 1, but the model grants 0 out of turn.
+      # Found in cycle 4 of the built-in script "all hold".
+      # Shrunk to 4 cycles, and confirmed on a fresh model.
+      # No shorter history shows it.
+      requesters 2
+      latency 1
+      burst 2
+      first 0
+      0    # cycle 1: both grant no one
+      0    # cycle 2: both grant 0
+      0 1  # cycle 3: both grant 0
+      -    # cycle 4: the rule grants 1, but the model grants 0 out of turn
 
-        """,
-    }
+      """)
 
     write_file("found.txt", found.stdout)
-    expect run_command("long.py --script found.txt") == CommandResult {
-      exit_code: 1,
-      stdout: found.stdout.replace(`the built-in script "all hold"`, "the script found.txt"),
-    }
+    expect run_command("long.py --script found.txt")
+      == failure(found.stdout.replace(`the built-in script "all hold"`, "the script found.txt"))
 
     expect run_command("long.py --burst 1 --script found.txt")
       == refusal("found.txt gives a burst of 2, but --burst gives 1")
@@ -483,21 +474,18 @@ test "a model that answers too soon has granted a request from before reset" wit
     + "whose request wasn't asserted 2 cycles earlier"
 
   with_tool(() => {
-    expect run_command("good.py --latency 2 --first 3") == CommandResult {
-      exit_code: 1,
-      stdout: """
-        # FAIL: {mistake}.
-        # Found in cycle 1 of the built-in script "all hold".
-        # Shrunk to 1 cycle, and confirmed on a fresh model.
-        # No shorter history shows it.
-        requesters 4
-        latency 2
-        burst 1
-        first 3
-        0  # cycle 1: {mistake}
+    expect run_command("good.py --latency 2 --first 3") == failure("""
+      # FAIL: {mistake}.
+      # Found in cycle 1 of the built-in script "all hold".
+      # Shrunk to 1 cycle, and confirmed on a fresh model.
+      # No shorter history shows it.
+      requesters 4
+      latency 2
+      burst 1
+      first 3
+      0  # cycle 1: {mistake}
 
-        """,
-    }
+      """)
   })
 }
 
@@ -506,22 +494,19 @@ test "a fault in an added idle cycle is reported with that cycle" with scenarios
     gate = "grant = grant if grant is not None and requests[grant] else None"
     write_file("gated.py", timed_source(Bus { requesters: 4, latency: 1 }, gate))
     write_file("pulse.txt", "latency 1\n2\n")
-    expect run_command("gated.py --script pulse.txt") == CommandResult {
-      exit_code: 1,
-      stdout: """
-        # FAIL: the rule grants 2, but the model grants no one.
-        # Found in cycle 2 of the script pulse.txt.
-        # Shrunk to 2 cycles, and confirmed on a fresh model.
-        # No shorter history shows it.
-        requesters 4
-        latency 1
-        burst 1
-        first 0
-        2  # cycle 1: both grant no one
-        -  # cycle 2: the rule grants 2, but the model grants no one
+    expect run_command("gated.py --script pulse.txt") == failure("""
+      # FAIL: the rule grants 2, but the model grants no one.
+      # Found in cycle 2 of the script pulse.txt.
+      # Shrunk to 2 cycles, and confirmed on a fresh model.
+      # No shorter history shows it.
+      requesters 4
+      latency 1
+      burst 1
+      first 0
+      2  # cycle 1: both grant no one
+      -  # cycle 2: the rule grants 2, but the model grants no one
 
-        """,
-    }
+      """)
   })
 }
 
@@ -657,20 +642,17 @@ test "a history is shrunk by its cycles, and then folded" with scenarios {
   with_tool(() => {
     write_file("sleeps.py", timed_source(Bus(2), parks_after(5, on: 0)))
     write_file("nap.txt", "0 x2\n- x8\n0 1 x3\n")
-    expect run_command("sleeps.py -n 2 --script nap.txt") == CommandResult {
-      exit_code: 1,
-      stdout: """
-        # FAIL: the rule grants 1, but the model grants 0 out of turn.
-        # Found in cycle 11 of the script nap.txt.
-        # Shrunk to 7 cycles, and confirmed on a fresh model.
-        # No shorter history shows it.
-        requesters 2
-        0     # cycle 1: both grant 0
-        - x5  # cycles 2 to 6: both grant no one
-        0 1   # cycle 7: the rule grants 1, but the model grants 0 out of turn
+    expect run_command("sleeps.py -n 2 --script nap.txt") == failure("""
+      # FAIL: the rule grants 1, but the model grants 0 out of turn.
+      # Found in cycle 11 of the script nap.txt.
+      # Shrunk to 7 cycles, and confirmed on a fresh model.
+      # No shorter history shows it.
+      requesters 2
+      0     # cycle 1: both grant 0
+      - x5  # cycles 2 to 6: both grant no one
+      0 1   # cycle 7: the rule grants 1, but the model grants 0 out of turn
 
-        """,
-    }
+      """)
   })
 }
 
@@ -787,5 +769,16 @@ test "a bus of one gets the long idle stretches and the second burst too" with s
 
         """,
     }
+  })
+}
+
+test "a disagreement is announced in one line, whatever its script is called" with scenarios {
+  with_tool(() => {
+    write_file("a\u{1b}[31m", "- x1233\n0 1 x2\n")
+    found = run_command("unfair.py --effort 1 --script a\u{1b}[31m")
+    expect found == failure(found.stdout)
+    expect found.stderr
+      == "# The model disagrees in cycle 1,235 of the script a\u{fffd}[31m. "
+        + "Shrinking now; --effort 0 skips that.\n"
   })
 }

@@ -1,4 +1,5 @@
 // Words an audit's verdict.
+import printf
 import unicode
 import ./audit { Summary }
 import ./bus { Bus }
@@ -103,6 +104,14 @@ spec fn covers(line: Remarked, from: Int, finding: Finding) -> Bool {
 spec fn covers_each_once(lines: [Remarked], finding: Finding) -> Bool {
   length_of(lines) == finding.history.size
     and every index, line in lines { covers(line, length_of(lines[..index]), finding) }
+}
+
+// The line that tells of a disagreement before it's shrunk. It's a comment, so that a report still
+// replays if it was saved together with standard error.
+pub fn found(pattern: Str, original: Finding) -> Text {
+  cycle = original.history.size.with_commas()
+  "# The model disagrees in cycle {cycle} of {printf.replace_control_chars(pattern)}. "
+    + "Shrinking now; --effort 0 skips that."
 }
 
 // The whole report is a script, so that it can be saved and replayed.
