@@ -43,3 +43,39 @@ first 0
 - x8  # cycles 2 to 9: both grant no one
 0 1   # cycle 10: the rule grants 1, but the model grants 0 out of turn
 END
+
+cat > gated.py <<'END'
+class Arbiter:
+    def __init__(self, requesters):
+        self.pointer, self.owner, self.left = 0, None, 0
+        self.stage = None
+
+    def step(self, requests):
+        n = len(requests)
+        if self.owner is None or not requests[self.owner] or self.left == 0:
+            ring = [(self.pointer + k) % n for k in range(n)]
+            chosen = next((r for r in ring if requests[r]), None)
+            self.owner, self.left = chosen, 256
+        if self.owner is not None:
+            self.pointer, self.left = (self.owner + 1) % n, self.left - 1
+        due, self.stage = self.stage, self.owner
+        return due if due is not None and requests[due] else None
+END
+
+# Takes the width, its last requester, and the cycle in which that one's grant is dropped.
+expect_two_cycles() {
+  expect_report gated.py -n "$1" --latency 1 --burst 256 <<END
+# FAIL: the rule grants $2, but the model grants no one.
+# Found in cycle $3 of the built-in script "all hold".
+# Shrunk to 2 cycles, and confirmed on a fresh model.
+# No shorter history shows it.
+requesters $1
+latency 1
+burst 256
+first 0
+$2  # cycle 1: both grant no one
+-   # cycle 2: the rule grants $2, but the model grants no one
+END
+}
+expect_two_cycles 16 15 8,193
+expect_two_cycles 32 31 16,385
