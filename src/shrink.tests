@@ -209,3 +209,26 @@ test "a grant that isn't due may show before the latency is over, so those lengt
   shrunk = shrink(model, history_of(2, [[0], [0], [1], [1]]))
   expect shrunk.finding.history == history_of(2, [[0, 1], [0, 1]]) and shrunk.is_shortest()
 }
+
+type Width = Int where 2 <= it <= 16
+type Delay = Int where 1 <= it <= 16
+type ShortBurst = Int where 1 <= it <= 32
+
+// The busy cycles only decide who is due, and the effort wouldn't pay for removing them in turn.
+test "a fault that one request shows shrinks to that, however busy the bus was before" (
+  requesters: Width,
+  latency: Delay,
+  burst: ShortBurst,
+  first: u8,
+  busy: Padding,
+) {
+  set_time_limit(120s)
+  bus = Bus { requesters, latency, burst: :at_most(burst), first: Int(first) % requesters }
+  mistake = ["None", "0.5", "1 / 0"][busy % 3]
+  model = timed_model(bus, "grant = grant if grant is None or requests[grant] else {mistake}")
+  history =
+    List.filled(latency + busy, List.filled(requesters, true)) + [List.filled(requesters, false)]
+
+  shrunk = shrink(model, history, effort: 3000)
+  expect shrunk.finding.history.size == latency + 1 and shrunk.is_shortest()
+}
