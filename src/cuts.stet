@@ -30,12 +30,19 @@ pub fn Cut.apply(self, bus: Bus, history: History, from: Size, to: Size) -> Hist
   smaller
 }
 
+// What the rule decides in each cycle.
+pub fn winners(bus: Bus, history: History) -> List<Size?> {
+  claim result.size == history.size
+
+  var reference = Reference.new(bus)
+  history.map(requests => reference.step(requests))
+}
+
 // The cycle and the requester of each request that this cut can remove.
 fn Cut.requests_in(self, bus: Bus, history: History) -> List<(Size, Size)> {
-  var reference = Reference.new(bus), places = List<(Size, Size)>()
-  for cycle, requests in history {
-    grant = reference.step(requests)
-    for requester, is_asserted in requests {
+  var places = List<(Size, Size)>()
+  for cycle, grant in winners(bus, history) {
+    for requester, is_asserted in history[cycle] {
       if is_asserted and (self is :requests or grant != requester) {
         places.push((cycle, requester))
       }

@@ -100,6 +100,7 @@ pub fn run(model: Model, original: Finding, effort: Size) -> Shrunk? {
     {
       // Most faults only need the last few cycles. These tails cost about one replay in all.
       shrinker.keep_shortest_tail(model, original.history.size.isqrt())
+      shrinker.keep_shortest_winning_tail(model)
       shrinker.cut_down(model)
     } catch :out_of_effort {}
 
@@ -155,6 +156,20 @@ fn Shrinker.cut_down(edit self, model: Model) {
 fn Shrinker.keep_shortest_tail(edit self, model: Model, limit: Size) {
   for length in 1..limit {
     if @attempt(model, @best.history.last_items(length)) { return }
+  }
+}
+
+// From reset, a busy tail's grants go to other requesters, and so show another disagreement. This
+// tries the last few decisions with just the requests that won them, which the rule has to repeat.
+fn Shrinker.keep_shortest_winning_tail(edit self, model: Model) {
+  winners = cuts.winners(model.bus, @best.history)
+  for length in model.bus.latency + 1
+      ..min(model.bus.latency + 1 + winners.size.isqrt(), winners.size) {
+    tail = winners.last_items(length).map(winner => {
+      List.filled_by(model.bus.requesters, requester => winner == requester)
+    })
+
+    if @attempt(model, tail) { return }
   }
 }
 
