@@ -1,3 +1,4 @@
+import tasks
 import ./samples { history_of, model_with, round_robin, timed_model }
 
 fn finding(flaw: Str, cycles: List<List<Int>>) -> Finding {
@@ -64,4 +65,28 @@ test "a wrong grantee is judged by the cycle of the decision, and nobody asserts
   model = timed_model(Bus { requesters: 3, latency: 1 }, "grant = 1 if requests[2] else grant")
   :disagreed(found) = run(model, history_of(3, cycles)) else panic("it agreed")
   expect found.disagreement.mistake == mistake
+}
+
+// Calls can come to Python on any of its threads. That's rare in an audit, but sure to happen if
+// several slow replays run at once. The model runs `start` as it starts, and `use` in each cycle.
+fn agrees_on_busy_threads(start: Str, use: Str, lengths: [Int]) -> Bool {
+  source = """
+    import asyncio, contextvars, decimal, sqlite3, threading, time
+    class Arbiter:
+        def __init__(self, requesters):
+            {start}
+
+        def step(self, requests):
+            time.sleep(0.001)
+            {use}
+    """
+
+  model = Model.load(source, Bus(1))
+  outcomes = tasks.map(lengths, cycles => run(model, List.filled(cycles, [false])))
+  outcomes.all(outcome => outcome is :agreed(_))
+}
+
+test "a correct model that keeps a database agrees with the rule" {
+  start = "self.trace = sqlite3.connect(':memory:')"
+  expect agrees_on_busy_threads(start, "self.trace.execute('select 1')", [20, 30, 40, 50])
 }
