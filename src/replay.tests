@@ -71,7 +71,8 @@ test "a wrong grantee is judged by the cycle of the decision, and nobody asserts
 // several slow replays run at once. The model runs `start` as it starts, and `use` in each cycle.
 fn agrees_on_busy_threads(start: Str, use: Str, lengths: [Int]) -> Bool {
   source = """
-    import asyncio, contextvars, decimal, sqlite3, threading, time
+    import sqlite3, threading, time
+    from contextvars import ContextVar
     class Arbiter:
         def __init__(self, requesters):
             {start}
@@ -89,4 +90,21 @@ fn agrees_on_busy_threads(start: Str, use: Str, lengths: [Int]) -> Bool {
 test "a correct model that keeps a database agrees with the rule" {
   start = "self.trace = sqlite3.connect(':memory:')"
   expect agrees_on_busy_threads(start, "self.trace.execute('select 1')", [20, 30, 40, 50])
+}
+
+// What a model may have that belongs to the thread on which it started.
+table ThreadBound | start: Str                                       | use: Str {
+  identity        | "self.id = threading.get_ident()"                | "assert self.id == threading.get_ident()"
+  local           | "self.it = threading.local(); self.it.x = 0"     | "self.it.x"
+  context         | "self.it = ContextVar('x'); self.it.set(0)"      | "self.it.get()"
+  lock            | "self.it = threading.RLock(); self.it.acquire()" | "assert self.it.acquire(False)"
+}
+
+type Length = Int where 0 <= it <= 8
+
+test "whatever a model ties to its thread is there in every cycle" (
+  bound: ThreadBound,
+  lengths: [Length; 4],
+) {
+  expect agrees_on_busy_threads(bound.start, bound.use, lengths.map(length => Int(length)))
 }
