@@ -16,6 +16,7 @@
 13. A report only folds cycles whose requests are the same, since a saved report must replay.
 14. An arbiter that parks its pointer on a fixed requester after up to 1,024 idle cycles never passes, on a bus of two or more.
 15. I'm told of a disagreement before any shrinking starts.
+16. A model is never blamed for the audit's own change of thread.
 
 ## Other rules
 - The bound on waiting is at most N−1 other grants, so a wait of exactly N−1 is fair. That's also what SPEC.md's "before N−1 other grants have gone by" means.
@@ -35,6 +36,7 @@
 - A model has 10 seconds to start, and 10 for each cycle. If it hangs, there's no verdict, and the message names the cycle. If it only hangs during shrinking, the best history so far is printed. Either way, the command takes up to 30 more seconds to exit.
 - A model that can't be started again during shrinking still fails, and is reported as not repeating itself.
 - Fresh models may share one Python, within the limits that README.md gives. A fresh model runs its file again from the top, with none of an earlier one's loggers or log handlers. Other state that it keeps inside a library module, such as `random`'s, isn't reset. "No shorter history shows it" supposes that a fresh model always answers a history in the same way.
+- A model stays on one thread from the top of its file to its last cycle. The next fresh model may get another.
 - Old models are freed as the audit goes, so one with a 12 MB table stays under 200 MB, however many histories are tried. That doesn't hold for a model that a library keeps for good, as `atexit` does.
 - The built-in scripts are: all requesters holding for 2×N×B cycles (with unlimited counted as 256), each one alone, and an idle cycle after each one's grant. With 10 requesters or fewer, another tries every set of requests after every grantee. Two more follow those, before the random runs:
   - "long idle" is requester 0 alone for a cycle, 1,024 idle cycles and everybody for a cycle, and then the same from requester N−1.

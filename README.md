@@ -92,7 +92,7 @@ The built-in script "all hold" lasts 2×N×B cycles, with unlimited counted as 2
 
 ## Writing a model
 
-A model is one Python file, which may import the standard library. It runs in a sandbox, without your files or the network, and what it prints goes to standard error, up to 1,000 lines a second. It isn't run as a script, so it has no `__file__` or `exit`, and isn't on the main thread. It should answer a history in the same way each time, so seed any `random` as it starts, and don't rely on the order of a set of strings.
+A model is one Python file, which may import the standard library. It runs in a sandbox, without your files or the network, and what it prints goes to standard error, up to 1,000 lines a second. It isn't run as a script, so it has no `__file__` or `exit`, and isn't on the main thread, though it stays on the thread where it started. It should answer a history in the same way each time, so seed any `random` as it starts, and don't rely on the order of a set of strings.
 
     class Arbiter:
         def __init__(self, requesters):
@@ -102,7 +102,7 @@ A model is one Python file, which may import the standard library. It runs in a 
             """Takes a bool for each requester, and returns this cycle's grantee, or None."""
 
 Each history gets a fresh model, whose file is run again from the top. But all of an audit's models share one Python, which has these limits:
-- What a model changes in a library module carries over to the next, apart from its logging setup. That can fail a correct model, or stop it from starting again.
+- What a model changes in a library module carries over to the next, apart from its logging setup. That can fail a correct model, or stop it from starting again. The next may also start on another thread, so don't leave it a database connection there.
 - The order of a set of strings is fixed for one audit, but not for the next. A model that depends on it can get a confirmed counterexample that then replays differently.
 - A model that kills its process ends the whole audit. If that's during shrinking, you only have the line on standard error, and `--effort 0` may get you a report.
 - Old models are freed as the audit goes, so one with a 12 MB table takes about 40 to 70 MB in all. But a library may keep them for good, as when each registers a function with `atexit` or leaves a thread running, and then memory grows with each history.
@@ -150,6 +150,7 @@ Nothing is proved about the Python, and a newly started model shares the standar
 ## What's only tested
 
 - That a newly started model keeps neither the globals nor the logging setup of the one before, and the rest of the Python that calls it. That includes how it names a bad value or an exception, on which "the same mistake" depends.
+- That a model stays on its thread.
 - That old models are freed. The figures for memory were measured by hand.
 - That a saved report, when it's replayed, shows its disagreement again.
 - That a script with counts gets the very same output as one that's written out. The proof stops at the settings and cycles that the audit is given.

@@ -1,8 +1,8 @@
 // Tries a model on each pattern in turn, until one shows a disagreement.
-import ./model { Arbiter, Model }
+import ./model { Hung, Model, receive }
 import ./patterns { Pattern }
 import ./reference { Record }
-import ./replay { Finding, Hung, Outcome }
+import ./replay { Finding, Outcome }
 
 // How one requester fared, over all of the patterns.
 pub data Service { grants: Size = 0, longest_wait: Size = 0 }
@@ -61,7 +61,7 @@ pub fn run(model: Model, patterns: [Pattern]) -> Verdict {
   // The summary counts what was run, and no wait in it is longer than N-1 grants.
   claim if succeeds and result is :passed(summary) {
     summary.patterns == replay.run.calls.size
-      and summary.cycles == Arbiter.step.calls.size
+      and summary.cycles == receive.calls.size
       and summary.services.size == model.bus.requesters
       and every requester, service in summary.services {
         is_total(service, requester) and service.longest_wait <= model.bus.requesters - 1
@@ -74,7 +74,7 @@ pub fn run(model: Model, patterns: [Pattern]) -> Verdict {
       replay.was_passed(earlier.own_cycles(model.bus), model.bus)
     }
 
-    invariant services.size == model.bus.requesters and cycles == Arbiter.step.calls.size
+    invariant services.size == model.bus.requesters and cycles == receive.calls.size
 
     // The prover can find this by itself, but it's why the summary is right.
     invariant every requester, service in services {

@@ -1,7 +1,7 @@
 import ./bus { Burst, BurstCycles, Bus, Latency }
-import ./model { Simulator }
 import ./samples {
-  history_of, parks_after, round_robin, second_burst_is_off_by, timed_model, timed_source,
+  fake_next_replay, history_of, parks_after, round_robin, second_burst_is_off_by, timed_model,
+  timed_source,
 }
 
 test "grants add up over the patterns, and the longest wait in any of them is kept" {
@@ -55,7 +55,8 @@ test "a hang names its pattern and cycle" {
     Pattern.script("a", history_of(2, [[0]])),
     Pattern.script("b", history_of(2, [[], [1]])),
   ]
-  for reply in [Simulator.step.ok(0), :ok(none), :timed_out] { Simulator.step.answer_next(reply) }
+  fake_next_replay([0])
+  fake_next_replay([none])
   expect run(Model.load(round_robin, Bus(2)), scripts) fails HungIn {
     pattern: "the script b",
     hung: Hung { cycle: 2, requests: [false, true] },

@@ -2,7 +2,7 @@
 import server/scenarios { CommandResult, run_command, write_file }
 import ./model { Simulator }
 import ./samples {
-  counter_overflow, fixed_priority, parks_after, parks_when_idle, round_robin,
+  counter_overflow, fake_next_replay, fixed_priority, parks_after, parks_when_idle, round_robin,
   second_burst_is_off_by, source_with, timed_source,
 }
 
@@ -174,8 +174,7 @@ test "a fault that only shows at one width is shown again by its report alone" (
 test "a model that doesn't repeat itself still fails, and the report says so" with scenarios {
   with_tool(() => {
     write_file("a", "-\n1\n")
-    Simulator.step.answer_next(:ok(none))
-    Simulator.step.answer_next(:ok(none))
+    fake_next_replay([none, none])
     expect run_command("good.py --script a") == failure("""
       # FAIL: the rule grants 1, but the model grants no one.
       # Found in cycle 2 of the script a.
@@ -350,11 +349,10 @@ test "a correct model that keeps count through its own log handler passes" with 
 
 test "a model that hangs gets no verdict" with scenarios {
   with_tool(() => {
-    Simulator.compile.answer_next(:timed_out)
+    Simulator.compile.answer_next(:canceled)
     expect run_command("good.py") == refusal("the model didn't start in time")
 
-    Simulator.step.answer_next(:ok(0))
-    Simulator.step.answer_next(:timed_out)
+    fake_next_replay([0])
     place = `cycle 2 of the built-in script "all hold"`
     expect run_command("good.py -n 2")
       == refusal("the model didn't answer in time, in {place}, whose requests are: 0 1")

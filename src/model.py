@@ -9,7 +9,7 @@ import types
 import typing
 from time import monotonic  # By name, since a simulation may replace the one in `time`.
 
-from stet import Fault
+from stet import Answer, Fault
 
 MODULE_NAME = "arbiter_model"
 FILE_NAME = "<model>"
@@ -117,6 +117,33 @@ class Sweeper:
 sweeper = Sweeper()
 
 
+def start(code: types.CodeType, requesters: int):
+    reset_logging()
+    sys.modules.pop(MODULE_NAME, None)
+    sweeper.sweep_if_due()
+
+    # Parts of the standard library, such as dataclasses, look a class's module up by its name.
+    module = sys.modules[MODULE_NAME] = types.ModuleType(MODULE_NAME)
+    call_model(exec, code, vars(module))
+    model = call_model(lambda: module.Arbiter(requesters))
+    call_model(lambda: model.step)  # A model without one can't start.
+    return model
+
+
+def step(model, requests: list[bool]) -> Answer:
+    requesters = len(requests)  # The model may change the list.
+    try:
+        # It may also change its own `step`, so that's looked up in each cycle.
+        grant = plain(call_model(lambda: model.step(requests)))
+    except Fault as fault:
+        return Answer.faulted(fault)
+
+    # Stet would end the audit at a grant that's out of range. As a Fault, it can be shrunk.
+    if grant is not None and (type(grant) is not int or not 0 <= grant < requesters):
+        return Answer.faulted(Fault.returned(describe(grant)))
+    return Answer.granted(grant)
+
+
 class Design:
     def __init__(self, code: types.CodeType):
         self.code = code
@@ -126,32 +153,7 @@ class Design:
         # Without dont_inherit, this file's __future__ import would apply to the model.
         return Design(call_model(lambda: compile(source, FILE_NAME, "exec", dont_inherit=True)))
 
-    def reset(self, requesters: int) -> Arbiter:
-        reset_logging()
-        sys.modules.pop(MODULE_NAME, None)
-        sweeper.sweep_if_due()
-
-        # Parts of the standard library, such as dataclasses, look a class's module up by its name.
-        module = sys.modules[MODULE_NAME] = types.ModuleType(MODULE_NAME)
-        call_model(exec, self.code, vars(module))
-        model = call_model(lambda: module.Arbiter(requesters))
-        call_model(lambda: model.step)  # A model without one can't start.
-        return Arbiter(model)
-
-
-class Arbiter:
-    def __init__(self, model):
-        self.model = model
-
-    def step(self, requests: list[bool]) -> int | None:
-        requesters = len(requests)  # The model may change the list.
-
-        # It may also change its own `step`, so that's looked up in each cycle.
-        grant = plain(call_model(lambda: self.model.step(requests)))
-        if grant is None:
-            return None
-
-        # Breaking the port's guarded claim would end the audit. As a Fault, a bad grant can be shrunk.
-        if type(grant) is not int or not 0 <= grant < requesters:
-            raise Fault.returned(describe(grant))
-        return grant
+    def run(self, requesters: int, next_requests) -> None:
+        model, answer = start(self.code, requesters), None
+        while (requests := next_requests(answer)) is not None:
+            answer = step(model, requests)

@@ -1,20 +1,24 @@
 // These tests run the real Python, in its sandbox.
+import glue { Paused }
 import sim
 import tasks
-import ./samples { model_with, round_robin, source_with }
+import ./samples { history_of, model_with, round_robin, source_with }
 
-fn first_answer(flaw: Str) -> Simulator.step {
-  var arbiter = model_with(flaw, 2).reset()
-  arbiter.step([true, true])
+fn first_answer(flaw: Str) -> Answer {
+  model_with(flaw, 2).step_through([[true, true]], [none]).wrong else :granted(none)
+}
+
+// Whether a fresh arbiter gives these grants while everybody asserts.
+fn Model.gives(self, grants: [Size?]) -> Bool {
+  busy = List.filled(grants.size, List.filled(@bus.requesters, true))
+  @step_through(busy, grants) == Score { right: grants.size }
 }
 
 test "each arbiter keeps its own pointer from cycle to cycle" {
   model = Model.load(round_robin, Bus(3))
-  var first = model.reset(), second = model.reset()
-  expect first.step([true, true, true]) == :ok(0)
-  expect first.step([false, false, false]) == :ok(none)
-  expect second.step([true, true, true]) == :ok(0)
-  expect first.step([true, true, true]) == :ok(1)
+  history = history_of(3, [[0, 1, 2], [], [0, 1, 2]])
+  expect tasks.all(() => model.step_through(history, [0, none, 1]), () => model.gives([0]))
+    == (Score { right: 3 }, true)
 }
 
 // Python's ways for an object to make the function `following` its `step` from now on.
@@ -40,19 +44,12 @@ test "each cycle is answered by the state that the model is in by then" (grants:
         step = state({grants.map(grant => Int(grant))})
     """
 
-  var arbiter = Model.load(source, Bus(256)).reset()
-  for grant in grants {
-    expect arbiter.step(List.filled(256, true)) == :ok(Int(grant))
-  }
+  expect Model.load(source, Bus(256)).gives(grants.map(grant => some(Size(grant))))
 }
 
 test "a fresh arbiter doesn't see an earlier one's globals" {
   model = Model.load("seen = []\n" + source_with("grant = len(seen); seen.append(0)"), Bus(2))
-  for _ in 0..2 {
-    var arbiter = model.reset()
-    expect arbiter.step([true, true]) == :ok(0)
-    expect arbiter.step([true, true]) == :ok(1)
-  }
+  for _ in 0..2 { expect model.gives([0, 1]) }
 }
 
 // Python that makes tables of 12 MB, and won't start if the earlier models' would fill 150 MB.
@@ -73,10 +70,7 @@ fn counts_its_tables(test_name: Str) -> Text {
 
 fn start_many_times(source: Str, starts: Size) {
   model = Model.load(source, Bus(2))
-  for _ in 0..starts {
-    var arbiter = model.reset()
-    expect arbiter.step([true, true]) == :ok(0)
-  }
+  for _ in 0..starts { expect model.gives([0]) }
 }
 
 test "old models' global tables don't pile up" {
@@ -88,16 +82,17 @@ test "a model that fakes the clock can still be started again" {
     import time
     class Arbiter:
         def __init__(self, requesters):
-            self.real, time.monotonic = time.monotonic, None
+            vars(time).setdefault("real", time.monotonic)
+            time.monotonic = None
 
         def step(self, requests):
-            time.monotonic = self.real
+            time.monotonic = time.real
             return 0
     """
 
   model = Model.load(source, Bus(2))
-  var first = model.reset(), second = model.reset()
-  expect second.step([true, true]) == :ok(0) and first.step([true, true]) == :ok(0)
+  expect model.gives([])  // This one leaves the clock faked.
+  expect model.gives([0])
 }
 
 // Where a model can keep a table. The last three have the standard library refer to it.
@@ -149,10 +144,7 @@ test "a fresh arbiter finds logging as a new Python would" (setups: List<LogSetu
     """
 
   model = Model.load(top + source_with("pass"), Bus(2))
-  for _ in 0..2 {
-    var arbiter = model.reset()
-    expect arbiter.step([true, true]) == :ok(0)
-  }
+  for _ in 0..2 { expect model.gives([0]) }
 }
 
 test "a model can be a dataclass" {
@@ -165,48 +157,48 @@ test "a model can be a dataclass" {
         def step(self, requests): return self.requesters - 1
     """
 
-  var arbiter = Model.load(source, Bus(2)).reset()
-  expect arbiter.step([true, true]) == :ok(1)
+  expect Model.load(source, Bus(2)).gives([1])
 }
 
 test "an answer that isn't a requester or None is a fault" {
   for value in ["2", "-1", "True", "1.0"] {
-    expect first_answer("grant = {value}") == :failed(:returned(value))
+    expect first_answer("grant = {value}") == :faulted(:returned(value))
   }
 
-  expect first_answer("requests.append(True); grant = 2") == :failed(:returned("2"))
-  expect first_answer("grant = 10 ** 5000") == :failed(:returned("a value of type int"))
-  expect first_answer("grant = [0, 1]") == :failed(:returned("a value of type list"))
-  expect first_answer("grant = object()") == :failed(:returned("a value of type object"))
+  expect first_answer("requests.append(True); grant = 2") == :faulted(:returned("2"))
+  expect first_answer("grant = 10 ** 5000") == :faulted(:returned("a value of type int"))
+  expect first_answer("grant = [0, 1]") == :faulted(:returned("a value of type list"))
+  expect first_answer("grant = object()") == :faulted(:returned("a value of type object"))
 }
 
 test "an exception is a fault, which names its line" {
   expect first_answer("requests[2]")
-    == :failed(:raised("IndexError at line 9", "list index out of range"))
+    == :faulted(:raised("IndexError at line 9", "list index out of range"))
 
-  expect first_answer("raise SystemExit(0)") == :failed(:raised("SystemExit at line 9", "0"))
-  expect first_answer(`raise OSError("\ud800")`) == :failed(:raised("OSError at line 9", `\ud800`))
+  expect first_answer("raise SystemExit(0)") == :faulted(:raised("SystemExit at line 9", "0"))
+  expect first_answer(`raise OSError("\ud800")`) == :faulted(:raised("OSError at line 9", `\ud800`))
 }
 
 test "an exception whose message can't be had is still a fault" {
   broken = `type("Stall", (Exception,), dict(__str__=lambda self: 3))`
-  expect first_answer("raise {broken}()") == :failed(:raised("Stall at line 9", ""))
+  expect first_answer("raise {broken}()") == :faulted(:raised("Stall at line 9", ""))
 }
 
 test "a grant is judged by its value, whatever its class overrides" {
-  expect first_answer(`grant = type("Line", (int,), dict(__int__=lambda self: 99))(1)`) == :ok(1)
+  expect first_answer(`grant = type("Line", (int,), dict(__int__=lambda self: 99))(1)`)
+    == :granted(1)
   expect first_answer(`grant = type("Line", (int,), dict(__lt__=lambda *_: True))(2)`)
-    == :failed(:returned("2"))
+    == :faulted(:returned("2"))
 
   // An address would differ on each replay, so the disagreement would never be the same.
   expect first_answer(`grant = type("Line", (int,), dict(__repr__=object.__repr__))(2)`)
-    == :failed(:returned("2"))
+    == :faulted(:returned("2"))
 
   expect first_answer(`grant = type("Level", (float,), dict(__repr__=lambda self: 1 / 0))(2)`)
-    == :failed(:returned("2.0"))
+    == :faulted(:returned("2.0"))
 
   expect first_answer(`grant = type("Wire", (), dict(__getattribute__=lambda *_: 1 / 0))()`)
-    == :failed(:returned("a value of type Wire"))
+    == :faulted(:returned("a value of type Wire"))
 }
 
 test "a model that can't start says why" {
@@ -214,22 +206,28 @@ test "a model that can't start says why" {
     :raised("SyntaxError at line 2", "invalid syntax")
   )
 
-  expect Model.load("", Bus(2)).reset() fails :cannot_start(:raised("AttributeError", _))
-  expect Model.load("Arbiter = int", Bus(2)).reset() fails :cannot_start(
+  expect Model.load("", Bus(2)).gives([]) fails :cannot_start(:raised("AttributeError", _))
+  expect Model.load("Arbiter = int", Bus(2)).gives([]) fails :cannot_start(
     :raised("AttributeError", _)
   )
-  expect Model.load("import no_such_module", Bus(2)).reset() fails :cannot_start(
+  expect Model.load("import no_such_module", Bus(2)).gives([]) fails :cannot_start(
     :raised("ModuleNotFoundError at line 1", _)
   )
 }
 
 test "a model that hangs as it starts is given up on" {
-  Simulator.reset.answer_next(:timed_out)
-  expect Model.load(round_robin, Bus(2)).reset() fails :hung_at_start
+  Simulator.run.answer_next(:canceled)
+  expect Model.load(round_robin, Bus(2)).gives([]) fails :hung_at_start
 }
 
 test "a grant that's out of range can't get in, even if the glue lets it by" {
   sim.allow_panics(1)
-  Simulator.step.answer_next(:ok(each(-1, 2)))
-  expect tasks.isolated(() => first_answer("pass") is :ok(_)) fails tasks.StopReport { .. }
+  Simulator.run.answer_next(:next(Paused.made_up(), none))
+
+  // A negative grant doesn't fit its type, so it arrives as :malformed.
+  Simulator.run_next.answer_next(
+    if each(true, false) { :next(Paused.made_up(), :granted(2)) } else { :malformed }
+  )
+
+  expect tasks.isolated(() => first_answer("pass") is :granted(_)) fails tasks.StopReport { .. }
 }

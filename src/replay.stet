@@ -1,6 +1,6 @@
 // Steps a fresh model through a request history, and compares each answer with the rule's grant.
 import ./bus { Bus }
-import ./model { Arbiter, Design, Fault, Model, Simulator }
+import ./model { Answer, Design, Model, Simulator, receive }
 import ./reference { Reference }
 import ./rule {
   grant_in, later_cycles_are_ignored, grants_to, longest_wait, turn_after, wait_after,
@@ -8,8 +8,6 @@ import ./rule {
 
 // Each cycle's requests, starting from reset.
 pub type History = List<List<Bool>>
-
-pub type Answer = granted(Size?) | faulted(Fault)
 
 pub type Mistake =
   | no_grant
@@ -85,14 +83,10 @@ pub type Finding {
 
 pub type Outcome = agreed(Reference) | disagreed(Finding)
 
-// The model didn't answer in time. Cycles are numbered from 1.
-pub data Hung { cycle: Size, requests: List<Bool> }
-
-// Whether a call of the model returned this answer.
-spec fn is_answer(reply: Simulator.step?, answer: Answer) -> Bool {
-  match answer {
-    :granted(grant) => reply is :ok(given) and given == grant
-    :faulted(fault) => reply is :failed(given) and given == fault
+// Whether Python was sent this many of the history's cycles, in order, and then told to stop.
+pub spec fn were_sent(history: [List<Bool>], cycles: Int) -> Bool {
+  Simulator.run_next.calls.size == cycles + 1 and every cycle, call in Simulator.run_next.calls {
+    call.args.answer == (if cycle < cycles { history.get(cycle) } else { none })
   }
 }
 
@@ -121,18 +115,20 @@ pub fn run(model: Model, history: [List<Bool>]) -> Outcome {
   require every requests in history { requests.size == model.bus.requesters }
 
   // It starts one fresh model, and gives it the history's cycles in order.
-  claim before Design.reset(_, requesters) { requesters == model.bus.requesters }
+  claim before Design.run(_, requesters) {
+    requesters == model.bus.requesters and Design.run never called
+  }
+
   claim if succeeds {
-    Model.reset.calls.size == 1
-      and Arbiter.step.calls.size <= history.size
-      and every cycle, call in Arbiter.step.calls { call.args.requests == history[cycle] }
+    Design.run called
+      and receive.calls.size <= history.size
+      and were_sent(history, receive.calls.size)
   }
 
   // A model only passes if it gave the rule's grant in every cycle.
   claim if succeeds and result is :agreed(_) {
-    Arbiter.step.calls.size == history.size and every cycle, call in Arbiter.step.calls {
-      expected = grant_in(cycle, history, model.bus)
-      call.result is :ok(grant) and grant == expected
+    receive.calls.size == history.size and every cycle, call in receive.calls {
+      call.result == :granted(grant_in(cycle, history, model.bus))
     }
   }
 
@@ -148,60 +144,59 @@ pub fn run(model: Model, history: [List<Bool>]) -> Outcome {
 
   // A finding holds just the cycles that were run, and the first answer that wasn't the rule's.
   claim if succeeds and result is :disagreed(finding) {
-    finding.history == history[..Arbiter.step.calls.size]
-      and every cycle, call in Arbiter.step.calls {
-        expected = grant_in(cycle, history, model.bus)
-        if cycle < finding.history.size - 1 {
-          call.result is :ok(grant) and grant == expected
-        } else {
-          asked = requests_behind(cycle, history, model.bus)
-          is_answer(call.result, finding.answer)
-            and compare(asked, expected, finding.answer) == finding.disagreement
-        }
+    finding.history == history[..receive.calls.size] and every cycle, call in receive.calls {
+      expected = grant_in(cycle, history, model.bus)
+      if cycle < finding.history.size - 1 {
+        call.result == :granted(expected)
+      } else {
+        asked = requests_behind(cycle, history, model.bus)
+        call.result == finding.answer
+          and compare(asked, expected, finding.answer) == finding.disagreement
       }
+    }
   }
 
   claim if succeeds and result is :disagreed(finding) { finding.bus == model.bus }
 
-  nobody = List.filled(model.bus.requesters, false)
-  var arbiter = model.reset(), reference = Reference.new(model.bus)
-  for cycle, requests in history {
-    spec decided = max(cycle - model.bus.latency, 0)
+  (due, reference) = follow_rule(model.bus, history)
+  score = model.step_through(history, due)
+  answer = score.wrong else return :agreed(reference)
+  cycle = score.right
+  asked = history.get(cycle - model.bus.latency) else List.filled(model.bus.requesters, false)
+  disagreement = compare(asked, due[cycle], answer) else panic("the answer was right")
+  proof later_cycles_are_ignored(cycle + 1 - model.bus.latency, cycle + 1, history, model.bus)
+  :disagreed(Finding { bus: model.bus, history: history[..cycle + 1], answer, disagreement })
+}
 
-    invariant reference.records.size == model.bus.requesters
-    invariant reference.bus == model.bus
-      and reference.turn == turn_after(decided, history, model.bus)
-    invariant every requester, record in reference.records {
-      record.grants == grants_to(requester, decided, history, model.bus)
-        and record.wait == wait_after(requester, decided, history, model.bus)
-        and record.longest_wait == longest_wait(requester, decided, history, model.bus)
-    }
+// Returns the grant that's due in each cycle, and the rule's records of those decisions.
+pub fn follow_rule(bus: Bus, history: [List<Bool>]) -> (List<Size?>, Reference) {
+  require every requests in history { requests.size == bus.requesters }
 
-    invariant Arbiter.step.calls.size == cycle and every earlier, call in Arbiter.step.calls {
-      due = grant_in(earlier, history, model.bus)
-      call.args.requests == history[earlier] and call.result is :ok(grant) and grant == due
-    }
+  claim result.0.size == history.size
+    and every cycle, grant in result.0 { grant == grant_in(cycle, history, bus) }
 
-    expected = reference.grant_due(cycle, history)
-    answer: Answer = match arbiter.step(requests) {
-      :ok(none) => :granted(none)
-      :ok(some(grantee)) => :granted(grantee)
-      :failed(fault) => :faulted(fault)
-      :timed_out => fail Hung { cycle: cycle + 1, requests }
-      :canceled | :malformed => panic("the call to Python broke")
-    }
-
-    asked = history.get(cycle - model.bus.latency) else nobody
-    if compare(asked, expected, answer) is some(disagreement) {
-      proof later_cycles_are_ignored(cycle + 1 - model.bus.latency, cycle + 1, history, model.bus)
-      return :disagreed(Finding {
-        bus: model.bus,
-        history: history[..cycle + 1],
-        answer,
-        disagreement,
-      })
+  claim {
+    decided = max(history.size - bus.latency, 0)
+    result.1.records.size == bus.requesters and every requester, record in result.1.records {
+      record.grants == grants_to(requester, decided, history, bus)
+        and record.longest_wait == longest_wait(requester, decided, history, bus)
     }
   }
 
-  :agreed(reference)
+  var reference = Reference.new(bus), due = List<Size?>()
+  for cycle in 0..history.size {
+    spec decided = max(cycle - bus.latency, 0)
+
+    invariant reference.records.size == bus.requesters
+    invariant reference.bus == bus and reference.turn == turn_after(decided, history, bus)
+    invariant every requester, record in reference.records {
+      record.grants == grants_to(requester, decided, history, bus)
+        and record.wait == wait_after(requester, decided, history, bus)
+        and record.longest_wait == longest_wait(requester, decided, history, bus)
+    }
+
+    due.push(reference.grant_due(cycle, history))
+  }
+
+  (due, reference)
 }

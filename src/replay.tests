@@ -1,5 +1,6 @@
 import tasks
-import ./samples { history_of, model_with, round_robin, timed_model }
+import ./model { Hung }
+import ./samples { fake_next_replay, history_of, model_with, round_robin, timed_model }
 
 fn finding(flaw: Str, cycles: List<List<Int>>) -> Finding {
   :disagreed(found) = run(model_with(flaw, 3), history_of(3, cycles)) else panic("it agreed")
@@ -37,7 +38,7 @@ test "an exception's message isn't part of the disagreement" {
 }
 
 test "a model that hangs doesn't pass" {
-  Simulator.step.answer_next(:timed_out)
+  fake_next_replay([])
   expect run(Model.load(round_robin, Bus(2)), history_of(2, [[1]])) fails Hung {
     cycle: 1,
     requests: [false, true],

@@ -4,9 +4,8 @@ import unicode
 import ./audit { Summary }
 import ./bus { Bus }
 import ./model { Fault }
-import ./reference { Reference }
 import ./replay { Finding }
-import ./rule { grant_in, turn_after }
+import ./rule { grant_in }
 import ./script { Count, Remarked, Stretch }
 import ./setting
 import ./shrink { Shrunk }
@@ -209,7 +208,7 @@ fn remarks(finding: Finding) -> List<Remarked> {
 
   history = finding.history
   last = history.size - 1
-  due = grants_due(finding)
+  (due, _) = replay.follow_rule(finding.bus, history)
   var lines = List<Remarked>(), from = 0
   while from < last {
     invariant 0 <= from <= last and script.written_out(lines) == history[..from]
@@ -231,21 +230,6 @@ fn remarks(finding: Finding) -> List<Remarked> {
   })
 
   lines
-}
-
-fn grants_due(finding: Finding) -> List<Size?> {
-  claim result.size == finding.history.size
-    and every cycle, grant in result { grant == grant_in(cycle, finding.history, finding.bus) }
-
-  var reference = Reference.new(finding.bus), due = List<Size?>()
-  for cycle in 0..finding.history.size {
-    invariant reference.bus == finding.bus
-      and reference.turn == turn_after(cycle - finding.bus.latency, finding.history, finding.bus)
-
-    due.push(reference.grant_due(cycle, finding.history))
-  }
-
-  due
 }
 
 const min_folded = 3

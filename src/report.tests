@@ -1,4 +1,5 @@
 import ./bus { Bus, Latency }
+import ./reference { Reference }
 import ./replay
 import ./samples { history_of, model_with, timed_model }
 

@@ -1,6 +1,7 @@
 // Models and request histories for the tests.
+import glue { Paused }
 import ./bus { Bus, Requesters }
-import ./model { Model }
+import ./model { Model, Simulator }
 import ./replay { History }
 
 pub const round_robin: [u8] = embed "../models/round_robin.py"
@@ -69,6 +70,17 @@ pub fn parks_after(cycles: Int, on: Int) -> Text {
 pub fn second_burst_is_off_by(cycles: Int) -> Text {
   "self.beats -= {cycles} * (self.beats == 1 and vars(self).get('last') == self.owner); "
     + "self.last = self.owner"
+}
+
+// Stands in for Python in the next replay. Its model gives these grants, and hangs if it's asked
+// for another.
+pub fn fake_next_replay(grants: [Size?]) {
+  Simulator.run.answer_next(:next(Paused.made_up(), none))
+  for grant in grants {
+    Simulator.run_next.answer_next(:next(Paused.made_up(), :granted(grant)))
+  }
+
+  Simulator.run_next.answer_next(:canceled)
 }
 
 // Builds a history from the requesters that assert in each cycle.

@@ -4,9 +4,9 @@ part proofs/shrink
 
 import ./bus { Bus }
 import ./cuts { Cut }
-import ./model { Design, Model, ModelError }
+import ./model { Design, Hung, Model, ModelError }
 import ./reference { Reference }
-import ./replay { Disagreement, Finding, History, Hung }
+import ./replay { Disagreement, Finding, History }
 import ./rule { grant_in, turn_after }
 
 // Effort is counted in cycles and not in seconds, so that a report is the same on any machine.
@@ -93,7 +93,7 @@ pub fn run(model: Model, original: Finding, effort: Size) -> Shrunk? {
   }
 
   // Every candidate is tried on a bus of the model's width.
-  claim before Design.reset(_, requesters) { requesters == model.bus.requesters }
+  claim before Design.run(_, requesters) { requesters == model.bus.requesters }
 
   var shrinker = Shrinker { best: original, effort_left: effort }, has_hung = false
   {

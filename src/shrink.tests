@@ -1,6 +1,7 @@
 import ./model { Simulator }
 import ./samples {
-  counter_overflow, fixed_priority, history_of, model_with, parks_when_idle, timed_model,
+  counter_overflow, fake_next_replay, fixed_priority, history_of, model_with, parks_when_idle,
+  timed_model,
 }
 import ./traffic
 
@@ -140,7 +141,7 @@ test "when its effort runs out, it keeps what it has" {
 test "when the model hangs on a candidate, it keeps what it has" {
   model = Model.load(fixed_priority, Bus(2))
   original = finding_in(model, history_of(2, [[], [0], [0, 1]]))
-  Simulator.step.answer_next(:timed_out)
+  fake_next_replay([])
   expect run(model, original, plenty) == Shrunk { finding: original, ruled_out: 0, has_hung: true }
 }
 
@@ -148,11 +149,7 @@ test "when a hang also keeps the last replay from ending, it keeps what it has, 
   model = Model.load(fixed_priority, Bus(2))
   original = finding_in(model, history_of(2, [[], [0], [0, 1]]))
   for _ in 0..2 {
-    if each(true, false) {
-      Simulator.reset.answer_next(:timed_out)
-    } else {
-      Simulator.step.answer_next(:timed_out)
-    }
+    if each(true, false) { Simulator.run.answer_next(:canceled) } else { fake_next_replay([]) }
   }
 
   expect run(model, original, plenty)
@@ -162,13 +159,13 @@ test "when a hang also keeps the last replay from ending, it keeps what it has, 
 test "a model that can't start again hasn't repeated itself" {
   model = Model.load(fixed_priority, Bus(2))
   original = finding_in(model, history_of(2, [[0], [0, 1]]))
-  Simulator.reset.answer_next(:failed(:raised("RuntimeError at line 1", "already set up")))
+  Simulator.run.answer_next(:failed(:raised("RuntimeError at line 1", "already set up")))
   expect run(model, original, each(0, plenty)) is none
 }
 
 test "a model that doesn't repeat itself has no counterexample" {
   model = model_with("pass", 2)
-  Simulator.step.answer_next(:ok(none))
+  fake_next_replay([none])
   expect run(model, finding_in(model, history_of(2, [[0]])), plenty) is none
 }
 
@@ -189,8 +186,8 @@ test "it rules out just the lengths that it had the effort to try in full" {
 test "a last replay that hangs, stops early or makes another mistake confirms nothing" {
   model = model_with("grant = None if self.cycle == 2 else grant", 2)
   original = finding_in(model, history_of(2, [[0], [0]]))
-  replies: List<Simulator.step> = each([:timed_out], [:ok(none)], [:ok(0), :ok(1)])
-  for reply in replies { Simulator.step.answer_next(reply) }
+  grants: List<Size?> = each([], [none], [0, 1])
+  fake_next_replay(grants)
   expect run(model, original, 0) is none
 }
 
