@@ -16,7 +16,7 @@
 13. A report only folds cycles whose requests are the same, since a saved report must replay.
 14. An arbiter that parks its pointer on a fixed requester after up to 1,024 idle cycles never passes, on a bus of two or more.
 15. I'm told of a disagreement before any shrinking starts.
-16. A model is never blamed for the audit's own change of thread.
+16. A model is never blamed for the audit's own change of thread, or for my pausing it.
 
 ## Other rules
 - The bound on waiting is at most N−1 other grants, so a wait of exactly N−1 is fair. That's also what SPEC.md's "before N−1 other grants have gone by" means.
@@ -33,7 +33,7 @@
 - The shrinker goes as far as `--effort` allows, and it's enough for the report to say that a shorter history may exist. A fault that takes hundreds of cycles may be left several times too long.
 - A model that raises an exception in `step`, or returns anything but None or an int in range, disagrees with the rule. A bool doesn't count as an int. Any other subclass of int, such as an IntEnum, is judged and shown by its plain value.
 - If an exception's own `__str__` fails, it's reported without a message.
-- A model has 10 seconds to start, and 10 for each cycle. If it hangs, there's no verdict, and the message names the cycle. If it only hangs during shrinking, the best history so far is printed. Either way, the command takes up to 30 more seconds to exit.
+- A model has 10 seconds to start, and 10 for each cycle. Time for which the audit is paused doesn't count, unless the pause is under a fifth of a second. If it hangs, there's no verdict, and the message names the cycle. If it only hangs during shrinking, the best history so far is printed. Either way, the command takes up to 30 more seconds to exit.
 - A model that can't be started again during shrinking still fails, and is reported as not repeating itself.
 - Fresh models may share one Python, within the limits that README.md gives. A fresh model runs its file again from the top, with none of an earlier one's loggers or log handlers. Other state that it keeps inside a library module, such as `random`'s, isn't reset. "No shorter history shows it" supposes that a fresh model always answers a history in the same way.
 - A model stays on one thread from the top of its file to its last cycle. The next fresh model may get another.

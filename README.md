@@ -65,6 +65,8 @@ It exits with 0 if the model passes, 1 if it disagrees with the rule, and 2 if t
 - 101 if the model kills its process, as with `os._exit`, or the system kills it for lack of memory. A `MemoryError` in the model is treated like any other exception.
 - 102 if the command itself runs out of memory, as it does for an absurd width, `--runs` or total of counts.
 
+A model has hung if it takes 10 seconds to start, or over one cycle. You can pause an audit with Ctrl-Z for as long as you like, since that time doesn't count.
+
 The built-in scripts leave the bus idle for at most 1,024 cycles in a row, and then see whose turn it is. A fault that needs a longer idle stretch needs a script, with a line such as `- x5000`.
 
 The shrinker first removes cycles and requests, and then tries all of the shorter histories, as far as `--effort` allows. Their number doubles with each requester in each cycle. By default it tries those of up to 4 cycles for 4 requesters, or 2 cycles for 8. If that doesn't settle the shortest, the report says that a shorter history may exist.
@@ -150,7 +152,7 @@ Nothing is proved about the Python, and a newly started model shares the standar
 ## What's only tested
 
 - That a newly started model keeps neither the globals nor the logging setup of the one before, and the rest of the Python that calls it. That includes how it names a bad value or an exception, on which "the same mistake" depends.
-- That a model stays on its thread.
+- That a model stays on its thread, and that a pause isn't taken for a hang.
 - That old models are freed. The figures for memory were measured by hand.
 - That a saved report, when it's replayed, shows its disagreement again.
 - That a script with counts gets the very same output as one that's written out. The proof stops at the settings and cycles that the audit is given.

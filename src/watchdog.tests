@@ -32,3 +32,12 @@ test "cycles that take under 10 seconds each are never given up on, however they
 test "a cycle that takes 11 seconds is given up on, however it's paused" (pauses: [Tenths; 4]) {
   expect not watch(_ => finishes(110, pauses))
 }
+
+test "a cycle that ends just as a tick does isn't added to the next" {
+  watch(
+    progress => for tenths in [14, 87] {
+      expect finishes(tenths, [])
+      progress.wake_all()
+    }
+  )
+}
