@@ -3,7 +3,7 @@ part proofs/patterns
 
 import ./bus { Bus, Requesters }
 import ./replay { History, with_idle_end }
-import ./rule { grant_in, turn_after }
+import ./rule { decision_in, grant_in, next_grant, turn_after }
 import ./traffic
 
 pub type Pattern =
@@ -67,6 +67,20 @@ pub fn Pattern.history(self, bus: Bus) -> History {
   history
 }
 
+// Whether this requester asserts alone in cycle `from`, nobody in the next 1,024, and then
+// everybody.
+spec fn is_idle_after(requester: Int, from: Int, history: [List<Bool>]) -> Bool {
+  0 <= from
+    and from + 1025 < history.size
+    and (every other, is_asserted in history[from] { is_asserted == (other == requester) })
+    and are_idle(history, from + 1, from + 1025)
+    and not history[from + 1025].has(false)
+}
+
+spec fn are_idle(history: [List<Bool>], from: Int, to: Int) -> Bool {
+  0 <= from and to <= history.size and every cycle in from..to { not history[cycle].has(true) }
+}
+
 pub fn BuiltIn.history(self, bus: Bus) -> History {
   claim self is :long_idle | :back_to_back or result.size >= 2 * bus.requesters
   claim every requests in result { requests.size == bus.requesters }
@@ -75,6 +89,12 @@ pub fn BuiltIn.history(self, bus: Bus) -> History {
     result.size == 2 * bus.requesters * bus.burst.nominal_cycles() and every requests in result {
       every is_asserted in requests { is_asserted }
     }
+  }
+
+  claim if self is :long_idle {
+    result.size == 2052
+      and is_idle_after(0, 0, result)
+      and is_idle_after(bus.requesters - 1, 1026, result)
   }
 
   requesters = bus.requesters
@@ -132,5 +152,27 @@ pub proof fn other_timings_are_caught(audited: Bus, other: Bus) {
 
   if Pattern.built_in(:all_hold).history(audited) returns tried {
     timings_differ(tried, audited, other)
+  }
+}
+
+// An arbiter whose pointer is on a fixed requester after 1,024 idle cycles grants that one if it
+// then asks. Whichever it is, "long idle" has it ask when the rule decides on another.
+pub proof fn parking_is_caught(bus: Bus, parked_on: Size) {
+  require bus.requesters >= 2, parked_on < bus.requesters
+
+  claim if Pattern.built_in(:long_idle).history(bus) returns history {
+    any cycle in 0..history.size - bus.latency {
+      are_idle(history, cycle - 1024, cycle)
+        and history[cycle][parked_on]
+        and grant_in(cycle + bus.latency, history, bus) != parked_on
+    }
+  }
+
+  if Pattern.built_in(:long_idle).history(bus) returns tried {
+    if parked_on == 1 {
+      ring_goes_on(bus.requesters - 1, 1026, tried, bus)
+    } else {
+      ring_goes_on(0, 0, tried, bus)
+    }
   }
 }

@@ -1,4 +1,4 @@
-// What the rule does from reset, while everybody asserts.
+// What the rule does from reset, while everybody asserts, and after an idle stretch.
 part of patterns
 
 spec fn all_assert(history: [List<Bool>], cycles: Int, requesters: Int) -> Bool {
@@ -49,4 +49,29 @@ proof fn timings_differ(history: [List<Bool>], audited: Bus, other: Bus) {
   }
 
   prove grant_in(telling, history, audited) != grant_in(telling, history, other)
+}
+
+proof fn idling_keeps_the_place(from: Int, to: Int, history: [List<Bool>], bus: Bus) {
+  require from <= to, are_idle(history, from, to)
+  require every requests in history { requests.size == bus.requesters }
+  decreases to - from
+
+  turn = turn_after(to, history, bus)
+  claim turn.previous == turn_after(from, history, bus).previous
+  claim from == to or turn.grantee() is none
+
+  if from < to { idling_keeps_the_place(from, to - 1, history, bus) }
+}
+
+proof fn ring_goes_on(requester: Size, from: Int, history: [List<Bool>], bus: Bus) {
+  require requester < bus.requesters, is_idle_after(requester, from, history)
+  require every requests in history { requests.size == bus.requesters }
+
+  next = if requester == bus.requesters - 1 { 0 } else { requester + 1 }
+  claim decision_in(from + 1025, history, bus) == next
+
+  prove turn_after(from + 1, history, bus).previous == requester
+  idling_keeps_the_place(from + 1, from + 1025, history, bus)
+  prove history[from + 1025][next]
+  prove next_grant(requester, history[from + 1025]) == next
 }
