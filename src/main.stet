@@ -275,14 +275,14 @@ fn run(options: Options) -> Bool {
   }
 
   claim before replay.run(model, _) { is_asked_for(model.bus, options) }
-  claim before Design.run(_, requesters) {
+  claim before Design.arbiter(_, requesters) {
     any Model.load(_, bus) returned _ {
       is_asked_for(bus, options) and requesters == bus.requesters
     }
   }
 
   // That bus is settled by all of the scripts, before the model is ever started.
-  claim before io.read_text(_, _) { Design.run never called }
+  claim before io.read_text(_, _) { Design.arbiter never called }
 
   // All that a pass prints is the report of the audit's own summary.
   claim if succeeds and result {

@@ -117,33 +117,6 @@ class Sweeper:
 sweeper = Sweeper()
 
 
-def start(code: types.CodeType, requesters: int):
-    reset_logging()
-    sys.modules.pop(MODULE_NAME, None)
-    sweeper.sweep_if_due()
-
-    # Parts of the standard library, such as dataclasses, look a class's module up by its name.
-    module = sys.modules[MODULE_NAME] = types.ModuleType(MODULE_NAME)
-    call_model(exec, code, vars(module))
-    model = call_model(lambda: module.Arbiter(requesters))
-    call_model(lambda: model.step)  # A model without one can't start.
-    return model
-
-
-def step(model, requests: list[bool]) -> Answer:
-    requesters = len(requests)  # The model may change the list.
-    try:
-        # It may also change its own `step`, so that's looked up in each cycle.
-        grant = plain(call_model(lambda: model.step(requests)))
-    except Fault as fault:
-        return Answer.faulted(fault)
-
-    # Stet would end the audit at a grant that's out of range. As a Fault, it can be shrunk.
-    if grant is not None and (type(grant) is not int or not 0 <= grant < requesters):
-        return Answer.faulted(Fault.returned(describe(grant)))
-    return Answer.granted(grant)
-
-
 class Design:
     def __init__(self, code: types.CodeType):
         self.code = code
@@ -153,7 +126,42 @@ class Design:
         # Without dont_inherit, this file's __future__ import would apply to the model.
         return Design(call_model(lambda: compile(source, FILE_NAME, "exec", dont_inherit=True)))
 
-    def run(self, requesters: int, next_requests) -> None:
-        model, answer = start(self.code, requesters), None
-        while (requests := next_requests(answer)) is not None:
-            answer = step(model, requests)
+    def arbiter(self, requesters: int) -> Arbiter:
+        return Arbiter(self.code, requesters)
+
+
+class Arbiter:
+    def __init__(self, code: types.CodeType, requesters: int):
+        self.code, self.requesters, self.model = code, requesters, None
+
+    def run(self, next_requests) -> None:
+        try:
+            self.start()
+            answer = None
+            while (requests := next_requests(answer)) is not None:
+                answer = self.step(requests)
+        finally:
+            self.model = None  # This runs any __del__ on the model's own thread too.
+
+    def start(self):
+        reset_logging()
+        sys.modules.pop(MODULE_NAME, None)
+        sweeper.sweep_if_due()
+
+        # Parts of the standard library, such as dataclasses, look a class's module up by its name.
+        module = sys.modules[MODULE_NAME] = types.ModuleType(MODULE_NAME)
+        call_model(exec, self.code, vars(module))
+        self.model = call_model(lambda: module.Arbiter(self.requesters))
+        call_model(lambda: self.model.step)  # A model without one can't start.
+
+    def step(self, requests: list[bool]) -> Answer:
+        try:
+            # The model may change its own `step`, so that's looked up in each cycle.
+            grant = plain(call_model(lambda: self.model.step(requests)))
+        except Fault as fault:
+            return Answer.faulted(fault)
+
+        # Stet would end the audit at a grant that's out of range. As a Fault, it can be shrunk.
+        if grant is not None and (type(grant) is not int or not 0 <= grant < self.requesters):
+            return Answer.faulted(Fault.returned(describe(grant)))
+        return Answer.granted(grant)

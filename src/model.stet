@@ -13,18 +13,22 @@ pub type Answer = granted(Size?) | faulted(Fault)
 // A model's compiled source.
 pub foreign type Design
 
+// One copy of a model, which holds its pointer and request latches between cycles. It has a handle
+// of its own because a call that hangs holds up any later one on the same handle.
+pub foreign type Arbiter
+
 // A watchdog limits the time of these calls.
 pub port Simulator {
   Design.compile(source: [u8]) within forever -> ok(Design) | failed(Fault)
 
+  // Runs none of the model's code yet.
+  Design.arbiter(self, requesters: Size) within forever -> Arbiter
+
   // Runs the source again from the top, so that not even its globals carry over, and steps the new
   // arbiter until `next` has no more requests. `next` gets each answer, after a none for the start.
   // Each call may run on another thread, so an arbiter's whole life has to be in one.
-  Design.run(
-    self,
-    requesters: Size,
-    next: fn(Answer?) -> List<Bool>? fails glue.Stopped,
-  ) within forever -> ok | failed(Fault)
+  Arbiter.run(edit self, next: fn(Answer?) -> List<Bool>? fails glue.Stopped) within forever
+    -> ok | failed(Fault)
 }
 
 // The Python is only told the bus's width, and not the timing that it's held to.
@@ -58,16 +62,21 @@ pub fn Model.load(source: [u8], bus: Bus) -> Model {
   }
 }
 
+fn Model.new_arbiter(self) -> Arbiter {
+  match watchdog.watch(_ => @design.arbiter(@bus.requesters)) {
+    :ok(arbiter) => arbiter
+    :canceled | :timed_out => fail ModelError.hung_at_start
+    :malformed => panic("the call to Python broke")
+  }
+}
+
 // Steps a fresh arbiter through the history, for as long as it gives the grants that are due.
 pub fn Model.step_through(self, history: [List<Bool>], due: [Size?]) -> Score {
   require due.size == history.size
 
   // It starts one fresh model, gives it the history's cycles in order, and then stops it.
-  claim before Design.run(_, requesters) {
-    requesters == @bus.requesters and Design.run never called
-  }
-
-  claim if succeeds { Design.run called }
+  claim before Design.arbiter(_, requesters) { requesters == @bus.requesters }
+  claim if succeeds { Design.arbiter.calls.size == 1 }
   claim if succeeds { Simulator.run_next.calls.size == receive.calls.size + 1 }
   claim if succeeds {
     every cycle, call in Simulator.run_next.calls {
@@ -103,8 +112,8 @@ pub fn Model.step_through(self, history: [List<Bool>], due: [Size?]) -> Score {
     result.fits(due) and (result.wrong is not none or result.right == history.size)
   }
 
-  var score = Score {}, replies = 0
-  outcome = watchdog.watch(progress => @design.run(@bus.requesters, reply => {
+  var arbiter = @new_arbiter(), score = Score {}, replies = 0
+  outcome = watchdog.watch(progress => arbiter.run(reply => {
     invariant score.fits(due)
     invariant if replies == 0 {
       score == Score {}

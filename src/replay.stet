@@ -115,12 +115,9 @@ pub fn run(model: Model, history: [List<Bool>]) -> Outcome {
   require every requests in history { requests.size == model.bus.requesters }
 
   // It starts one fresh model, and gives it the history's cycles in order.
-  claim before Design.run(_, requesters) {
-    requesters == model.bus.requesters and Design.run never called
-  }
-
+  claim before Design.arbiter(_, requesters) { requesters == model.bus.requesters }
   claim if succeeds {
-    Design.run called
+    Design.arbiter.calls.size == 1
       and receive.calls.size <= history.size
       and were_sent(history, receive.calls.size)
   }

@@ -93,7 +93,7 @@ pub fn run(model: Model, original: Finding, effort: Size) -> Shrunk? {
   }
 
   // Every candidate is tried on a bus of the model's width.
-  claim before Design.run(_, requesters) { requesters == model.bus.requesters }
+  claim before Design.arbiter(_, requesters) { requesters == model.bus.requesters }
 
   var shrinker = Shrinker { best: original, effort_left: effort }, has_hung = false
   {

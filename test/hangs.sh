@@ -1,0 +1,20 @@
+#!/bin/sh
+# Runs the built program, $PROGRAM, on a model that hangs during shrinking, but lets Python run
+# another beside it. It waits out the time limit and the exit, so it takes about 20 seconds.
+set -eu
+
+cat > waits.py <<'END'
+class Arbiter:
+    def __init__(self, requesters):
+        pass
+
+    def step(self, requests):
+        while not any(requests):
+            pass
+        return requests.index(True)
+END
+code=0
+"$PROGRAM" waits.py > found || code=$?
+test "$code" = 1
+grep -qF '# Shrunk to 2 cycles, and confirmed on a fresh model.' found
+grep -qF '# A shorter history may exist, since the model hung on a candidate.' found
