@@ -90,7 +90,7 @@ A failure report covers every cycle up to the wrong answer, with what was due in
 
 Your own scripts may have any of those lines, in any order, before their first cycle. Each sets the whole audit, and is refused if another script or an option gives a different value.
 
-The built-in script "all hold" lasts 2×N×B cycles, with unlimited counted as 256, so long bursts on a wide bus are costly. With 1,024 requesters and bursts of 256, it takes about 20 seconds and 540 MB. A fault in the middle of it is too long for the default `--effort` to shrink: one took nearly 5 minutes and 5 GB, and was left at 245,249 cycles, in about 200 lines. With 256 requesters, the same fault shrank to 2 cycles in 35 seconds.
+The built-in script "all hold" lasts 2×N×B cycles, with unlimited counted as 256, so long bursts on a wide bus are costly. With 1,024 requesters and bursts of 256, it takes about 20 seconds and 540 MB. A fault in the middle of it may be too long for the default `--effort` to shrink: one took nearly 5 minutes and 5 GB, and was left at 245,249 cycles, in about 200 lines. With 256 requesters, the same fault shrank to 2 cycles in 35 seconds.
 
 ## Writing a model
 
@@ -117,6 +117,7 @@ These hold for any number of requesters, any timing and any history. They don't 
 - It lets a grantee keep the bus while it asserts, until it has had its burst. Otherwise it grants the first asserting requester after the previous grantee, starting from `--first`. It never decides on one that isn't asserting, and decides on no one only if no one asserts.
 - Under it, a requester that holds its request waits for at most N−1 other grants, not counting any that were decided before it asked and are still due. Unless bursts are unlimited, its grant is due within (N−1)×B+L cycles, which is the number in a pass's line about cycles.
 - With two or more requesters, any two timings differ in what's due in some cycle of "all hold", as it's run for either of them. So an arbiter that's right for one can't pass under the other. That's only for the timings that the options allow, so an arbiter that cuts a burst off after 1,024 cycles or more may pass as `unlimited`.
+- With two or more requesters, each of them asks in "long idle" after 1,024 idle cycles, at a point where the rule decides on another. So an arbiter whose pointer has parked on it by then can't pass.
 
 **A pass**
 - The model that you named was run on each of your scripts, each built-in script and all of the random runs, with L idle cycles after each, on a bus of the width and the timing that you asked for. Each random run had the length that you asked for.
@@ -152,12 +153,13 @@ Nothing is proved about the Python, and a newly started model shares the standar
 ## What's only tested
 
 - That a newly started model keeps neither the globals nor the logging setup of the one before, and the rest of the Python that calls it. That includes how it names a bad value or an exception, on which "the same mistake" depends.
+- That a second burst in a row that's cut short is found.
 - That a model stays on its thread, and that a pause isn't taken for a hang.
 - That old models are freed. The figures for memory were measured by hand.
 - That a saved report, when it's replayed, shows its disagreement again.
 - That a script with counts gets the very same output as one that's written out. The proof stops at the settings and cycles that the audit is given.
 - That a report folds each whole stretch of three or more cycles and no pair, and how its remarks line up.
 - That a correct model gets as far as a pass, and that a hang or a bad file gets its message and the exit code 2.
-- Which requests the built-in scripts (apart from "all hold") and the random runs hold, including how their bursts end, and that latency doesn't change them or the table.
+- Which requests the built-in scripts (apart from "all hold" and "long idle") and the random runs hold, including how their bursts end, and that latency doesn't change them or the table.
 - That shrinking ends, how much it removes, and how far it searches for a given `--effort`.
 - Reading the command line, the layout of the table, where the report's settings stand among its comments, when a pass has its line about cycles, and the rest of the words, such as the other lines above the table and how the last remark describes the mistake.
