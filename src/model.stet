@@ -27,7 +27,7 @@ pub port Simulator {
   // Runs the source again from the top, so that not even its globals carry over, and steps the new
   // arbiter until `next` has no more requests. `next` gets each answer, after a none for the start.
   // Each call may run on another thread, so an arbiter's whole life has to be in one.
-  Arbiter.run(edit self, next: fn(Answer?) -> List<Bool>? fails glue.Stopped) within forever
+  Arbiter.run(take self, next: fn(Answer?) -> List<Bool>? fails glue.Stopped) within forever
     -> ok | failed(Fault)
 }
 
@@ -62,8 +62,9 @@ pub fn Model.load(source: [u8], bus: Bus) -> Model {
   }
 }
 
+// Its caller has to be watched.
 fn Model.new_arbiter(self) -> Arbiter {
-  match watchdog.watch(_ => @design.arbiter(@bus.requesters)) {
+  match @design.arbiter(@bus.requesters) {
     :ok(arbiter) => arbiter
     :canceled | :timed_out => fail ModelError.hung_at_start
     :malformed => panic("the call to Python broke")
@@ -112,8 +113,8 @@ pub fn Model.step_through(self, history: [List<Bool>], due: [Size?]) -> Score {
     result.fits(due) and (result.wrong is not none or result.right == history.size)
   }
 
-  var arbiter = @new_arbiter(), score = Score {}, replies = 0
-  outcome = watchdog.watch(progress => arbiter.run(reply => {
+  var score = Score {}, replies = 0
+  outcome = watchdog.watch(progress => @new_arbiter().run(reply => {
     invariant score.fits(due)
     invariant if replies == 0 {
       score == Score {}

@@ -5,7 +5,7 @@ const time_limit = 10s
 const tick = 100ms
 
 // Runs `work`, and cancels its waits if it goes for the time limit without waking its Notify.
-pub fn watch<R: Any>(work: fn(Notify) -> R) -> R {
+pub fn watch<R: Any, E>(work: fn(Notify) -> R fails E) -> R {
   progress = Notify.new()
   tasks.cancel_when(() => work(progress), () => wait_for_hang(progress))
 }
