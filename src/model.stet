@@ -115,7 +115,6 @@ pub fn Model.step_through(self, history: [List<Bool>], due: [Size?]) -> Score {
 
   var score = Score {}, replies = 0
   outcome = watchdog.watch(progress => @new_arbiter().run(reply => {
-    invariant score.fits(due)
     invariant if replies == 0 {
       score == Score {}
     } else {

@@ -3,7 +3,7 @@ part proofs/patterns
 
 import ./bus { Bus, Requesters }
 import ./replay { History, with_idle_end }
-import ./rule { decision_in, grant_in, next_grant, turn_after }
+import ./rule { decision_in, grant_in, turn_after }
 import ./traffic
 
 pub type Pattern =

@@ -161,6 +161,8 @@ pub fn run(model: Model, history: [List<Bool>]) -> Outcome {
   cycle = score.right
   asked = history.get(cycle - model.bus.latency) else List.filled(model.bus.requesters, false)
   disagreement = compare(asked, due[cycle], answer) else panic("the answer was right")
+
+  // The prover can find this by itself, but it's why the shortened history has the same grant due.
   proof later_cycles_are_ignored(cycle + 1 - model.bus.latency, cycle + 1, history, model.bus)
   :disagreed(Finding { bus: model.bus, history: history[..cycle + 1], answer, disagreement })
 }
@@ -184,7 +186,6 @@ pub fn follow_rule(bus: Bus, history: [List<Bool>]) -> (List<Size?>, Reference) 
   for cycle in 0..history.size {
     spec decided = max(cycle - bus.latency, 0)
 
-    invariant reference.records.size == bus.requesters
     invariant reference.bus == bus and reference.turn == turn_after(decided, history, bus)
     invariant every requester, record in reference.records {
       record.grants == grants_to(requester, decided, history, bus)

@@ -70,8 +70,6 @@ proof fn ring_goes_on(requester: Size, from: Int, history: [List<Bool>], bus: Bu
   next = if requester == bus.requesters - 1 { 0 } else { requester + 1 }
   claim decision_in(from + 1025, history, bus) == next
 
-  prove turn_after(from + 1, history, bus).previous == requester
   idling_keeps_the_place(from + 1, from + 1025, history, bus)
   prove history[from + 1025][next]
-  prove next_grant(requester, history[from + 1025]) == next
 }
