@@ -152,7 +152,7 @@ Nothing is proved about the Python, and a newly started model shares the standar
 
 ## What's only tested
 
-- That a newly started model keeps neither the globals nor the logging setup of the one before, and the rest of the Python that calls it. That includes how it names a bad value or an exception, on which "the same mistake" depends.
+- That a newly started model keeps neither the globals nor the logging setup of the one before, and the rest of the Python that calls it. That includes how it names a bad value or an exception, on which "the same mistake" depends, and the callback that hands each answer on to be judged.
 - That a second burst in a row that's cut short is found.
 - That a model stays on its thread, and that a pause isn't taken for a hang.
 - That old models are freed. The figures for memory were measured by hand.
