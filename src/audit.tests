@@ -1,7 +1,7 @@
 import ./bus { Burst, BurstCycles, Bus, Latency }
 import ./samples {
-  fake_next_replay, history_of, parks_after, round_robin, second_burst_is_off_by, timed_model,
-  timed_source,
+  fake_next_replay, history_of, model_for, parks_after, round_robin, second_burst_is_off_by,
+  source_for,
 }
 
 test "grants add up over the patterns, and the longest wait in any of them is kept" {
@@ -109,12 +109,11 @@ test "under any timing, the summary matches a count of whole bursts that ignores
 ) {
   burst: Burst = if limit is some(cycles) { :at_most(cycles) } else { :unlimited }
   script = Pattern.script("s", history.map(requests => copy requests[..]))
-  expect run(timed_model(Bus { requesters: 3, latency, burst, first }), [script])
-    == :passed(Summary {
-      patterns: 1,
-      cycles: history.size + latency,
-      services: List.filled_by(3, requester => plain_service(requester, history, limit, first)),
-    })
+  expect run(model_for(Bus { requesters: 3, latency, burst, first }), [script]) == :passed(Summary {
+    patterns: 1,
+    cycles: history.size + latency,
+    services: List.filled_by(3, requester => plain_service(requester, history, limit, first)),
+  })
 }
 
 test "an arbiter passes the built-in scripts under its own timing, and under no other" {
@@ -127,7 +126,7 @@ test "an arbiter passes the built-in scripts under its own timing, and under no 
 
   for own in buses {
     for audited in buses {
-      verdict = run(Model.load(timed_source(own), audited), patterns.built_ins(2))
+      verdict = run(Model.load(source_for(own), audited), patterns.built_ins(2))
       expect (verdict is :passed(_)) == (own == audited)
     }
   }
@@ -143,7 +142,7 @@ test "random runs find faults in long bursts that the built-in scripts miss" {
       + "self.last = self.owner; self.beats += 256 * (self.run > 257 and sum(requests) > 1 and self.owner > 0)",
   )
 
-  model = timed_model(Bus { requesters: 4, burst: :at_most(256) }, flaw)
+  model = model_for(Bus { requesters: 4, burst: :at_most(256) }, flaw)
   expect run(model, patterns.built_ins(4)) is :passed(_)
   expect run(model, patterns.random_runs(100, 1, 1000)) is :failed(_, _)
 }
@@ -162,7 +161,7 @@ test "an arbiter that parks on any requester, after up to 1,024 idle cycles, nev
 ) {
   set_time_limit(120s)
   bus = Bus { requesters, latency, burst, first: Int(first) % requesters }
-  model = timed_model(bus, parks_after(idle, on: Int(parked_on) % requesters))
+  model = model_for(bus, parks_after(idle, on: Int(parked_on) % requesters))
   expect run(model, patterns.built_ins(requesters)) is :failed(_, _)
 }
 
@@ -176,6 +175,6 @@ test "an arbiter whose second burst in a row is too short never passes" (
   set_time_limit(120s)
   if cycles == 1 { return }  // No burst is shorter than that.
   bus = Bus { requesters, latency, burst: :at_most(cycles), first: Int(first) % requesters }
-  model = timed_model(bus, second_burst_is_off_by(-1 - Int(missing) % (cycles - 1)))
+  model = model_for(bus, second_burst_is_off_by(-1 - Int(missing) % (cycles - 1)))
   expect run(model, patterns.built_ins(requesters)) is :failed(_, _)
 }

@@ -2,10 +2,10 @@
 import glue { Paused }
 import sim
 import tasks
-import ./samples { history_of, model_with, round_robin, source_with }
+import ./samples { history_of, model_for, round_robin, source_for }
 
 fn first_answer(flaw: Str) -> Answer {
-  model_with(flaw, 2).step_through([[true, true]], [none]).wrong else :granted(none)
+  model_for(Bus(2), flaw).step_through([[true, true]], [none]).wrong else :granted(none)
 }
 
 // Whether a fresh arbiter gives these grants while everybody asserts.
@@ -48,7 +48,8 @@ test "each cycle is answered by the state that the model is in by then" (grants:
 }
 
 test "a fresh arbiter doesn't see an earlier one's globals" {
-  model = Model.load("seen = []\n" + source_with("grant = len(seen); seen.append(0)"), Bus(2))
+  model =
+    Model.load("seen = []\n" + source_for(Bus(2), "grant = len(seen); seen.append(0)"), Bus(2))
   for _ in 0..2 { expect model.gives([0, 1]) }
 }
 
@@ -74,7 +75,7 @@ fn start_many_times(source: Str, starts: Size) {
 }
 
 test "old models' global tables don't pile up" {
-  start_many_times(counts_its_tables("globals") + "ROM = table()\n" + source_with("pass"), 104)
+  start_many_times(counts_its_tables("globals") + "ROM = table()\n" + source_for(Bus(2)), 104)
 }
 
 test "a model that fakes the clock can still be started again" {
@@ -115,7 +116,7 @@ test "wherever a model keeps a table, only a few copies are ever alive" {
   // These many other objects age a table into each of the collector's three generations.
   clutter = each(0, 1000, 20_000)
   rest = "\n{place.python}\nclutter = [[] for _ in range({clutter})]"
-  start_many_times(counts_its_tables(place.name) + source_with("pass") + rest, 20)
+  start_many_times(counts_its_tables(place.name) + source_for(Bus(2)) + rest, 20)
 }
 
 table LogSetup   | python: Str {
@@ -143,7 +144,7 @@ test "a fresh arbiter finds logging as a new Python would" (setups: List<LogSetu
 
     """
 
-  model = Model.load(top + source_with("pass"), Bus(2))
+  model = Model.load(top + source_for(Bus(2)), Bus(2))
   for _ in 0..2 { expect model.gives([0]) }
 }
 

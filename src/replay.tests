@@ -1,9 +1,9 @@
 import tasks
 import ./model { Hung }
-import ./samples { fake_next_replay, history_of, model_with, round_robin, timed_model }
+import ./samples { fake_next_replay, history_of, model_for, round_robin }
 
 fn finding(flaw: Str, cycles: List<List<Int>>) -> Finding {
-  :disagreed(found) = run(model_with(flaw, 3), history_of(3, cycles)) else panic("it agreed")
+  :disagreed(found) = run(model_for(Bus(3), flaw), history_of(3, cycles)) else panic("it agreed")
   found
 }
 
@@ -48,9 +48,9 @@ test "a model that hangs doesn't pass" {
 test "a decision is still due after its request is withdrawn" {
   bus = Bus { requesters: 3, latency: 2 }
   history = history_of(3, [[1], [], []])
-  expect run(timed_model(bus), history) is :agreed(_)
+  expect run(model_for(bus), history) is :agreed(_)
 
-  gated = timed_model(bus, "grant = grant if any(requests) else None")
+  gated = model_for(bus, "grant = grant if any(requests) else None")
   :disagreed(found) = run(gated, history) else panic("it agreed")
   expect found.history == history
   expect found.disagreement == Disagreement { expected: 1, mistake: :no_grant }
@@ -63,7 +63,7 @@ test "a wrong grantee is judged by the cycle of the decision, and nobody asserts
     ([[1, 2]], :not_requested(1)),
   )
 
-  model = timed_model(Bus { requesters: 3, latency: 1 }, "grant = 1 if requests[2] else grant")
+  model = model_for(Bus { requesters: 3, latency: 1 }, "grant = 1 if requests[2] else grant")
   :disagreed(found) = run(model, history_of(3, cycles)) else panic("it agreed")
   expect found.disagreement.mistake == mistake
 }

@@ -1,11 +1,11 @@
 import ./bus { Bus, Latency }
 import ./reference { Reference }
 import ./replay
-import ./samples { history_of, model_with, timed_model }
+import ./samples { history_of, model_for }
 
 // The lines that follow "Shrunk to", in the report of a counterexample that has 4 cycles.
 fn notes_for(ruled_out: Size, has_hung: Bool) -> List<Text> {
-  model = model_with("grant = None", 2)
+  model = model_for(Bus(2), "grant = None")
   :disagreed(finding) = replay.run(model, history_of(2, [[], [], [], [1]])) else panic("it agreed")
   text = failed("a test", finding, Shrunk { finding, ruled_out, has_hung })
   text.lines()[3..].filter(line => line.starts_with("#")).map(line => "{line}")
@@ -22,7 +22,7 @@ test "the report says how far the shorter histories were ruled out" {
 }
 
 test "with latency, each remark gives what was due, and a request is judged that much earlier" {
-  model = timed_model(Bus { requesters: 2, latency: 1 }, "grant = 1 if requests[1] else grant")
+  model = model_for(Bus { requesters: 2, latency: 1 }, "grant = 1 if requests[1] else grant")
   :disagreed(finding) = replay.run(model, history_of(2, [[0], [], [1]])) else panic("it agreed")
   expect remarks(finding).map(line => line.remark) == [
     "cycle 1: both grant no one",
@@ -35,8 +35,8 @@ test "with latency, each remark gives what was due, and a request is judged that
 // The cycle lines in the report of a model that's right until the script's last cycle.
 fn body_for(bus: Bus, cycles: Str) -> List<Text> {
   history = script.Script(cycles).history(bus)
-  flaw = "self.cycle = getattr(self, 'cycle', 0) + 1; assert self.cycle < {history.size}"
-  :disagreed(finding) = replay.run(timed_model(bus, flaw), history) else panic("it agreed")
+  flaw = "assert self.cycle < {history.size}"
+  :disagreed(finding) = replay.run(model_for(bus, flaw), history) else panic("it agreed")
   text = failed("a test", finding, none)
   expect script.Script(text).history(bus) == history
   text.lines()[3 + setting.listed_for(bus).size..].map(line => "{line.cut_text(", but").0}")

@@ -1,7 +1,6 @@
 import ./model { Simulator }
 import ./samples {
-  counter_overflow, fake_next_replay, fixed_priority, history_of, model_with, parks_when_idle,
-  timed_model,
+  counter_overflow, fake_next_replay, fixed_priority, history_of, model_for, parks_when_idle,
 }
 import ./traffic
 
@@ -37,19 +36,20 @@ test "a fault that takes 32 grants to one line shrinks to those and one more cyc
 
 test "a spare lap of a counter is removed, whatever its length" {
   lap = each(7, 10, 13)
-  model = model_with("grant = None if self.cycle % {lap} == 0 and all(requests) else grant", 32)
+  model = model_for(Bus(32), "grant = None if self.cycle % {lap} == 0 and all(requests) else grant")
   history = List.filled(2 * lap - 1, List.filled(32, false)) + [List.filled(32, true)]
   expect shrink(model, history).finding.history.size == lap
 }
 
 test "a busy history, from which no cycle can go at first, shrinks with little effort" {
-  model = model_with("grant = 0 if grant == 127 and requests[0] else grant", 128)
+  model = model_for(Bus(128), "grant = 0 if grant == 127 and requests[0] else grant")
   shrunk = shrink(model, List.filled(128, List.filled(128, true)), effort: 10_000)
   expect shrunk.finding.history.size == 2
 }
 
 test "it doesn't slip to another disagreement that has a shorter history" {
-  model = model_with("grant = None if self.cycle == 3 or requests == [False, True] else grant", 2)
+  model =
+    model_for(Bus(2), "grant = None if self.cycle == 3 or requests == [False, True] else grant")
   shrunk = shrink(model, history_of(2, [[0, 1], [0, 1], [0, 1]]))
   expect shrunk.finding.disagreement.expected == 0
   expect shrunk.finding.history == history_of(2, [[], [], [0]])
@@ -60,14 +60,14 @@ const counts_requests = "self.seen = vars(self).get('seen', 0) + sum(requests); 
   + "grant = None if self.seen > 3 else grant"
 
 test "it finds a shorter history that no removal leads to" {
-  shrunk = shrink(model_with(counts_requests, 4), history_of(4, [[0], [1], [1], [0]]))
+  shrunk = shrink(model_for(Bus(4), counts_requests), history_of(4, [[0], [1], [1], [0]]))
   expect shrunk.finding.history == history_of(4, [[0, 1, 2, 3]]) and shrunk.is_shortest()
 }
 
 test "on a wide bus it searches among the requesters involved, and doesn't claim the shortest" {
   // If both assert twice, the second grant is 50's. It takes a third cycle for it to be 7's.
   (victim, cycles) = each((50, 2), (7, 3))
-  shrunk = shrink(model_with(counts_requests, 64), history_of(64, [[7], [50], [50], [victim]]))
+  shrunk = shrink(model_for(Bus(64), counts_requests), history_of(64, [[7], [50], [50], [victim]]))
   expect shrunk.finding.history.size == cycles
     and shrunk.ruled_out == 0
     and not shrunk.is_shortest()
@@ -80,7 +80,7 @@ type Residue = Int where 0 <= it < 5
 fn Checksum.model(self) -> Model {
   update =
     "(vars(self).get('sum', {@start}) * {@factor} + requests[0] + {@weight} * requests[1]) % 5"
-  model_with("self.sum = {update}; grant = grant if self.sum else None", 2)
+  model_for(Bus(2), "self.sum = {update}; grant = grant if self.sum else None")
 }
 
 // Works out, without the shrinker or the Python, how soon it can first drop a grant to `victim`.
@@ -119,14 +119,14 @@ const little = 1000
 test "on a narrow bus, a short counterexample is found however far apart its cycles were" (
   padding: Padding,
 ) {
-  model = model_with("grant = None if grant == 1 and 0 in self.past[:1] else grant", 2)
+  model = model_for(Bus(2), "grant = None if grant == 1 and 0 in self.past[:1] else grant")
   history = history_of(2, [[0]]) + List.filled(padding, [false, false]) + history_of(2, [[1]])
   shrunk = shrink(model, history, effort: little)
   expect shrunk.finding.history == history_of(2, [[0], [1]]) and shrunk.is_shortest()
 }
 
 test "on a wide bus, whatever came before a fault is dropped" (padding: Padding, seed: u8) {
-  model = model_with("grant = None if grant == 15 else grant", 16)
+  model = model_for(Bus(16), "grant = None if grant == 15 else grant")
   others = traffic.generate(Bus(15), padding, seed, 1).map(requests => requests + [false])
   last = history_of(16, [[15]])
   expect shrink(model, others + last, effort: little).finding.history == last
@@ -164,7 +164,7 @@ test "a model that can't start again hasn't repeated itself" {
 }
 
 test "a model that doesn't repeat itself has no counterexample" {
-  model = model_with("pass", 2)
+  model = model_for(Bus(2))
   fake_next_replay([none])
   expect run(model, finding_in(model, history_of(2, [[0]])), plenty) is none
 }
@@ -173,7 +173,7 @@ test "it rules out just the lengths that it had the effort to try in full" {
   // It starts on the histories of 1, 2 and 3 cycles if it has 44, 192 and 832 left. Those of 1
   // cycle use up just 22, since two of the four are dismissed without the model.
   (effort, ruled_out) = each((43, 0), (44, 1), (213, 1), (214, 2), (2000, 3))
-  model = model_with("grant = None if self.cycle == 4 else grant", 2)
+  model = model_for(Bus(2), "grant = None if self.cycle == 4 else grant")
   var shrinker = Shrinker {
     best: finding_in(model, history_of(2, [[], [], [], [0]])),
     effort_left: effort,
@@ -184,7 +184,7 @@ test "it rules out just the lengths that it had the effort to try in full" {
 }
 
 test "a last replay that hangs, stops early or makes another mistake confirms nothing" {
-  model = model_with("grant = None if self.cycle == 2 else grant", 2)
+  model = model_for(Bus(2), "grant = None if self.cycle == 2 else grant")
   original = finding_in(model, history_of(2, [[0], [0]]))
   grants: List<Size?> = each([], [none], [0, 1])
   fake_next_replay(grants)
@@ -193,7 +193,7 @@ test "a last replay that hangs, stops early or makes another mistake confirms no
 
 test "a dropped grant shrinks to its request and the latency, and is known to be the shortest" {
   bus = Bus { requesters: each(3, 64), latency: each(1, 16), burst: :at_most(4), first: 1 }
-  model = timed_model(bus, "grant = None if grant == 2 else grant")
+  model = model_for(bus, "grant = None if grant == 2 else grant")
   shrunk = shrink(model, List.filled(30, List.filled(bus.requesters, true)))
   expect shrunk.finding.history == history_of(bus.requesters, [[2]] + List.filled(bus.latency, []))
   expect shrunk.is_shortest()
@@ -202,7 +202,7 @@ test "a dropped grant shrinks to its request and the latency, and is known to be
 test "a grant that isn't due may show before the latency is over, so those lengths are tried" {
   flaw = "self.seen = vars(self).get('seen', 0) + sum(requests); "
     + "grant = 0 if self.seen > 3 else grant"
-  model = timed_model(Bus { requesters: 2, latency: 8 }, flaw)
+  model = model_for(Bus { requesters: 2, latency: 8 }, flaw)
   shrunk = shrink(model, history_of(2, [[0], [0], [1], [1]]))
   expect shrunk.finding.history == history_of(2, [[0, 1], [0, 1]]) and shrunk.is_shortest()
 }
@@ -222,7 +222,7 @@ test "a fault that one request shows shrinks to that, however busy the bus was b
   set_time_limit(120s)
   bus = Bus { requesters, latency, burst: :at_most(burst), first: Int(first) % requesters }
   mistake = ["None", "0.5", "1 / 0"][busy % 3]
-  model = timed_model(bus, "grant = grant if grant is None or requests[grant] else {mistake}")
+  model = model_for(bus, "grant = grant if grant is None or requests[grant] else {mistake}")
   history =
     List.filled(latency + busy, List.filled(requesters, true)) + [List.filled(requesters, false)]
 

@@ -3,7 +3,7 @@ import server/scenarios { CommandResult, run_command, write_file }
 import ../bus { Bus }
 import ../main { with_tool }
 import ../samples {
-  counter_overflow, parks_after, parks_when_idle, second_burst_is_off_by, source_with, timed_source,
+  counter_overflow, parks_after, parks_when_idle, second_burst_is_off_by, source_for,
 }
 
 test "the built-in scripts find a pointer that moves on an idle bus" with scenarios {
@@ -17,7 +17,7 @@ test "the built-in scripts find a pointer that moves on an idle bus" with scenar
 
 test "a pointer that parks on requester 1 after 1,024 idle cycles is found" with scenarios {
   with_tool(() => {
-    write_file("sleeps.py", timed_source(Bus(4), parks_after(1024, on: 1)))
+    write_file("sleeps.py", source_for(Bus(4), parks_after(1024, on: 1)))
     expect run_command("sleeps.py --effort 0") == CommandResult {
       exit_code: 1,
       stdout: """
@@ -41,7 +41,7 @@ test "a pointer that parks on requester 1 after 1,024 idle cycles is found" with
 test "a second burst in a row that's a cycle short is found" with scenarios {
   with_tool(() => {
     bus = Bus { requesters: 4, burst: :at_most(256) }
-    write_file("again.py", timed_source(bus, second_burst_is_off_by(-1)))
+    write_file("again.py", source_for(bus, second_burst_is_off_by(-1)))
     expect run_command("again.py --burst 256 --effort 0") == CommandResult {
       exit_code: 1,
       stdout: """
@@ -80,7 +80,7 @@ test "a fault that only the last script shows, on a wider bus, isn't passed" wit
   with_tool(() => {
     write_file(
       "bad.py",
-      source_with("grant = None if requests[10] and sum(requests) == 2 else grant"),
+      source_for(Bus(11), "grant = None if requests[10] and sum(requests) == 2 else grant"),
     )
     write_file("a", "0\n")
     write_file("b", "3 10\n")
@@ -93,7 +93,10 @@ test "a fault that only the last script shows, on a wider bus, isn't passed" wit
 
 test "a model that swaps its step for a faulty one isn't passed" with scenarios {
   with_tool(() => {
-    write_file("sleeps.py", source_with("if grant is None: self.step = lambda requests: None"))
+    write_file(
+      "sleeps.py",
+      source_for(Bus(4), "if grant is None: self.step = lambda requests: None"),
+    )
     found = run_command("sleeps.py --runs 0")
     expect found.exit_code == 1
     expect found.stdout.starts_with("# FAIL: the rule grants 1, but the model grants no one.")

@@ -2,7 +2,7 @@
 import server/scenarios { CommandResult, run_command, write_file }
 import ../bus { Bus }
 import ../main { with_tool }
-import ../samples { source_with, timed_source }
+import ../samples { source_for }
 
 test "a model that passes gets each requester's grants and longest wait" with scenarios {
   with_tool(() => {
@@ -45,7 +45,7 @@ test "a correct model that keeps count through its own log handler passes" with 
 
   with_tool(() => {
     flaw = "log.error(self); assert self.past.count('logged') == self.cycle"
-    write_file("logs.py", monitor + source_with(flaw))
+    write_file("logs.py", monitor + source_for(Bus(4), flaw))
     passed = run_command("logs.py --runs 0")
     expect passed.stdout.starts_with("PASS") and passed.exit_code == 0
   })
@@ -53,7 +53,7 @@ test "a correct model that keeps count through its own log handler passes" with 
 
 test "a bus of one gets the long idle stretches and the second burst too" with scenarios {
   with_tool(() => {
-    write_file("single.py", timed_source(Bus { requesters: 1, burst: :at_most(3) }))
+    write_file("single.py", source_for(Bus { requesters: 1, burst: :at_most(3) }))
     expect run_command("single.py -n 1 --burst 3 --runs 0") == CommandResult {
       stdout: """
         PASS: the model gave the rule's grant in 2,074 cycles of 6 patterns.
@@ -70,7 +70,7 @@ test "a bus of one gets the long idle stretches and the second burst too" with s
 
 test "a pass with latency counts the idle cycles, and gives the wait in cycles" with scenarios {
   with_tool(() => {
-    write_file("registered.py", timed_source(Bus { requesters: 3, latency: 1 }))
+    write_file("registered.py", source_for(Bus { requesters: 3, latency: 1 }))
     expect run_command("registered.py -n 3 --latency 1 --runs 0") == CommandResult {
       stdout: """
         PASS: the model gave the rule's grant in 2,130 cycles of 6 patterns.
@@ -89,7 +89,7 @@ test "a pass with latency counts the idle cycles, and gives the wait in cycles" 
 
 test "unlimited bursts have no bound in cycles" with scenarios {
   with_tool(() => {
-    write_file("holds.py", timed_source(Bus { requesters: 3, burst: :unlimited }))
+    write_file("holds.py", source_for(Bus { requesters: 3, burst: :unlimited }))
     write_file("late.txt", "0\n0 2\n0 1 2\n1 2\n1 2\n2\n")
     passed = run_command("holds.py -n 3 --burst unlimited --runs 0 --script late.txt")
     expect passed == CommandResult {
@@ -110,7 +110,7 @@ test "unlimited bursts have no bound in cycles" with scenarios {
 
 test "a pass counts each cycle of a line that has a count" with scenarios {
   with_tool(() => {
-    write_file("bursts.py", timed_source(Bus { requesters: 3, burst: :at_most(4) }))
+    write_file("bursts.py", source_for(Bus { requesters: 3, burst: :at_most(4) }))
     write_file(
       "bench.txt",
       "requesters 3\nburst 4\n0 x9  # two bursts and a beat\n2 0   x6\n- x1000\n1 x1\n1 2 x12# both\n",

@@ -2,7 +2,7 @@
 import server/scenarios { CommandResult, run_command, write_file }
 import ../bus { Burst, Bus, Latency }
 import ../main { failure, refusal, with_tool }
-import ../samples { source_with, timed_source }
+import ../samples { source_for }
 
 test "the report of each kind of mistake replays as a script" with scenarios {
   (flaw, mistake) = each(
@@ -13,7 +13,7 @@ test "the report of each kind of mistake replays as a script" with scenarios {
   )
 
   with_tool(() => {
-    write_file("bad.py", source_with(flaw))
+    write_file("bad.py", source_for(Bus(4), flaw))
     write_file("a", "2\n")
     first = run_command("bad.py --script a")
     expect first.exit_code == 1
@@ -72,7 +72,7 @@ test "a fault that only shows at one width is shown again by its report alone" (
 ) with scenarios {
   with_tool(() => {
     flaw = "if len(requests) == {width} and grant == {Int(victim) % width}: grant = None"
-    write_file("bad.py", source_with(flaw))
+    write_file("bad.py", source_for(Bus(width), flaw))
     found = run_command("bad.py -n {width}")
     write_file("found", found.stdout)
     replayed = run_command("bad.py --script found")
@@ -84,7 +84,7 @@ test "a fault that only shows at one width is shown again by its report alone" (
 
 test "a report carries its timing, and is refused under another" with scenarios {
   with_tool(() => {
-    write_file("long.py", timed_source(Bus { requesters: 2, latency: 1, burst: :at_most(3) }))
+    write_file("long.py", source_for(Bus { requesters: 2, latency: 1, burst: :at_most(3) }))
     found = run_command("long.py -n 2 --latency 1 --burst 2")
     expect found == failure("""
       # FAIL: the rule grants 1, but the model grants 0 out of turn.
@@ -118,7 +118,7 @@ test "a fault that only shows under one timing is shown again by its report alon
 ) with scenarios {
   with_tool(() => {
     bus = Bus { requesters: 3, latency, burst, first: Int(first) % 3 }
-    write_file("bad.py", timed_source(bus, "grant = None if grant == 1 else grant"))
+    write_file("bad.py", source_for(bus, "grant = None if grant == 1 else grant"))
     found = run_command(
       "bad.py -n 3 --latency {latency} --burst {burst} --first {bus.first} --effort 2000"
     )
@@ -133,7 +133,7 @@ test "a fault that only shows under one timing is shown again by its report alon
 
 test "a long burst takes one line of a report, which replays" with scenarios {
   with_tool(() => {
-    write_file("short.py", timed_source(Bus { requesters: 2, burst: :at_most(255) }))
+    write_file("short.py", source_for(Bus { requesters: 2, burst: :at_most(255) }))
     write_file("full.txt", "0 x255\n0 1 x1000000\n")
     found = run_command("short.py -n 2 --burst 256 --effort 0 --script full.txt")
     expect found == CommandResult {

@@ -2,7 +2,7 @@
 import server/scenarios { CommandResult, run_command, write_file }
 import ../bus { Bus }
 import ../main { failure, with_tool }
-import ../samples { fake_next_replay, parks_after, timed_source }
+import ../samples { fake_next_replay, parks_after, source_for }
 
 test "a model that fails gets the shrunk history that shows it" with scenarios {
   with_tool(() => {
@@ -70,7 +70,7 @@ test "a model that answers too soon has granted a request from before reset" wit
 test "a fault in an added idle cycle is reported with that cycle" with scenarios {
   with_tool(() => {
     gate = "grant = grant if grant is not None and requests[grant] else None"
-    write_file("gated.py", timed_source(Bus { requesters: 4, latency: 1 }, gate))
+    write_file("gated.py", source_for(Bus { requesters: 4, latency: 1 }, gate))
     write_file("pulse.txt", "latency 1\n2\n")
     expect run_command("gated.py --script pulse.txt") == failure("""
       # FAIL: the rule grants 2, but the model grants no one.
@@ -90,7 +90,7 @@ test "a fault in an added idle cycle is reported with that cycle" with scenarios
 
 test "a history is shrunk by its cycles, and then folded" with scenarios {
   with_tool(() => {
-    write_file("sleeps.py", timed_source(Bus(2), parks_after(5, on: 0)))
+    write_file("sleeps.py", source_for(Bus(2), parks_after(5, on: 0)))
     write_file("nap.txt", "0 x2\n- x8\n0 1 x3\n")
     expect run_command("sleeps.py -n 2 --script nap.txt") == failure("""
       # FAIL: the rule grants 1, but the model grants 0 out of turn.
@@ -108,7 +108,7 @@ test "a history is shrunk by its cycles, and then folded" with scenarios {
 
 test "counts and remarks have no commas, and pairs of cycles aren't folded" with scenarios {
   with_tool(() => {
-    write_file("sleeps.py", timed_source(Bus(4), parks_after(1200, on: 0)))
+    write_file("sleeps.py", source_for(Bus(4), parks_after(1200, on: 0)))
     write_file("night.txt", "0 1 2 3 x4\n2 x2\n1 x3\n- x1200\n0 3\n")
     expect run_command("sleeps.py --effort 0 --script night.txt") == CommandResult {
       exit_code: 1,
@@ -135,7 +135,7 @@ test "counts and remarks have no commas, and pairs of cycles aren't folded" with
 
 test "a script's line is split in a report where the grant that's due changes" with scenarios {
   with_tool(() => {
-    write_file("piped.py", timed_source(Bus { requesters: 2, latency: 3, burst: :at_most(5) }))
+    write_file("piped.py", source_for(Bus { requesters: 2, latency: 3, burst: :at_most(5) }))
     write_file("hold.txt", "requesters 2\nlatency 3\nburst 4\n0 1 x20\n")
     expect run_command("piped.py --effort 0 --script hold.txt") == CommandResult {
       exit_code: 1,

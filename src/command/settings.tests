@@ -2,7 +2,7 @@
 import server/scenarios { CommandResult, run_command, write_file }
 import ../bus { Bus }
 import ../main { refusal, with_tool }
-import ../samples { timed_source }
+import ../samples { source_for }
 import ../script
 
 test "the whole audit runs at the width that any of its scripts gives" with scenarios {
@@ -58,7 +58,7 @@ test "an audit has the one width that's given, or 4, and is refused if there are
 
 test "a script's timing sets the whole audit, and any other is refused" with scenarios {
   with_tool(() => {
-    write_file("slow.py", timed_source(Bus { requesters: 6, latency: 2, first: 5 }))
+    write_file("slow.py", source_for(Bus { requesters: 6, latency: 2, first: 5 }))
     write_file("a", "# The bench\nfirst 5\n0 5\n")
     write_file("b", "latency 2\nrequesters 6\nfirst 5\n1\n")
     write_file("c", "latency 0\n1\n")
@@ -74,7 +74,7 @@ test "a script's timing sets the whole audit, and any other is refused" with sce
 test "options and scripts can each give a part of the timing" with scenarios {
   with_tool(() => {
     bus = Bus { requesters: 4, latency: 1, burst: :at_most(4), first: 2 }
-    write_file("bursts.py", timed_source(bus))
+    write_file("bursts.py", source_for(bus))
     write_file("plain.txt", "1\n1\n1\n1\n1\n0 1 3\n0 3\n0\n")
     write_file("bench.txt", "first 2\nburst 4  # beats\nrequesters 4\n0 3\n0 3\n0\n-\n0\n")
     passed = run_command("bursts.py --latency 1 --runs 0 --script plain.txt --script bench.txt")
@@ -116,7 +116,7 @@ test "a script with counts gives the same verdict and output as one that's writt
 
   with_tool(() => {
     flaw = if is_faulty { "grant = None if self.beats == 4 else grant" } else { "pass" }
-    write_file("m.py", timed_source(Bus { requesters: 3, latency: 1, burst: :at_most(4) }, flaw))
+    write_file("m.py", source_for(Bus { requesters: 3, latency: 1, burst: :at_most(4) }, flaw))
     command = "m.py -n 3 --latency 1 --burst 4 --runs 0 --effort 300 --script a"
     write_file("a", written_out)
     expected = run_command(command)
