@@ -1,10 +1,9 @@
 import tasks
 import ./model { Hung }
-import ./samples { fake_next_replay, history_of, model_for, round_robin }
+import ./samples { fake_next_replay, finding_in, history_of, model_for, round_robin }
 
 fn finding(flaw: Str, cycles: List<List<Int>>) -> Finding {
-  :disagreed(found) = run(model_for(Bus(3), flaw), history_of(3, cycles)) else panic("it agreed")
-  found
+  finding_in(model_for(Bus(3), flaw), history_of(3, cycles))
 }
 
 test "a correct model agrees on any history" (cycles: List<[Bool; 3]>) {
@@ -51,7 +50,7 @@ test "a decision is still due after its request is withdrawn" {
   expect run(model_for(bus), history) is :agreed(_)
 
   gated = model_for(bus, "grant = grant if any(requests) else None")
-  :disagreed(found) = run(gated, history) else panic("it agreed")
+  found = finding_in(gated, history)
   expect found.history == history
   expect found.disagreement == Disagreement { expected: 1, mistake: :no_grant }
 }
@@ -64,7 +63,7 @@ test "a wrong grantee is judged by the cycle of the decision, and nobody asserts
   )
 
   model = model_for(Bus { requesters: 3, latency: 1 }, "grant = 1 if requests[2] else grant")
-  :disagreed(found) = run(model, history_of(3, cycles)) else panic("it agreed")
+  found = finding_in(model, history_of(3, cycles))
   expect found.disagreement.mistake == mistake
 }
 

@@ -1,12 +1,11 @@
 import ./bus { Bus, Latency }
 import ./reference { Reference }
-import ./replay
-import ./samples { history_of, model_for }
+import ./samples { finding_in, history_of, model_for }
 
 // The lines that follow "Shrunk to", in the report of a counterexample that has 4 cycles.
 fn notes_for(ruled_out: Size, has_hung: Bool) -> List<Text> {
   model = model_for(Bus(2), "grant = None")
-  :disagreed(finding) = replay.run(model, history_of(2, [[], [], [], [1]])) else panic("it agreed")
+  finding = finding_in(model, history_of(2, [[], [], [], [1]]))
   text = failed("a test", finding, Shrunk { finding, ruled_out, has_hung })
   text.lines()[3..].filter(line => line.starts_with("#")).map(line => "{line}")
 }
@@ -23,7 +22,7 @@ test "the report says how far the shorter histories were ruled out" {
 
 test "with latency, each remark gives what was due, and a request is judged that much earlier" {
   model = model_for(Bus { requesters: 2, latency: 1 }, "grant = 1 if requests[1] else grant")
-  :disagreed(finding) = replay.run(model, history_of(2, [[0], [], [1]])) else panic("it agreed")
+  finding = finding_in(model, history_of(2, [[0], [], [1]]))
   expect remarks(finding).map(line => line.remark) == [
     "cycle 1: both grant no one",
     "cycle 2: both grant 0",
@@ -36,7 +35,7 @@ test "with latency, each remark gives what was due, and a request is judged that
 fn body_for(bus: Bus, cycles: Str) -> List<Text> {
   history = script.Script(cycles).history(bus)
   flaw = "assert self.cycle < {history.size}"
-  :disagreed(finding) = replay.run(model_for(bus, flaw), history) else panic("it agreed")
+  finding = finding_in(model_for(bus, flaw), history)
   text = failed("a test", finding, none)
   expect script.Script(text).history(bus) == history
   text.lines()[3 + setting.listed_for(bus).size..].map(line => "{line.cut_text(", but").0}")

@@ -2,7 +2,7 @@
 import glue { Paused }
 import ./bus { Bus, Requesters }
 import ./model { Model, Simulator }
-import ./replay { History }
+import ./replay { Finding, History }
 
 pub const round_robin: [u8] = embed "../models/round_robin.py"
 pub const fixed_priority: [u8] = embed "../models/fixed_priority.py"
@@ -64,6 +64,11 @@ pub fn fake_next_replay(grants: [Size?]) {
   }
 
   Simulator.run_next.answer_next(:canceled)
+}
+
+pub fn finding_in(model: Model, history: History) -> Finding {
+  :disagreed(finding) = replay.run(model, history) else panic("the model agreed")
+  finding
 }
 
 // Builds a history from the requesters that assert in each cycle.

@@ -1,15 +1,11 @@
 import ./model { Simulator }
 import ./samples {
-  counter_overflow, fake_next_replay, fixed_priority, history_of, model_for, parks_when_idle,
+  counter_overflow, fake_next_replay, finding_in, fixed_priority, history_of, model_for,
+  parks_when_idle,
 }
 import ./traffic
 
 const plenty = 200_000
-
-fn finding_in(model: Model, history: History) -> Finding {
-  :disagreed(finding) = replay.run(model, history) else panic("the model agreed")
-  finding
-}
 
 fn shrink(model: Model, history: History, effort: Size = plenty) -> Shrunk {
   run(model, finding_in(model, history), effort) else panic("the model didn't repeat itself")
