@@ -15,7 +15,7 @@ test "grants add up over the patterns, and the longest wait in any of them is ke
 
 // Works out each requester's numbers with a queue, in which a grantee goes to the back along with
 // all who were ahead of it.
-fn plain_services(histories: List<List<[Bool; 3]>>) -> List<Service> {
+fn services_by_queue(histories: List<List<[Bool; 3]>>) -> List<Service> {
   var services = List.filled(3, Service {})
   for history in histories {
     var queue: List<Int> = [0, 1, 2], waits = [0; 3]
@@ -46,7 +46,7 @@ test "the summary matches a plain count" (histories: List<List<[Bool; 3]>>) {
   expect run(Model.load(round_robin, Bus(3)), scripts) == :passed(Summary {
     patterns: histories.size,
     cycles: histories.sum(history => history.size),
-    services: plain_services(histories),
+    services: services_by_queue(histories),
   })
 }
 
@@ -64,10 +64,10 @@ test "a hang names its pattern and cycle" {
 }
 
 type Requester = Int where 0 <= it < 3
-type ShortBurst = Int where 1 <= it <= 3
+type Burst1To3 = Int where 1 <= it <= 3
 
 // Lists the grants of a history, each as its requester and the cycles that it lasts for.
-fn plain_grants(history: List<[Bool; 3]>, limit: Int?, first: Int) -> List<(Int, Int, Int)> {
+fn bursts_in(history: List<[Bool; 3]>, limit: Int?, first: Int) -> List<(Int, Int, Int)> {
   var grants = List<(Int, Int, Int)>(), next = first, from = 0
   while from < history.size {
     ring = [next, (next + 1) % 3, (next + 2) % 3]
@@ -85,8 +85,8 @@ fn plain_grants(history: List<[Bool; 3]>, limit: Int?, first: Int) -> List<(Int,
 }
 
 // A wait is a stretch of cycles of asking in vain, and counts each grant that overlaps it.
-fn plain_service(requester: Int, history: List<[Bool; 3]>, limit: Int?, first: Int) -> Service {
-  grants = plain_grants(history, limit, first)
+fn service_by_bursts(requester: Int, history: List<[Bool; 3]>, limit: Int?, first: Int) -> Service {
+  grants = bursts_in(history, limit, first)
   own = grants.filter(((grantee, _, _)) => grantee == requester)
   var longest_wait = 0, start = 0
   for cycle, requests in history {
@@ -104,7 +104,7 @@ fn plain_service(requester: Int, history: List<[Bool; 3]>, limit: Int?, first: I
 test "under any timing, the summary matches a count of whole bursts that ignores the latency" (
   history: List<[Bool; 3]>,
   latency: Latency,
-  limit: ShortBurst?,
+  limit: Burst1To3?,
   first: Requester,
 ) {
   burst: Burst = if limit is some(cycles) { :at_most(cycles) } else { :unlimited }
@@ -112,7 +112,7 @@ test "under any timing, the summary matches a count of whole bursts that ignores
   expect run(model_for(Bus { requesters: 3, latency, burst, first }), [script]) == :passed(Summary {
     patterns: 1,
     cycles: history.size + latency,
-    services: List.filled_by(3, requester => plain_service(requester, history, limit, first)),
+    services: List.filled_by(3, requester => service_by_bursts(requester, history, limit, first)),
   })
 }
 
@@ -147,12 +147,12 @@ test "random runs find faults in long bursts that the built-in scripts miss" {
   expect run(model, patterns.random_runs(100, 1, 1000)) is :failed(_, _)
 }
 
-type Width = Int where 2 <= it <= 12
+type Width2To12 = Int where 2 <= it <= 12
 type IdleCycles = Int where 1 <= it <= 1024
 
 // The built-in scripts have to find these faults by themselves, so that the seed doesn't matter.
 test "an arbiter that parks on any requester, after up to 1,024 idle cycles, never passes" (
-  requesters: Width,
+  requesters: Width2To12,
   latency: Latency,
   burst: Burst,
   first: u8,
@@ -166,7 +166,7 @@ test "an arbiter that parks on any requester, after up to 1,024 idle cycles, nev
 }
 
 test "an arbiter whose second burst in a row is too short never passes" (
-  requesters: Width,
+  requesters: Width2To12,
   latency: Latency,
   cycles: BurstCycles,
   first: u8,

@@ -74,12 +74,12 @@ test "a stretch that's too long for one count goes on in another line" {
   expect foldable(cycles[1_000_000..], due[1_000_000..]) == 3
 }
 
-type Repeats = Int where 1 <= it <= 7
+type Count1To7 = Int where 1 <= it <= 7
 
 test "a report's remarks are those of its cycles, with each whole stretch of three or more folded" (
-  stretches: [([Bool; 2], Repeats); 6],
+  stretches: [([Bool; 2], Count1To7); 6],
   latency: Latency,
-  burst: Repeats,
+  burst: Count1To7,
 ) {
   bus = Bus { requesters: 2, latency, burst: :at_most(burst) }
   text = stretches.map(((requests, count)) => "{script.format_cycle(requests)} x{count}").join("\n")

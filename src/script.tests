@@ -141,15 +141,15 @@ test "a cycle has a request for each number on its line, or is refused" (numbers
   expect asserting == numbers.map(number => Int(number)).sorted()
 }
 
-table Ending | characters: Str | is_allowed: Bool {
-  unix       | "\n"            | true
-  windows    | "\r\n"          | true
-  old_mac    | "\r"            | false
-  doubled    | "\r\r\n"        | false
-  swapped    | "\n\r"          | false
+table LineEnding | characters: Str | is_allowed: Bool {
+  unix           | "\n"            | true
+  windows        | "\r\n"          | true
+  old_mac        | "\r"            | false
+  doubled        | "\r\r\n"        | false
+  swapped        | "\n\r"          | false
 }
 
-data Line { number: Number, has_comment: Bool, ending: Ending }
+data Line { number: Number, has_comment: Bool, ending: LineEnding }
 
 test "however its lines end, a script has a cycle for each, or is refused" (lines: List<Line>) {
   var text = ""

@@ -203,15 +203,15 @@ test "a grant that isn't due may show before the latency is over, so those lengt
   expect shrunk.finding.history == history_of(2, [[0, 1], [0, 1]]) and shrunk.is_shortest()
 }
 
-type Width = Int where 2 <= it <= 16
+type Width2To16 = Int where 2 <= it <= 16
 type Delay = Int where 1 <= it <= 16
-type ShortBurst = Int where 1 <= it <= 32
+type Burst1To32 = Int where 1 <= it <= 32
 
 // The busy cycles only decide who is due, and the effort wouldn't pay for removing them in turn.
 test "a fault that one request shows shrinks to that, however busy the bus was before" (
-  requesters: Width,
+  requesters: Width2To16,
   latency: Delay,
-  burst: ShortBurst,
+  burst: Burst1To32,
   first: u8,
   busy: Padding,
 ) {

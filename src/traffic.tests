@@ -26,10 +26,10 @@ test "the latency doesn't change a run" (latency: Latency, burst: Burst, seed: I
 }
 
 // How a burst reached its end, or the 257th cycle of an unlimited one.
-type Ending = given_up_early | ran_out_alone | ran_out_against_others
+type BurstEnding = given_up_early | ran_out_alone | ran_out_against_others
 
-fn endings(bus: Bus, history: History) -> Set<Ending> {
-  var seen = Set<Ending>(), owner: Size? = none, beats = 0, reference = Reference.new(bus)
+fn endings(bus: Bus, history: History) -> Set<BurstEnding> {
+  var seen = Set<BurstEnding>(), owner: Size? = none, beats = 0, reference = Reference.new(bus)
   for requests in history {
     if owner is some(grantee) {
       if beats < bus.burst.nominal_cycles() and not requests[grantee] { seen.add(:given_up_early) }

@@ -64,10 +64,10 @@ test "a report that was found with -n still fails when it's replayed without" wi
   })
 }
 
-type AnyWidth = Int where 1 <= it <= 12
+type Width1To12 = Int where 1 <= it <= 12
 
 test "a fault that only shows at one width is shown again by its report alone" (
-  width: AnyWidth,
+  width: Width1To12,
   victim: u8,
 ) with scenarios {
   with_tool(() => {

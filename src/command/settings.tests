@@ -30,11 +30,11 @@ test "the whole audit runs at the width that any of its scripts gives" with scen
   })
 }
 
-type Width = Int where 2 <= it <= 4
+type Width2To4 = Int where 2 <= it <= 4
 
 test "an audit has the one width that's given, or 4, and is refused if there are two" (
-  option: Width?,
-  widths: [Width?; 2],
+  option: Width2To4?,
+  widths: [Width2To4?; 2],
 ) with scenarios {
   with_tool(() => {
     var command = "good.py --runs 0"
@@ -102,10 +102,10 @@ test "a timing that's given at its defaults changes nothing" with scenarios {
   })
 }
 
-type Repeats = Int where 1 <= it <= 9
+type Count1To9 = Int where 1 <= it <= 9
 
 test "a script with counts gives the same verdict and output as one that's written out" (
-  lines: [([Bool; 3], Repeats); 5],
+  lines: [([Bool; 3], Count1To9); 5],
   is_faulty: Bool,
 ) with scenarios {
   var folded = "", written_out = ""
