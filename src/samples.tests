@@ -55,6 +55,12 @@ pub fn second_burst_is_off_by(cycles: Int) -> Text {
     + "self.last = self.owner"
 }
 
+// Another, which gives this grant in every cycle once it has seen more than this many requests.
+pub fn tires_after(requests: Int, grant: Str) -> Text {
+  "self.seen = vars(self).get('seen', 0) + sum(requests); "
+    + "grant = {grant} if self.seen > {requests} else grant"
+}
+
 // Stands in for Python in the next replay. Its model gives these grants, and hangs if it's asked
 // for another.
 pub fn fake_next_replay(grants: [Size?]) {

@@ -1,7 +1,7 @@
 import ./model { Simulator }
 import ./samples {
   counter_overflow, fake_next_replay, finding_in, fixed_priority, history_of, model_for,
-  parks_when_idle,
+  parks_when_idle, tires_after,
 }
 import ./traffic
 
@@ -51,19 +51,17 @@ test "it doesn't slip to another disagreement that has a shorter history" {
   expect shrunk.finding.history == history_of(2, [[], [], [0]])
 }
 
-// It drops a grant once it has seen more than three requests in all.
-const counts_requests = "self.seen = vars(self).get('seen', 0) + sum(requests); "
-  + "grant = None if self.seen > 3 else grant"
-
 test "it finds a shorter history that no removal leads to" {
-  shrunk = shrink(model_for(Bus(4), counts_requests), history_of(4, [[0], [1], [1], [0]]))
+  model = model_for(Bus(4), tires_after(3, grant: "None"))
+  shrunk = shrink(model, history_of(4, [[0], [1], [1], [0]]))
   expect shrunk.finding.history == history_of(4, [[0, 1, 2, 3]]) and shrunk.is_shortest()
 }
 
 test "on a wide bus it searches among the requesters involved, and doesn't claim the shortest" {
   // If both assert twice, the second grant is 50's. It takes a third cycle for it to be 7's.
   (victim, cycles) = each((50, 2), (7, 3))
-  shrunk = shrink(model_for(Bus(64), counts_requests), history_of(64, [[7], [50], [50], [victim]]))
+  model = model_for(Bus(64), tires_after(3, grant: "None"))
+  shrunk = shrink(model, history_of(64, [[7], [50], [50], [victim]]))
   expect shrunk.finding.history.size == cycles
     and shrunk.ruled_out == 0
     and not shrunk.is_shortest()
@@ -196,9 +194,7 @@ test "a dropped grant shrinks to its request and the latency, and is known to be
 }
 
 test "a grant that isn't due may show before the latency is over, so those lengths are tried" {
-  flaw = "self.seen = vars(self).get('seen', 0) + sum(requests); "
-    + "grant = 0 if self.seen > 3 else grant"
-  model = model_for(Bus { requesters: 2, latency: 8 }, flaw)
+  model = model_for(Bus { requesters: 2, latency: 8 }, tires_after(3, grant: "0"))
   shrunk = shrink(model, history_of(2, [[0], [0], [1], [1]]))
   expect shrunk.finding.history == history_of(2, [[0, 1], [0, 1]]) and shrunk.is_shortest()
 }

@@ -102,3 +102,24 @@ test "a model that swaps its step for a faulty one isn't passed" with scenarios 
     expect found.stdout.starts_with("# FAIL: the rule grants 1, but the model grants no one.")
   })
 }
+
+test "one wrong grant, thousands of cycles into a script, is found" with scenarios {
+  with_tool(() => {
+    write_file("glitch.py", source_for(Bus(4), "if self.cycle == 5001: grant = 3"))
+    write_file("quiet.txt", "- x6000\n")
+    mistake = "the rule grants no one, but the model grants 3, whose request isn't asserted"
+    expect run_command("glitch.py --effort 0 --script quiet.txt") == CommandResult {
+      exit_code: 1,
+      stdout: """
+        # FAIL: {mistake}.
+        # Found in cycle 5,001 of the script quiet.txt.
+        # Shrunk to 5,001 cycles, and confirmed on a fresh model.
+        # A shorter history may exist, since trying them all would take more than --effort allows.
+        requesters 4
+        - x5000  # cycles 1 to 5000: both grant no one
+        -        # cycle 5001: {mistake}
+
+        """,
+    }
+  })
+}

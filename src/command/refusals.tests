@@ -109,3 +109,30 @@ test "a model that hangs gets no verdict" with scenarios {
       == refusal("the model didn't answer in time, in {place}, whose requests are: 0 1")
   })
 }
+
+test "a model that raises an exception as it starts gets no verdict" with scenarios {
+  with_tool(() => {
+    write_file(
+      "broken.py",
+      """
+        class Arbiter:
+            def __init__(self, requesters):
+                self.pointer = 1 // (requesters - 4)
+        """,
+    )
+
+    // The exception's own message differs between versions of Python.
+    refused = run_command("broken.py")
+    expect refused.exit_code == 2 and refused.stdout == ""
+    expect refused.stderr.contains("the model can't start: ZeroDivisionError at line 3: ")
+  })
+}
+
+test "a first requester has to fit the width that a later script gives" with scenarios {
+  with_tool(() => {
+    write_file("late.txt", "# Reset order\nfirst 3\n0\n")
+    write_file("three.txt", "requesters 3\n0 1\n")
+    expect run_command("good.py --script late.txt --script three.txt")
+      == refusal(`late.txt, line 2: "3" isn't a requester from 0 to 2`)
+  })
+}

@@ -2,7 +2,7 @@
 import server/scenarios { CommandResult, run_command, write_file }
 import ../bus { Bus }
 import ../main { failure, with_tool }
-import ../samples { fake_next_replay, parks_after, source_for }
+import ../samples { fake_next_replay, parks_after, source_for, tires_after }
 
 test "a model that fails gets the shrunk history that shows it" with scenarios {
   with_tool(() => {
@@ -155,5 +155,74 @@ test "a script's line is split in a report where the grant that's due changes" w
 
         """,
     }
+  })
+}
+
+test "an exception's message is the one from the shrunk history" with scenarios {
+  with_tool(() => {
+    flaw = `if grant == 2: raise ValueError(f"stalled in cycle {self.cycle}")`
+    write_file("raises.py", source_for(Bus(4), flaw))
+    expect run_command("raises.py") == failure("""
+      # FAIL: the rule grants 2, but the model raises ValueError at line 9.
+      # The exception says: stalled in cycle 1
+      # Found in cycle 3 of the built-in script "all hold".
+      # Shrunk to 1 cycle, and confirmed on a fresh model.
+      # No shorter history shows it.
+      requesters 4
+      2  # cycle 1: the rule grants 2, but the model raises ValueError at line 9
+
+      """)
+  })
+}
+
+test "True isn't taken for requester 1" with scenarios {
+  with_tool(() => {
+    write_file("flag.py", source_for(Bus(2), "if grant == 1: grant = True"))
+    mistake = "the rule grants 1, but the model returns True, which isn't a requester or None"
+    expect run_command("flag.py -n 2") == failure("""
+      # FAIL: {mistake}.
+      # Found in cycle 2 of the built-in script "all hold".
+      # Shrunk to 1 cycle, and confirmed on a fresh model.
+      # No shorter history shows it.
+      requesters 2
+      1  # cycle 1: {mistake}
+
+      """)
+  })
+}
+
+test "a shorter history may have requests that the first one didn't" with scenarios {
+  with_tool(() => {
+    write_file("tires.py", source_for(Bus(4), tires_after(3, grant: "None")))
+    write_file("four.txt", "0\n1 x2\n0\n")
+    expect run_command("tires.py --script four.txt") == failure("""
+      # FAIL: the rule grants 0, but the model grants no one.
+      # Found in cycle 4 of the script four.txt.
+      # Shrunk to 1 cycle, and confirmed on a fresh model.
+      # No shorter history shows it.
+      requesters 4
+      0 1 2 3  # cycle 1: the rule grants 0, but the model grants no one
+
+      """)
+  })
+}
+
+test "a model that's only wrong the first time that it's started still fails" with scenarios {
+  with_tool(() => {
+    // Python may last from an earlier run of this test, so another model clears the count.
+    write_file("clears.py", "import sys; sys.starts = 0\n" + source_for(Bus(2)))
+    expect run_command("clears.py -n 2 --runs 0").exit_code == 0
+
+    flaw = "if sys.starts == 1 and grant == 1: grant = None"
+    write_file("once.py", "import sys; sys.starts += 1\n" + source_for(Bus(2), flaw))
+    expect run_command("once.py -n 2") == failure("""
+      # FAIL: the rule grants 1, but the model grants no one.
+      # Found in cycle 2 of the built-in script "all hold".
+      # The model didn't repeat itself on a replay, so this is the history as it was found.
+      requesters 2
+      0 1  # cycle 1: both grant 0
+      0 1  # cycle 2: the rule grants 1, but the model grants no one
+
+      """)
   })
 }

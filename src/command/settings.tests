@@ -125,3 +125,28 @@ test "a script with counts gives the same verdict and output as one that's writt
     expect expected.exit_code == (if is_faulty { 1 } else { 0 })
   })
 }
+
+test "an option that's given twice takes its last value" with scenarios {
+  with_tool(() => {
+    expect run_command("good.py -n 3 -n 11 --runs 0") == CommandResult {
+      stdout: """
+        PASS: the model gave the rule's grant in 2,132 cycles of 5 patterns.
+        A requester may wait for at most 10 other grants.
+
+        requester  grants  longest wait
+                0      10            10
+                1       8            10
+                2       6            10
+                3       6            10
+                4       6            10
+                5       6            10
+                6       6            10
+                7       6            10
+                8       6            10
+                9       6            10
+               10       7            10
+
+        """,
+    }
+  })
+}
