@@ -62,13 +62,14 @@ pub fn Model.load(source: [u8], bus: Bus) -> Model {
   }
 }
 
-// Its caller has to be watched.
-fn Model.new_arbiter(self) -> Arbiter {
-  match @design.arbiter(@bus.requesters) {
-    :ok(arbiter) => arbiter
-    :canceled | :timed_out => fail ModelError.hung_at_start
-    :malformed => panic("the call to Python broke")
-  }
+// Whether Python has just given this answer. Its replies are the results of `run_next`, which
+// `last` can't read, so this says that every reply is either followed by another call, or is this
+// answer.
+spec fn is_latest_reply(answer: Answer) -> Bool {
+  Simulator.run_next called
+    and after Simulator.run_next(_, _) returned step {
+      Simulator.run_next called or (step is :next(_, some(given)) and given == answer)
+    }
 }
 
 // Steps a fresh arbiter through the history, for as long as it gives the grants that are due.
@@ -90,6 +91,9 @@ pub fn Model.step_through(self, history: [List<Bool>], due: [Size?]) -> Score {
       if cycle > result.right { call.args.answer is none }
     }
   }
+
+  // Each answer that's judged is the model's own.
+  claim before receive(answer, _) { is_latest_reply(answer) }
 
   // The score has all of its answers. The prover needs these apart, to find the loop's invariants.
   claim if succeeds {
@@ -113,40 +117,77 @@ pub fn Model.step_through(self, history: [List<Bool>], due: [Size?]) -> Score {
     result.fits(due) and (result.wrong is not none or result.right == history.size)
   }
 
-  var score = Score {}, replies = 0
-  outcome = watchdog.watch(progress => @new_arbiter().run(reply => {
-    invariant if replies == 0 {
-      score == Score {}
-    } else {
-      replies == 1 + score.right + Int(score.wrong is not none)
-    }
+  var progress = Progress {}
+  outcome = @run_watched(reply => {
+    progress.take_reply(reply, history, due)
+    progress.next_requests(history)
+  })
 
-    if (reply is none) != (replies == 0) or score.wrong is not none {
-      panic("Python replied out of turn")
-    }
+  // An invariant in a closure can't mention calls, so the prover takes this one from here.
+  prove Simulator.run_next.calls.size == receive.calls.size + Int(progress.has_started)
+  progress.final_score(outcome, history)
+}
 
-    replies += 1
-    progress.wake_all()
-    if reply is some(given) {
-      answer = receive(given, history[score.right])
-      if answer == :granted(due[score.right]) { score.right += 1 } else { score.wrong = answer }
-    }
-
-    if score.wrong is none { history.get(score.right) } else { none }
+// Starts a fresh arbiter, and gives up on it if Python goes too long without a reply.
+fn Model.run_watched(self, next: fn(Answer?) -> List<Bool>?) -> Simulator.run {
+  watchdog.watch(sign_of_life => @new_arbiter().run(reply => {
+    sign_of_life.wake_all()
+    next(reply)
   }))
+}
 
-  if replies > 0 and (score.wrong is not none or score.right == history.size) { return score }
+// Its caller has to be watched.
+fn Model.new_arbiter(self) -> Arbiter {
+  match @design.arbiter(@bus.requesters) {
+    :ok(arbiter) => arbiter
+    :canceled | :timed_out => fail ModelError.hung_at_start
+    :malformed => panic("the call to Python broke")
+  }
+}
+
+// How far a model has got through a history.
+type Progress { has_started: Bool = false, score: Score = Score {} }
+  claim @has_started or @score == Score {}
+
+fn Progress.is_finished(self, history: [List<Bool>]) -> Bool {
+  @has_started and (@score.wrong is not none or @score.right == history.size)
+}
+
+// Python replies once with no answer, when the model has started, and then once for each cycle.
+fn Progress.take_reply(edit self, reply: Answer?, history: [List<Bool>], due: [Size?]) {
+  if (reply is not none) != @has_started or @is_finished(history) {
+    panic("Python replied out of turn")
+  }
+
+  @has_started = true
+  if reply is some(answer) { @score.add(receive(answer, history[@score.right]), due) }
+}
+
+fn Progress.next_requests(self, history: [List<Bool>]) -> List<Bool>? {
+  if @is_finished(history) { none } else { history[@score.right] }
+}
+
+// Fails with the reason if the call to Python ended before the model had finished.
+fn Progress.final_score(self, outcome: Simulator.run, history: [List<Bool>]) -> Score {
+  // The call goes on to free the model, whose `__del__` may hang. That takes back no answer.
+  if @is_finished(history) { return @score }
   match outcome {
     :failed(fault) => fail ModelError.cannot_start(fault)
-    :canceled | :timed_out if replies == 0 => fail ModelError.hung_at_start
-    :canceled | :timed_out => fail Hung { cycle: score.right + 1, requests: history[score.right] }
+    :canceled | :timed_out if not @has_started => fail ModelError.hung_at_start
+    :canceled | :timed_out => fail Hung { cycle: @score.right + 1, requests: history[@score.right] }
     :ok | :malformed => panic("the call to Python broke")
   }
 }
 
-// Each answer from Python comes in through here.
+fn Score.add(edit self, answer: Answer, due: [Size?]) {
+  if answer == :granted(due[@right]) { @right += 1 } else { @wrong = answer }
+}
+
+// Each answer from Python comes in through here, to have its range checked. It's returned so that
+// claims can list the answers in order: `receive.calls` has each call's result, but no arguments.
 pub fn receive(answer: Answer, requests: [Bool]) -> Answer {
   require if answer is :granted(some(grantee)) { grantee < requests.size } else { true }
+  claim result == answer
 
   answer
 }
