@@ -65,7 +65,7 @@ pub fn Model.load(source: [u8], bus: Bus) -> Model {
 // Whether Python has just given this answer. Its replies are the results of `run_next`, which
 // `last` can't read, so this says that every reply is either followed by another call, or is this
 // answer.
-spec fn is_latest_reply(answer: Answer) -> Bool {
+pub spec fn is_latest_reply(answer: Answer) -> Bool {
   Simulator.run_next called
     and after Simulator.run_next(_, _) returned step {
       Simulator.run_next called or (step is :next(_, some(given)) and given == answer)

@@ -1,6 +1,6 @@
 // Steps a fresh model through a request history, and compares each answer with the rule's grant.
 import ./bus { Bus }
-import ./model { Answer, Design, Model, Simulator, receive }
+import ./model { Answer, Design, Model, Simulator, is_latest_reply, receive }
 import ./reference { Reference }
 import ./rule {
   grant_in, later_cycles_are_ignored, grants_to, longest_wait, turn_after, wait_after,
@@ -20,23 +20,18 @@ pub type Mistake =
 // message, which may quote the cycle or the requests, and so change as the history shrinks.
 pub data Disagreement { expected: Size?, mistake: Mistake }
 
-// `requests` are those of the cycle in which the rule decided on `expected`.
-pub fn compare(requests: [Bool], expected: Size?, answer: Answer) -> Disagreement? {
-  claim (result is none) == (answer == :granted(expected))
-  claim if result is some(disagreement) { disagreement.expected == expected }
-
-  // It names the mistake that the model made.
-  claim if result is some(disagreement) {
-    match disagreement.mistake {
-      :no_grant => answer == :granted(none)
-      :out_of_turn(grantee) => answer == :granted(grantee) and requests.get(grantee) == true
-      :not_requested(grantee) => answer == :granted(grantee) and requests.get(grantee) == false
-      :returned(value) => answer is :faulted(:returned(given)) and given == value
-      :raised(exception) => answer is :faulted(:raised(given, _)) and given == exception
-    }
+// Names the mistake in an answer that wasn't the rule's. `requests` are those of the cycle in which
+// the rule decided on `expected`.
+pub fn Disagreement.new(requests: [Bool], expected: Size?, answer: Answer) -> Disagreement {
+  claim result.expected == expected
+  claim match result.mistake {
+    :no_grant => answer == :granted(none)
+    :out_of_turn(grantee) => answer == :granted(grantee) and requests.get(grantee) == true
+    :not_requested(grantee) => answer == :granted(grantee) and requests.get(grantee) == false
+    :returned(value) => answer is :faulted(:returned(given)) and given == value
+    :raised(exception) => answer is :faulted(:raised(given, _)) and given == exception
   }
 
-  if answer == :granted(expected) { return none }
   mistake: Mistake = match answer {
     :granted(none) => :no_grant
     :granted(some(grantee)) if requests[grantee] => :out_of_turn(grantee)
@@ -55,7 +50,7 @@ pub data Trial { requests: List<Bool>, expected: Size?, answer: Answer }
 // Says what "the same disagreement" means without naming a Mistake, so that merging two of those,
 // or dropping what one holds, can't let the shrinker slip from one fault to another.
 pub proof fn what_counts_as_the_same(a: Trial, b: Trial) {
-  claim if compare(a.requests, a.expected, a.answer) is some(disagreement) {
+  claim {
     is_same_mistake = match a.answer {
       :granted(none) | :faulted(:returned(_)) => b.answer == a.answer
       :granted(some(grantee)) =>
@@ -64,7 +59,8 @@ pub proof fn what_counts_as_the_same(a: Trial, b: Trial) {
         b.answer is :faulted(:raised(other, _)) and other == exception
     }
 
-    (compare(b.requests, b.expected, b.answer) == disagreement)
+    (Disagreement(b.requests, b.expected, b.answer)
+        == Disagreement(a.requests, a.expected, a.answer))
       == (b.expected == a.expected and is_same_mistake)
   }
 }
@@ -122,6 +118,9 @@ pub fn run(model: Model, history: [List<Bool>]) -> Outcome {
       and were_sent(history, receive.calls.size)
   }
 
+  // The answers that the claims below speak of are the model's own.
+  claim before receive(answer, _) { is_latest_reply(answer) }
+
   // A model only passes if it gave the rule's grant in every cycle.
   claim if succeeds and result is :agreed(_) {
     receive.calls.size == history.size and every cycle, call in receive.calls {
@@ -148,7 +147,8 @@ pub fn run(model: Model, history: [List<Bool>]) -> Outcome {
       } else {
         asked = requests_behind(cycle, history, model.bus)
         call.result == finding.answer
-          and compare(asked, expected, finding.answer) == finding.disagreement
+          and finding.answer != :granted(expected)
+          and finding.disagreement == Disagreement(asked, expected, finding.answer)
       }
     }
   }
@@ -160,7 +160,7 @@ pub fn run(model: Model, history: [List<Bool>]) -> Outcome {
   answer = score.wrong else return :agreed(reference)
   cycle = score.right
   asked = history.get(cycle - model.bus.latency) else List.filled(model.bus.requesters, false)
-  disagreement = compare(asked, due[cycle], answer) else panic("the answer was right")
+  disagreement = Disagreement(asked, due[cycle], answer)
 
   // The prover can find this by itself, but it's why the shortened history has the same grant due.
   proof later_cycles_are_ignored(cycle + 1 - model.bus.latency, cycle + 1, history, model.bus)

@@ -1,6 +1,7 @@
 import tasks
 import ./model { Hung }
 import ./samples { fake_next_replay, finding_in, history_of, model_for, round_robin }
+import ./traffic
 
 fn finding(flaw: Str, cycles: List<List<Int>>) -> Finding {
   finding_in(model_for(Bus(3), flaw), history_of(3, cycles))
@@ -17,6 +18,18 @@ test "a finding ends at the first disagreement" {
   found = finding("grant = requests.index(True)", [[0], [1], [0, 2], [0, 1]])
   expect found.history == history_of(3, [[0], [1], [0, 2]])
   expect found.disagreement == Disagreement { expected: 2, mistake: :out_of_turn(0) }
+}
+
+type LongHistoryCycle = Int where 1 <= it <= 10_000
+
+// The claims begin at the answers that Python gives, so this covers the Python that passes them on.
+test "one wrong answer is found in any cycle of a long history" (
+  cycle: LongHistoryCycle,
+  seed: u8,
+) {
+  history = traffic.generate(Bus(3), 10_000, seed, 1)
+  flaw = "if self.cycle == {cycle}: grant = 0 if grant is None else None"
+  expect finding_in(model_for(Bus(3), flaw), history).history == history[..cycle]
 }
 
 test "each kind of mistake is told apart" {
