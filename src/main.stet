@@ -8,11 +8,12 @@ import system
 import ./audit { HungIn }
 import ./bus { Burst, Bus, Latency, Requesters }
 import ./model { Design, Model, ModelError }
-import ./patterns { BuiltIn, Pattern }
+import ./patterns { BuiltIn }
 import ./replay { was_passed }
 import ./report
-import ./script { BadLine, Script }
-import ./setting { Setting, Unsettled }
+import ./script
+import ./setting { Setting }
+import ./setup { BadSetup }
 import ./shrink
 import ./traffic
 
@@ -42,6 +43,15 @@ Options is cli.Cli {
 }
 
 fn Options.settings(self) -> List<Setting> {
+  claim every asked: Setting {
+    result.has(asked) == match asked {
+      :requesters(requesters) => @requesters == requesters
+      :latency(latency) => @latency == latency
+      :burst(burst) => @burst == burst
+      :first(first) => @first == first
+    }
+  }
+
   var given = List<Setting>()
   if @requesters is some(requesters) { given.push(:requesters(requesters)) }
   if @latency is some(latency) { given.push(:latency(latency)) }
@@ -50,173 +60,9 @@ fn Options.settings(self) -> List<Setting> {
   given
 }
 
-data ScriptFile { name: Text, script: Script }
-
-// A script or a setting was refused.
-type BadSetup { message: Text }
-
-fn bad_line(name: Str, line: BadLine) -> BadSetup {
-  BadSetup { message: "{name}, line {line.line_number}: {line.problem.describe()}" }
-}
-
-// Each file is read just once, since it may be a pipe.
-fn read_script(file: cli.File) -> ScriptFile {
-  claim if succeeds {
-    any io.read_text(path, _) returned text { path == file.path() and text == result.script.text }
-  }
-
-  parsed = Script(io.read_text(file.path())) catch BadLine(e) { fail bad_line(file.text(), e) }
-  ScriptFile { name: file.text(), script: parsed }
-}
-
-fn read_scripts(named: [cli.File]) -> List<ScriptFile> {
-  claim if succeeds {
-    result.size == named.size and every index, file in named {
-      any io.read_text(path, _) returned text {
-        path == file.path() and text == result[index].script.text
-      }
-    }
-  }
-
-  claim if succeeds {
-    every io.read_text(_, _) returned text {
-      any file in result { file.script.text == text }
-    }
-  }
-
-  named.map(file => read_script(file))
-}
-
-// Whether the bus has each setting that the options or these scripts give, and else the defaults.
-spec fn is_agreed(bus: Bus, options: Options, files: [ScriptFile]) -> Bool {
-  fits_options(bus, options)
-    and (every file in files {
-      every given in file.script.settings { given.holds_of(bus) }
-    })
-    and every own in settings_of(bus) {
-      is_option_or_default(own, options) or any file in files { file.script.settings.has(own) }
-    }
-}
-
-spec fn settings_of(bus: Bus) -> List<Setting> {
-  [:requesters(bus.requesters), :latency(bus.latency), :burst(bus.burst), :first(bus.first)]
-}
-
-spec fn fits_options(bus: Bus, options: Options) -> Bool {
-  (options.requesters else bus.requesters) == bus.requesters
-    and (options.latency else bus.latency) == bus.latency
-    and (options.burst else bus.burst) == bus.burst
-    and (options.first else bus.first) == bus.first
-}
-
-spec fn is_option_or_default(given: Setting, options: Options) -> Bool {
-  match given {
-    :requesters(requesters) => requesters == (options.requesters else 4)
-    :latency(latency) => latency == (options.latency else 0)
-    :burst(burst) => burst == (options.burst else :at_most(1))
-    :first(first) => first == (options.first else 0)
-  }
-}
-
-// The bus of the whole audit, on which the options and all of the scripts have to agree.
-fn choose_bus(options: Options, files: [ScriptFile]) -> Bus {
-  claim if succeeds { is_agreed(result, options, files) }
-
-  // It only refuses if no bus would do.
-  claim every bus: Bus {
-    if is_agreed(bus, options, files) { succeeds }
-  }
-
-  settings = all_settings(options, files)
-  prove every bus: Bus {
-    setting.describe(settings, bus) == is_agreed(bus, options, files)
-  }
-
-  setting.settle(settings) catch e { fail explain(e, options, files) }
-}
-
-fn all_settings(options: Options, files: [ScriptFile]) -> List<Setting> {
-  claim every given: Setting {
-    result.has(given)
-      == (options.settings().has(given) or any file in files { file.script.settings.has(given) })
-  }
-
-  var settings = options.settings()
-  for file in files { settings.extend(file.script.settings) }
-  settings
-}
-
-// Says where the settings that are at fault came from.
-fn explain(unsettled: Unsettled, options: Options, files: [ScriptFile]) -> BadSetup {
-  match unsettled {
-    :clash(earlier, later) => BadSetup {
-      message: "{source_of(later, options, files)} gives a {later.kind().noun} of {later.value()}, "
-        + "but {source_of(earlier, options, files)} gives {earlier.value()}",
-    }
-    :no_such_first(first, requesters) => {
-      problem = script.Problem.not_a_requester("{first}", requesters)
-      for file in files {
-        if file.script.line_of(:first) is some(line_number) {
-          return bad_line(file.name, BadLine { line_number, problem })
-        }
-      }
-
-      BadSetup { message: "--first: {problem.describe()}" }
-    }
-  }
-}
-
-// The option that gives a setting, or else the first script that does.
-fn source_of(given: Setting, options: Options, files: [ScriptFile]) -> Text {
-  if options.settings().has(given) { return given.kind().option }
-  file = files.first_where(file => file.script.settings.has(given)) else panic("nobody gave it")
-  file.name
-}
-
-// Whether the pattern has the cycles of this file.
-spec fn is_read_from(pattern: Pattern, file: ScriptFile, bus: Bus) -> Bool {
-  lines = file.script.text.lines()
-  script.is_script(lines, bus)
-    and pattern is :script(_, history)
-    and history == script.history_in(lines, bus.requesters)
-}
-
-fn ScriptFile.pattern(self, bus: Bus) -> Pattern {
-  claim if succeeds { is_read_from(result, self, bus) }
-
-  history = @script.history(bus) catch BadLine(e) { fail bad_line(@name, e) }
-  if history.is_empty() { fail BadSetup { message: "{@name} has no cycles" } }
-  :script(@name, history)
-}
-
-fn patterns_for(options: Options, files: [ScriptFile], bus: Bus) -> List<Pattern> {
-  claim if succeeds {
-    made_up = patterns.built_ins(bus.requesters)
-      + patterns.random_runs(options.runs, options.seed, options.cycles)
-    result.size >= files.size
-      and result[files.size..] == made_up
-      and every index, file in files { is_read_from(result[index], file, bus) }
-  }
-
-  claim if succeeds {
-    every number in 1..=options.runs { result.has(:random(number, options.seed, options.cycles)) }
-  }
-
-  files.map(file => file.pattern(bus))
-    + patterns.built_ins(bus.requesters)
-    + patterns.random_runs(options.runs, options.seed, options.cycles)
-}
-
-// Like `is_agreed`, but for all of the scripts that have been read.
+// Whether the bus is the one that the options and all of the scripts that have been read add up to.
 spec fn is_asked_for(bus: Bus, options: Options) -> Bool {
-  fits_options(bus, options)
-    and (every io.read_text(_, _) returned text {
-      every given in script.settings_in(text.lines()) { given.holds_of(bus) }
-    })
-    and every own in settings_of(bus) {
-      is_option_or_default(own, options)
-        or any io.read_text(_, _) returned text { script.settings_in(text.lines()).has(own) }
-    }
+  setting.add_up_to(options.settings() + setup.settings_read(), bus)
 }
 
 // Whether standard error has been told of a disagreement in this cycle.
@@ -303,7 +149,7 @@ fn run(options: Options) -> Bool {
   }
 
   // Read as a script, it's a history that showed the audit's disagreement on a fresh model, and it
-  // gives the width of that model's bus. With no option to add to them, its settings describe the
+  // gives the width of that model's bus. With no option to add to them, its settings add up to the
   // bus that was asked for, and only one bus fits any settings.
   claim if succeeds and not result {
     any report.failed(_, original, _) returned text {
@@ -311,7 +157,7 @@ fn run(options: Options) -> Bool {
         is_asked_for(finding.bus, options)
           and finding.disagreement == original.disagreement
           and script.settings_in(text.lines()).has(:requesters(finding.bus.requesters))
-          and setting.describe(script.settings_in(text.lines()), finding.bus)
+          and setting.add_up_to(script.settings_in(text.lines()), finding.bus)
           and script.is_script(text.lines(), finding.bus)
           and finding.history == script.history_in(text.lines(), finding.bus.requesters)
       }
@@ -337,10 +183,12 @@ fn run(options: Options) -> Bool {
   claim never uses files except [files.read]
 
   source = io.read(options.model.path())
-  files = read_scripts(options.scripts)
-  model = Model.load(source, choose_bus(options, files))
+  files = setup.read_scripts(options.scripts)
+  model = Model.load(source, setup.choose_bus(options.settings(), files))
   prove is_asked_for(model.bus, options)
-  match audit.run(model, patterns_for(options, files, model.bus)) {
+  scripts = files.map(file => file.pattern(model.bus))
+  tried = patterns.all(scripts, model.bus, options.runs, options.seed, options.cycles)
+  match audit.run(model, tried) {
     :passed(summary) => {
       prove every number in 1..=options.runs {
         was_passed(traffic.generate(model.bus, options.cycles, options.seed, number), model.bus)

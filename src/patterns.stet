@@ -25,6 +25,21 @@ const max_requesters_for_every_case = 10
 
 const long_idle_cycles = 1024
 
+// An audit's patterns, in the order in which they're tried.
+pub fn all(
+  take scripts: List<Pattern>,
+  bus: Bus,
+  runs: Size,
+  seed: Int,
+  cycles: Size,
+) -> List<Pattern> {
+  claim result.size >= scripts.size and result[..scripts.size] == scripts
+  claim result[scripts.size..] == built_ins(bus.requesters) + random_runs(runs, seed, cycles)
+  claim every run in 1..=runs { result.has(:random(run, seed, cycles)) }
+
+  scripts + built_ins(bus.requesters) + random_runs(runs, seed, cycles)
+}
+
 pub fn built_ins(requesters: Requesters) -> List<Pattern> {
   claim every kind: BuiltIn {
     result.has(:built_in(kind)) == (kind != :every_case or requesters <= 10)

@@ -38,7 +38,7 @@ pub fn Setting.holds_of(self, bus: Bus) -> Bool {
 }
 
 // Whether the bus has all of these settings, and the default for any that's left out.
-pub spec fn describe(settings: [Setting], bus: Bus) -> Bool {
+pub spec fn add_up_to(settings: [Setting], bus: Bus) -> Bool {
   (every setting in settings { setting.holds_of(bus) })
     and (bus.requesters == 4 or settings.has(:requesters(bus.requesters)))
     and (bus.latency == 0 or settings.has(:latency(bus.latency)))
@@ -46,13 +46,13 @@ pub spec fn describe(settings: [Setting], bus: Bus) -> Bool {
     and (bus.first == 0 or settings.has(:first(bus.first)))
 }
 
-pub proof fn only_one_bus_is_described(settings: [Setting], a: Bus, b: Bus) {
-  claim if describe(settings, a) and describe(settings, b) { a == b }
+pub proof fn only_one_bus_fits(settings: [Setting], a: Bus, b: Bus) {
+  claim if add_up_to(settings, a) and add_up_to(settings, b) { a == b }
 }
 
 // The settings that a report lists: the width, and unless it's the default, the whole timing.
 pub fn listed_for(bus: Bus) -> List<Setting> {
-  claim describe(result, bus) and result.has(:requesters(bus.requesters))
+  claim add_up_to(result, bus) and result.has(:requesters(bus.requesters))
 
   if bus.has_default_timing() { return [:requesters(bus.requesters)] }
   [:requesters(bus.requesters), :latency(bus.latency), :burst(bus.burst), :first(bus.first)]
@@ -64,13 +64,14 @@ pub type Unsettled =
 
 const default_requesters = 4
 
-// Returns the bus that the settings describe. Each may be given many times, if it's with one value.
+// Returns the bus that the settings add up to. Each may be given many times, if it's with one
+// value.
 pub fn settle(settings: [Setting]) -> Bus {
-  claim if succeeds { describe(settings, result) }
+  claim if succeeds { add_up_to(settings, result) }
 
   // It only refuses if no bus would do.
   claim every bus: Bus {
-    if describe(settings, bus) { succeeds }
+    if add_up_to(settings, bus) { succeeds }
   }
 
   var chosen = Bus(default_requesters), first: Size = 0
