@@ -148,18 +148,16 @@ fn shrinking_notes(outcome: Shrunk?) -> List<Text> {
   ]
 
   size = counted(shrunk.finding.history.size, "cycle")
-  extent = if shrunk.is_confirmed {
-    "Shrunk to {size}, and confirmed on a fresh model."
-  } else {
-    "Shrunk to {size}, but a hang kept it from being confirmed."
+  extent = match shrunk.ending {
+    :confirmed | :confirmed_after_hang => "Shrunk to {size}, and confirmed on a fresh model."
+    :unconfirmed_after_hang => "Shrunk to {size}, but a hang kept it from being confirmed."
   }
 
   if shrunk.is_shortest() { return [extent, "No shorter history shows it."] }
 
-  reason = if shrunk.has_hung {
-    "the model hung on a candidate"
-  } else {
-    "trying them all would take more than --effort allows"
+  reason = match shrunk.ending {
+    :confirmed => "trying them all would take more than --effort allows"
+    :confirmed_after_hang | :unconfirmed_after_hang => "the model hung on a candidate"
   }
 
   var notes: List<Text> = [extent, "A shorter history may exist, since {reason}."]

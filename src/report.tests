@@ -1,12 +1,13 @@
 import ./bus { Bus, Latency }
 import ./reference { Reference }
 import ./samples { finding_in, history_of, model_for }
+import ./shrink { Ending }
 
 // The lines that follow "Shrunk to", in the report of a counterexample that has 4 cycles.
-fn notes_for(ruled_out: Size, has_hung: Bool) -> List<Text> {
+fn notes_for(ruled_out: Size, ending: Ending) -> List<Text> {
   model = model_for(Bus(2), "grant = None")
   finding = finding_in(model, history_of(2, [[], [], [], [1]]))
-  text = failed("a test", finding, Shrunk { finding, ruled_out, has_hung })
+  text = failed("a test", finding, Shrunk { finding, ruled_out, ending })
   text.lines()[3..].filter(line => line.starts_with("#")).map(line => "{line}")
 }
 
@@ -14,10 +15,10 @@ test "the report says how far the shorter histories were ruled out" {
   costly =
     "# A shorter history may exist, since trying them all would take more than --effort allows."
   hung = "# A shorter history may exist, since the model hung on a candidate."
-  expect notes_for(0, false) == [costly]
-  expect notes_for(1, true) == [hung, "# It would have more than 1 cycle."]
-  expect notes_for(2, false) == [costly, "# It would have more than 2 cycles."]
-  expect notes_for(3, each(false, true)) == ["# No shorter history shows it."]
+  expect notes_for(0, :confirmed) == [costly]
+  expect notes_for(1, :confirmed_after_hang) == [hung, "# It would have more than 1 cycle."]
+  expect notes_for(2, :confirmed) == [costly, "# It would have more than 2 cycles."]
+  expect notes_for(3, each(Ending.all)) == ["# No shorter history shows it."]
 }
 
 test "with latency, each remark gives what was due, and a request is judged that much earlier" {

@@ -13,16 +13,18 @@ import ./rule { grant_in, turn_after }
 // Starting a fresh model takes about as long as this many.
 const effort_to_start = 10
 
-// Why the shrinker stopped early.
-type Stop = out_of_effort | model_hung | model_cannot_start
+type OutOfEffort {}
+
+// Whether the best history was confirmed by a last replay, and whether a hang cut the search short.
+pub type Ending =
+  | confirmed
+  | confirmed_after_hang
+  | unconfirmed_after_hang  // A model that's still stuck in a candidate can block the last replay.
 
 pub data Shrunk {
   finding: Finding,
   ruled_out: Size,  // No history of this many cycles or fewer shows the disagreement.
-  has_hung: Bool,   // The model hung on a candidate, which ended the search.
-
-  // It was replayed once more. A model that's still stuck in a candidate can prevent that.
-  is_confirmed: Bool = true,
+  ending: Ending,
 }
 
 pub fn Shrunk.is_shortest(self) -> Bool { @finding.history.size <= @ruled_out + 1 }
@@ -75,11 +77,11 @@ pub fn run(model: Model, original: Finding, effort: Size) -> Shrunk? {
 
   // It has just been replayed once more, exactly as it's returned, unless a hang prevented that.
   claim if succeeds and result is some(shrunk) {
-    if shrunk.is_confirmed {
+    if shrunk.ending is :unconfirmed_after_hang {
+      shrunk.finding == original or was_found(shrunk.finding)
+    } else {
       last replay.run(history: shrunk.finding.history) returned :disagreed(again)
         and again == shrunk.finding
-    } else {
-      shrunk.has_hung and (shrunk.finding == original or was_found(shrunk.finding))
     }
   }
 
@@ -95,40 +97,57 @@ pub fn run(model: Model, original: Finding, effort: Size) -> Shrunk? {
   // Every candidate is tried on a bus of the model's width.
   claim before Design.arbiter(_, requesters) { requesters == model.bus.requesters }
 
-  var shrinker = Shrinker { best: original, effort_left: effort }, has_hung = false
-  {
-    {
-      // Most faults only need the last few cycles. These tails cost about one replay in all.
-      shrinker.keep_shortest_tail(model, original.history.size.isqrt())
-      shrinker.keep_shortest_winning_tail(model)
-      shrinker.cut_down(model)
-    } catch :out_of_effort {}
-
-    // Cutting a long history can use up any amount of effort, so the search has its own.
-    shrinker.effort_left = effort
-    if shrinker.search(model) { shrinker.cut_down(model) }
-  } catch Stop(reason) {
-    if reason is :model_cannot_start { return none }
-    has_hung = reason is :model_hung
-  }
-
-  outcome = replay.run(model, shrinker.best.history) catch _ {
-    if not has_hung { return none }
-    return Shrunk {
-      finding: shrinker.best,
-      ruled_out: shrinker.ruled_out,
-      has_hung,
-      is_confirmed: false,
+  var shrinker = Shrinker { best: original, effort_left: effort }
+  run_stages(edit shrinker, model, effort) catch failure {
+    return match failure {
+      Hung(_) | ModelError(:hung_at_start) => shrinker.confirm(model, has_hung: true)
+      ModelError(:cannot_start(_)) => none
     }
   }
 
-  :disagreed(finding) = outcome else return none
-  if finding.history != shrinker.best.history or finding.disagreement != original.disagreement {
-    return none
+  shrinker.confirm(model, has_hung: false)
+}
+
+// Removing parts of a long history can use up any amount of effort, so each stage has its own.
+fn run_stages(edit shrinker: Shrinker, model: Model, effort: Size) {
+  proved require shrinker.ruled_out == 0
+
+  shrinker.remove_parts(model) catch OutOfEffort(_) {}
+  shrinker.effort_left = effort
+  shrinker.try_shorter_histories(model) catch OutOfEffort(_) {}
+}
+
+// The first stage.
+fn Shrinker.remove_parts(edit self, model: Model) {
+  // Most faults only need the last few cycles, so tails come first.
+  @keep_shortest_tail(model, cheap_tail_count(@best.history))
+  @keep_shortest_winning_tail(model)
+  @cut_down(model)
+}
+
+// The second stage. A history that the search finds may still have requests to spare.
+fn Shrinker.try_shorter_histories(edit self, model: Model) {
+  proved require @ruled_out == 0
+
+  if @search(model) { @cut_down(model) }
+}
+
+// Replays the best history once more. Returns none if the model doesn't repeat itself.
+fn Shrinker.confirm(self, model: Model, has_hung: Bool) -> Shrunk? {
+  outcome = replay.run(model, @best.history) catch _ {
+    if not has_hung { return none }
+    return Shrunk { finding: @best, ruled_out: @ruled_out, ending: :unconfirmed_after_hang }
   }
 
-  Shrunk { finding, ruled_out: shrinker.ruled_out, has_hung }
+  :disagreed(finding) = outcome else return none
+  if finding.history != @best.history or finding.disagreement != @best.disagreement { return none }
+
+  ending: Ending = if has_hung { :confirmed_after_hang } else { :confirmed }
+  Shrunk { finding, ruled_out: @ruled_out, ending }
 }
+
+// This many tails, each a cycle longer than the last, cost about one replay of the whole history.
+fn cheap_tail_count(history: History) -> Size { history.size.isqrt() }
 
 // Tries to remove everything, then halves, and so on down to single parts, and starts again until
 // nothing can be removed. The cuts take turns at each size, since one that has nothing to gain yet
@@ -163,8 +182,11 @@ fn Shrinker.keep_shortest_tail(edit self, model: Model, limit: Size) {
 // tries the last few decisions with just the requests that won them, which the rule has to repeat.
 fn Shrinker.keep_shortest_winning_tail(edit self, model: Model) {
   winners = cuts.winners(model.bus, @best.history)
-  for length in model.bus.latency + 1
-      ..min(model.bus.latency + 1 + winners.size.isqrt(), winners.size) {
+
+  // A tail has to reach back to the decision that was due in its last cycle, and has to be shorter
+  // than the history.
+  shortest = model.bus.latency + 1
+  for length in shortest..min(shortest + cheap_tail_count(@best.history), winners.size) {
     tail = winners.last_items(length).map(winner => {
       List.filled_by(model.bus.requesters, requester => winner == requester)
     })
@@ -208,7 +230,7 @@ fn Shrinker.search(edit self, model: Model) -> Bool {
       @ruled_out = length  // The shorter lengths cost less, so they were all tried too.
     } else {
       // This rules nothing out, but it's the likeliest place for a shorter history on a wide bus.
-      count = @affordable_count(involved.size, length) else fail Stop.out_of_effort
+      count = @affordable_count(involved.size, length) else fail OutOfEffort {}
       if @try_all(model, involved, length, count) { return true }
     }
   }
@@ -301,16 +323,8 @@ fn Shrinker.attempt(edit self, model: Model, candidate: History) -> Bool {
   require candidate.size <= @best.history.size, @best.bus == model.bus
   claim if succeeds and not result { was_tried_in_vain(candidate, @best.disagreement) }
 
-  @effort_left =
-    Size.of(@effort_left - effort_to_start - candidate.size) else fail Stop.out_of_effort
-  outcome = replay.run(model, candidate) catch failure {
-    match failure {
-      Hung(_) | ModelError(:hung_at_start) => fail Stop.model_hung
-      ModelError(:cannot_start(_)) => fail Stop.model_cannot_start
-    }
-  }
-
-  :disagreed(finding) = outcome else return false
+  @effort_left = Size.of(@effort_left - effort_to_start - candidate.size) else fail OutOfEffort {}
+  :disagreed(finding) = replay.run(model, candidate) else return false
   if finding.disagreement != @best.disagreement { return false }
 
   @best = finding

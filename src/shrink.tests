@@ -129,14 +129,17 @@ test "on a wide bus, whatever came before a fault is dropped" (padding: Padding,
 test "when its effort runs out, it keeps what it has" {
   history = history_of(2, [[], [0], [0, 1]])
   shrunk = shrink(Model.load(fixed_priority, Bus(2)), history, effort: 0)
-  expect shrunk.finding.history == history and not shrunk.is_shortest() and not shrunk.has_hung
+  expect shrunk.finding.history == history
+    and not shrunk.is_shortest()
+    and shrunk.ending is :confirmed
 }
 
 test "when the model hangs on a candidate, it keeps what it has" {
   model = Model.load(fixed_priority, Bus(2))
   original = finding_in(model, history_of(2, [[], [0], [0, 1]]))
   fake_next_replay([])
-  expect run(model, original, plenty) == Shrunk { finding: original, ruled_out: 0, has_hung: true }
+  expect run(model, original, plenty)
+    == Shrunk { finding: original, ruled_out: 0, ending: :confirmed_after_hang }
 }
 
 test "when a hang also keeps the last replay from ending, it keeps what it has, unconfirmed" {
@@ -147,7 +150,7 @@ test "when a hang also keeps the last replay from ending, it keeps what it has, 
   }
 
   expect run(model, original, plenty)
-    == Shrunk { finding: original, ruled_out: 0, has_hung: true, is_confirmed: false }
+    == Shrunk { finding: original, ruled_out: 0, ending: :unconfirmed_after_hang }
 }
 
 test "a model that can't start again hasn't repeated itself" {
@@ -173,7 +176,7 @@ test "it rules out just the lengths that it had the effort to try in full" {
     effort_left: effort,
   }
 
-  has_found = shrinker.search(model) catch :out_of_effort { false }
+  has_found = shrinker.search(model) catch OutOfEffort(_) { false }
   expect not has_found and shrinker.ruled_out == ruled_out
 }
 
