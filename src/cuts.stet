@@ -1,7 +1,7 @@
 // Ways to make a request history smaller. Each numbers the parts that it can remove, so that the
 // shrinker can try removing a long stretch of them at once.
 import ./bus { Bus }
-import ./reference { Reference }
+import ./reference { decisions }
 import ./replay { History }
 
 pub type Cut =
@@ -30,18 +30,10 @@ pub fn Cut.apply(self, bus: Bus, history: History, from: Size, to: Size) -> Hist
   smaller
 }
 
-// What the rule decides in each cycle.
-pub fn winners(bus: Bus, history: History) -> List<Size?> {
-  claim result.size == history.size
-
-  var reference = Reference.new(bus)
-  history.map(requests => reference.step(requests))
-}
-
 // The cycle and the requester of each request that this cut can remove.
 fn Cut.requests_in(self, bus: Bus, history: History) -> List<(Size, Size)> {
   var places = List<(Size, Size)>()
-  for cycle, grant in winners(bus, history) {
+  for cycle, grant in decisions(bus, history) {
     for requester, is_asserted in history[cycle] {
       if is_asserted and (self is :requests or grant != requester) {
         places.push((cycle, requester))

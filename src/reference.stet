@@ -1,6 +1,6 @@
 // Follows the rule from cycle to cycle, and records how long each requester has been waiting.
 import ./bus { Bus }
-import ./rule { Turn, between }
+import ./rule { Turn, between, grant_in, grants_to, longest_wait, turn_after, wait_after }
 
 // A wait is the number of grants that go to others while a requester holds its request. It ends
 // when the requester is granted or withdraws. A burst is one grant, even if it was under way.
@@ -63,4 +63,52 @@ pub fn Reference.step(edit self, requests: [Bool]) -> Size? {
 // cycles late as the latency, so that no decision has to be stored.
 pub fn Reference.grant_due(edit self, cycle: Size, history: [List<Bool>]) -> Size? {
   @step(try history.get(cycle - @bus.latency))
+}
+
+// Returns the grant that's due in each cycle, and the rule's records of those decisions.
+pub fn follow_rule(bus: Bus, history: [List<Bool>]) -> (List<Size?>, Reference) {
+  require every requests in history { requests.size == bus.requesters }
+
+  claim result.0.size == history.size
+    and every cycle, grant in result.0 { grant == grant_in(cycle, history, bus) }
+
+  claim {
+    decided = max(history.size - bus.latency, 0)
+    result.1.records.size == bus.requesters and every requester, record in result.1.records {
+      record.grants == grants_to(requester, decided, history, bus)
+        and record.longest_wait == longest_wait(requester, decided, history, bus)
+    }
+  }
+
+  var reference = Reference.new(bus), due = List<Size?>()
+  due.reserve(history.size)
+  for cycle in 0..history.size {
+    spec decided = max(cycle - bus.latency, 0)
+
+    invariant reference.bus == bus and reference.turn == turn_after(decided, history, bus)
+    invariant every requester, record in reference.records {
+      record.grants == grants_to(requester, decided, history, bus)
+        and record.wait == wait_after(requester, decided, history, bus)
+        and record.longest_wait == longest_wait(requester, decided, history, bus)
+    }
+
+    due.push(reference.grant_due(cycle, history))
+  }
+
+  (due, reference)
+}
+
+// The grant that's due from a model in each cycle, which was decided the latency's cycles earlier.
+pub fn grants_due(bus: Bus, history: [List<Bool>]) -> List<Size?> {
+  claim result.size == history.size
+    and every cycle, grant in result { grant == grant_in(cycle, history, bus) }
+
+  follow_rule(bus, history).0
+}
+
+// What the rule decides in each cycle, whenever that falls due.
+pub fn decisions(bus: Bus, history: [List<Bool>]) -> List<Size?> {
+  claim result.size == history.size
+
+  grants_due(Bus { ..bus, latency: 0 }, history)
 }

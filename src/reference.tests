@@ -67,3 +67,10 @@ test "an unlimited burst is one grant, however long it lasts" {
   (grants, records) = follow(:unlimited, List.filled(1000, [0, 1]))
   expect grants.all(grant => grant == 0) and records[0].grants == 1 and records[1].wait == 1
 }
+
+test "the latency delays the grants that are due, but not the decisions" {
+  bus = Bus { requesters: 3, latency: 2 }
+  history = history_of(3, [[0, 1], [0, 1], [], [2]])
+  expect decisions(bus, history) == [0, 1, none, 2]
+  expect grants_due(bus, history) == [none, none, 0, 1]
+}

@@ -1,10 +1,8 @@
 // Steps a fresh model through a request history, and compares each answer with the rule's grant.
 import ./bus { Bus }
 import ./model { Answer, Design, Model, Simulator, is_latest_reply, receive }
-import ./reference { Reference }
-import ./rule {
-  grant_in, later_cycles_are_ignored, grants_to, longest_wait, turn_after, wait_after,
-}
+import ./reference { Reference, follow_rule }
+import ./rule { grant_in, later_cycles_are_ignored, grants_to, longest_wait }
 
 // Each cycle's requests, starting from reset.
 pub type History = List<List<Bool>>
@@ -165,36 +163,4 @@ pub fn run(model: Model, history: [List<Bool>]) -> Outcome {
   // The prover can find this by itself, but it's why the shortened history has the same grant due.
   proof later_cycles_are_ignored(cycle + 1 - model.bus.latency, cycle + 1, history, model.bus)
   :disagreed(Finding { bus: model.bus, history: history[..cycle + 1], answer, disagreement })
-}
-
-// Returns the grant that's due in each cycle, and the rule's records of those decisions.
-pub fn follow_rule(bus: Bus, history: [List<Bool>]) -> (List<Size?>, Reference) {
-  require every requests in history { requests.size == bus.requesters }
-
-  claim result.0.size == history.size
-    and every cycle, grant in result.0 { grant == grant_in(cycle, history, bus) }
-
-  claim {
-    decided = max(history.size - bus.latency, 0)
-    result.1.records.size == bus.requesters and every requester, record in result.1.records {
-      record.grants == grants_to(requester, decided, history, bus)
-        and record.longest_wait == longest_wait(requester, decided, history, bus)
-    }
-  }
-
-  var reference = Reference.new(bus), due = List<Size?>()
-  for cycle in 0..history.size {
-    spec decided = max(cycle - bus.latency, 0)
-
-    invariant reference.bus == bus and reference.turn == turn_after(decided, history, bus)
-    invariant every requester, record in reference.records {
-      record.grants == grants_to(requester, decided, history, bus)
-        and record.wait == wait_after(requester, decided, history, bus)
-        and record.longest_wait == longest_wait(requester, decided, history, bus)
-    }
-
-    due.push(reference.grant_due(cycle, history))
-  }
-
-  (due, reference)
 }

@@ -4,6 +4,7 @@ import unicode
 import ./audit { Summary }
 import ./bus { Bus }
 import ./model { Fault }
+import ./reference { grants_due }
 import ./replay { Finding }
 import ./rule { grant_in }
 import ./script { Count, Remarked, Stretch }
@@ -206,7 +207,7 @@ fn remarks(finding: Finding) -> List<Remarked> {
 
   history = finding.history
   last = history.size - 1
-  (due, _) = replay.follow_rule(finding.bus, history)
+  due = grants_due(finding.bus, history)
   var lines = List<Remarked>(), from = 0
   while from < last {
     invariant 0 <= from <= last and script.written_out(lines) == history[..from]

@@ -5,9 +5,8 @@ part proofs/shrink
 import ./bus { Bus }
 import ./cuts { Cut }
 import ./model { Design, Hung, Model, ModelError }
-import ./reference { Reference }
+import ./reference { decisions, grants_due }
 import ./replay { Disagreement, Finding, History }
-import ./rule { grant_in, turn_after }
 
 // Effort is counted in cycles and not in seconds, so that a report is the same on any machine.
 // Starting a fresh model takes about as long as this many.
@@ -181,7 +180,7 @@ fn Shrinker.keep_shortest_tail(edit self, model: Model, limit: Size) {
 // From reset, a busy tail's grants go to other requesters, and so show another disagreement. This
 // tries the last few decisions with just the requests that won them, which the rule has to repeat.
 fn Shrinker.keep_shortest_winning_tail(edit self, model: Model) {
-  winners = cuts.winners(model.bus, @best.history)
+  winners = decisions(model.bus, @best.history)
 
   // A tail has to reach back to the decision that was due in its last cycle, and has to be shorter
   // than the history.
@@ -263,7 +262,7 @@ fn Shrinker.try_all(edit self, model: Model, active: [Int], length: Size, count:
     candidate = numbered_history(number, active, length, model.bus.requesters)
 
     // Most candidates can be dismissed without the model.
-    if last_grant(model.bus, candidate) == @best.disagreement.expected
+    if grants_due(model.bus, candidate)[length - 1] == @best.disagreement.expected
         and @attempt(model, candidate) {
       return true
     }
@@ -301,21 +300,6 @@ fn numbered_history(number: Int, active: [Int], length: Size, requesters: Size) 
   }
 
   history
-}
-
-fn last_grant(bus: Bus, history: History) -> Size? {
-  claim result == grant_in(history.size - 1, history, bus)
-
-  var reference = Reference.new(bus), grant: Size? = none
-  for cycle in 0..history.size {
-    invariant reference.bus == bus
-      and reference.turn == turn_after(cycle - bus.latency, history, bus)
-    invariant grant == grant_in(cycle - 1, history, bus)
-
-    grant = reference.grant_due(cycle, history)
-  }
-
-  grant
 }
 
 // Returns whether the candidate shows the disagreement, in which case it's the new best.
