@@ -54,3 +54,11 @@ pub fn Bus.max_wait_cycles(self) -> Int? {
   :at_most(cycles) = @burst else return none
   (@requesters - 1) * cycles + @latency
 }
+
+// The requests of a cycle in which nobody asserts.
+pub fn idle_cycle(requesters: Size) -> List<Bool> { List.filled(requesters, false) }
+
+// The requests of a cycle in which just this requester asserts, or nobody if it's none.
+pub fn alone(requester: Size?, requesters: Size) -> List<Bool> {
+  List.filled_by(requesters, other => requester == other)
+}

@@ -1,7 +1,7 @@
 // The request patterns that an audit tries. Each is run from reset.
 part proofs/patterns
 
-import ./bus { Bus, Requesters }
+import ./bus { Bus, Requesters, alone, idle_cycle }
 import ./replay { History, with_idle_end }
 import ./rule { decision_in, grant_in, turn_after }
 import ./traffic
@@ -78,7 +78,7 @@ pub fn Pattern.history(self, bus: Bus) -> History {
   claim result == with_idle_end(@own_cycles(bus), bus)
 
   var history = @own_cycles(bus)
-  history.grow_by(bus.latency, List.filled(bus.requesters, false))
+  history.grow_by(bus.latency, idle_cycle(bus.requesters))
   history
 }
 
@@ -114,45 +114,43 @@ pub fn BuiltIn.history(self, bus: Bus) -> History {
 
   requesters = bus.requesters
   burst = bus.burst.nominal_cycles()
-  nobody = List.filled(requesters, false)
+  nobody = idle_cycle(requesters)
   everybody = List.filled(requesters, true)
 
   var history: History = []
   match self {
     // Two laps of the ring, in which everybody has the longest wait that's allowed.
     :all_hold => history.grow_by(2 * requesters * burst, everybody)
-    :each_alone => for requester in 0..requesters { history.grow_by(2, alone(requester, bus)) }
+    :each_alone => for requester in 0..requesters {
+      history.grow_by(2, alone(requester, requesters))
+    }
     :idle_gaps => for requester in 0..requesters {
-      history.append([alone(requester, bus), nobody, everybody])
+      history.append([alone(requester, requesters), nobody, everybody])
     }
 
     // Every set of requests, straight after a grant to each requester.
     :every_case => for requester in 0..requesters {
       for bits in 0..1 << requesters {
         asserting = List.filled_by(requesters, other => (bits >> other) % 2 == 1)
-        history.append([alone(requester, bus), asserting])
+        history.append([alone(requester, requesters), asserting])
       }
     }
 
     // It's done twice, since a pointer may happen to park on the requester that's next anyway.
     :long_idle => for requester in [0, requesters - 1] {
-      history.push(alone(requester, bus))
+      history.push(alone(requester, requesters))
       history.grow_by(long_idle_cycles, nobody)
       history.push(everybody)
     }
 
     // The others only ask once a second burst has begun, and until it has run out.
     :back_to_back => {
-      history.grow_by(burst + 1, alone(0, bus))
+      history.grow_by(burst + 1, alone(0, requesters))
       history.grow_by(burst, everybody)
     }
   }
 
   history
-}
-
-fn alone(requester: Int, bus: Bus) -> List<Bool> {
-  List.filled_by(bus.requesters, other => other == requester)
 }
 
 // An arbiter that's right for another timing can't get through "all hold".

@@ -1,5 +1,5 @@
 // Steps a fresh model through a request history, and compares each answer with the rule's grant.
-import ./bus { Bus }
+import ./bus { Bus, idle_cycle }
 import ./model { Answer, Design, Model, Simulator, is_latest_reply, receive }
 import ./reference { Reference, follow_rule }
 import ./rule { grant_in, later_cycles_are_ignored, grants_to, longest_wait }
@@ -86,10 +86,10 @@ pub spec fn were_sent(history: [List<Bool>], cycles: Int) -> Bool {
 
 // The requests that a cycle's grant answers. Nobody asserts before reset.
 spec fn requests_behind(cycle: Int, history: [List<Bool>], bus: Bus) -> List<Bool> {
-  history.get(cycle - bus.latency) else idle_cycle(bus)
+  history.get(cycle - bus.latency) else no_requests(bus)
 }
 
-spec fn idle_cycle(bus: Bus) -> List<Bool> { range_list(0, bus.requesters).map(_ => false) }
+spec fn no_requests(bus: Bus) -> List<Bool> { range_list(0, bus.requesters).map(_ => false) }
 
 // Whether a fresh model has been given all of these cycles and then as many idle ones as the
 // latency, and agreed throughout with the rule for this bus.
@@ -100,7 +100,7 @@ pub spec fn was_passed(cycles: [List<Bool>], bus: Bus) -> Bool {
 }
 
 pub spec fn with_idle_end(cycles: [List<Bool>], bus: Bus) -> List<List<Bool>> {
-  cycles + range_list(0, bus.latency).map(_ => idle_cycle(bus))
+  cycles + range_list(0, bus.latency).map(_ => no_requests(bus))
 }
 
 // Stops at the first disagreement, since the model's pointer and the rule's may differ from then
@@ -157,7 +157,7 @@ pub fn run(model: Model, history: [List<Bool>]) -> Outcome {
   score = model.step_through(history, due)
   answer = score.wrong else return :agreed(reference)
   cycle = score.right
-  asked = history.get(cycle - model.bus.latency) else List.filled(model.bus.requesters, false)
+  asked = history.get(cycle - model.bus.latency) else idle_cycle(model.bus.requesters)
   disagreement = Disagreement(asked, due[cycle], answer)
 
   // The prover can find this by itself, but it's why the shortened history has the same grant due.

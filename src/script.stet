@@ -5,7 +5,7 @@
 part proofs/script
 
 import printf
-import ./bus { BurstCycles, Bus, Latency, Requesters }
+import ./bus { BurstCycles, Bus, Latency, Requesters, idle_cycle }
 import ./replay { History }
 import ./setting { Kind, Setting }
 
@@ -315,7 +315,7 @@ fn parse_stretch(content: Str, requesters: Requesters, line_number: Int) -> Stre
 }
 
 fn parse_requests(words: [Str], requesters: Requesters, line_number: Int) -> List<Bool> {
-  var requests = List.filled(requesters, false)
+  var requests = idle_cycle(requesters)
   if words == ["-"] { return requests }
 
   for done, word in words {

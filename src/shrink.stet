@@ -2,7 +2,7 @@
 // if it shows the same disagreement.
 part proofs/shrink
 
-import ./bus { Bus }
+import ./bus { Bus, alone, idle_cycle }
 import ./cuts { Cut }
 import ./model { Design, Hung, Model, ModelError }
 import ./reference { decisions, grants_due }
@@ -186,10 +186,7 @@ fn Shrinker.keep_shortest_winning_tail(edit self, model: Model) {
   // than the history.
   shortest = model.bus.latency + 1
   for length in shortest..min(shortest + cheap_tail_count(@best.history), winners.size) {
-    tail = winners.last_items(length).map(winner => {
-      List.filled_by(model.bus.requesters, requester => winner == requester)
-    })
-
+    tail = winners.last_items(length).map(winner => alone(winner, model.bus.requesters))
     if @attempt(model, tail) { return }
   }
 }
@@ -279,7 +276,7 @@ fn numbered_history(number: Int, active: [Int], length: Size, requesters: Size) 
     if is_everyone and has_number(wanted, number, length, requesters) { result == wanted }
   }
 
-  var history = List.filled(length, List.filled(requesters, false)), bits = number
+  var history = List.filled(length, idle_cycle(requesters)), bits = number
   for cycle, edit requests in history {
     invariant every wanted: History {
       if is_everyone and has_number(wanted, number, length, requesters) {

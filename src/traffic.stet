@@ -1,6 +1,6 @@
 // Makes up random request histories.
 import random
-import ./bus { BurstCycles, Bus }
+import ./bus { BurstCycles, Bus, idle_cycle }
 import ./replay { History }
 import ./rule { Turn }
 
@@ -41,7 +41,7 @@ pub fn generate(bus: Bus, cycles: Size, seed: Int, run: Int) -> History {
   var rng = random.stream(seed, run), history: History = []
   habits = Habits.draw(edit rng, bus)
 
-  var requests = List.filled(bus.requesters, false), turn = Turn.at_reset(bus), length = 0
+  var requests = idle_cycle(bus.requesters), turn = Turn.at_reset(bus), length = 0
   for _ in 0..cycles {
     turn = turn.next(bus.burst, requests)
     grant = turn.grantee()
