@@ -1,14 +1,14 @@
 #!/bin/sh
 # Runs the built program, $PROGRAM, on the largest count, and on a stretch that's too long for one.
-set -eu
-models=$(dirname "$0")/../models
+. "$(dirname "$0")/helpers.sh"
 
 echo '0 3 x1000000' > trace
-"$PROGRAM" "$models/round_robin.py" --runs 0 --script trace > folded
-grep -qF "PASS: the model gave the rule's grant in 1,002,211 cycles of 7 patterns." folded
+expect_exit 0 "$PROGRAM" "$models/round_robin.py" --runs 0 --script trace
+expect_text out "PASS: the model gave the rule's grant in 1,002,211 cycles of 7 patterns."
+mv out folded
 awk 'BEGIN { for (i = 0; i < 1000000; i++) print "0 3" }' > trace
-"$PROGRAM" "$models/round_robin.py" --runs 0 --script trace > written_out
-cmp folded written_out
+expect_exit 0 "$PROGRAM" "$models/round_robin.py" --runs 0 --script trace
+cmp folded out
 
 # This model only goes wrong after more idle cycles than one line can stand for.
 cat > wakes.py <<'END'
@@ -21,9 +21,6 @@ class Arbiter:
         return 0 if self.cycle == 1000006 else None
 END
 printf '%s\n' '- x600000' '- x600000' > night
-code=0
-"$PROGRAM" wakes.py --effort 0 --script night > found || code=$?
-test "$code" = 1
 cat > expected <<'END'
 # FAIL: the rule grants no one, but the model grants 0, whose request isn't asserted.
 # Found in cycle 1,000,006 of the script night.
@@ -34,11 +31,8 @@ requesters 4
 - x5        # cycles 1000001 to 1000005: both grant no one
 -           # cycle 1000006: the rule grants no one, but the model grants 0, whose request isn't asserted
 END
-diff expected found
+expect_report wakes.py --effort 0 --script night < expected
 
 # A new process reads that report, and prints it again.
-mv found night
-code=0
-"$PROGRAM" wakes.py --effort 0 --script night > again || code=$?
-test "$code" = 1
-diff expected again
+mv out night
+expect_report wakes.py --effort 0 --script night < expected

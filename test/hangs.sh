@@ -1,7 +1,7 @@
 #!/bin/sh
 # Runs the built program, $PROGRAM, on a model that hangs during shrinking, but lets Python run
 # another beside it. It waits out the time limit and the exit, so it takes about 20 seconds.
-set -eu
+. "$(dirname "$0")/helpers.sh"
 
 cat > waits.py <<'END'
 class Arbiter:
@@ -13,8 +13,6 @@ class Arbiter:
             pass
         return requests.index(True)
 END
-code=0
-"$PROGRAM" waits.py > found || code=$?
-test "$code" = 1
-grep -qF '# Shrunk to 2 cycles, and confirmed on a fresh model.' found
-grep -qF '# A shorter history may exist, since the model hung on a candidate.' found
+expect_exit 1 "$PROGRAM" waits.py
+expect_text out '# Shrunk to 2 cycles, and confirmed on a fresh model.'
+expect_text out '# A shorter history may exist, since the model hung on a candidate.'

@@ -1,7 +1,6 @@
 #!/bin/sh
 # Pauses the built program, $PROGRAM, for longer than a model may take, as Ctrl-Z would.
-set -eu
-models=$(dirname "$0")/../models
+. "$(dirname "$0")/helpers.sh"
 
 # Copies a model, and has it nap at the start of this method, the nth time that's called.
 with_nap() {
@@ -18,17 +17,21 @@ Arbiter.$2 = napping
 END
 }
 
-# Audits that model twice, and stops all of the second audit's processes during the nap.
+# Takes an exit code, and the arguments of with_nap. Audits that model twice, and stops all of the
+# second audit's processes during the nap. It has its own folder, since several run at once.
 expect_no_change() {
-  name=$1-$2
-  with_nap "$@" > "$name.py"
-  code=0
-  "$PROGRAM" "$name.py" > "$name.expected" 2> /dev/null || code=$?
+  verdict=$1
+  shift
+  mkdir "$1-$2"
+  cd "$1-$2"
+  with_nap "$@" > naps.py
+  expect_exit "$verdict" "$PROGRAM" naps.py
+  mv out unpaused
 
-  : > "$name.log"
-  setsid "$PROGRAM" "$name.py" > "$name.out" 2> "$name.log" &
+  : > log
+  setsid "$PROGRAM" naps.py > paused 2> log &
   audit=$!
-  until grep -q napping "$name.log"; do
+  until grep -q napping log; do
     kill -0 "$audit"
     sleep 0.1
   done
@@ -36,17 +39,15 @@ expect_no_change() {
   sleep 12
   kill -CONT "-$audit"
 
-  paused_code=0
-  wait "$audit" || paused_code=$?
-  diff "$name.expected" "$name.out"
-  test "$paused_code" = "$code"
+  expect_exit "$verdict" wait "$audit"
+  diff unpaused paused
 }
 
-expect_no_change round_robin step 5000 &
+expect_no_change 0 round_robin step 5000 &
 in_a_cycle=$!
-expect_no_change round_robin __init__ 3 &
+expect_no_change 0 round_robin __init__ 3 &
 at_a_start=$!
-expect_no_change fixed_priority step 4 &
+expect_no_change 1 fixed_priority step 4 &
 while_shrinking=$!
 
 failed=0

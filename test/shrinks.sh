@@ -1,14 +1,6 @@
 #!/bin/sh
 # Runs the built program, $PROGRAM, on faults that it finds late, and shrinks at the default effort.
-set -eu
-
-# Audits a model, and compares the report with standard input.
-expect_report() {
-  code=0
-  "$PROGRAM" "$@" > found < /dev/null || code=$?
-  test "$code" = 1
-  diff - found
-}
+. "$(dirname "$0")/helpers.sh"
 
 cat > parks.py <<'END'
 class Arbiter:

@@ -1,7 +1,7 @@
 #!/bin/sh
 # Runs the built program, $PROGRAM, on a model whose hang keeps Python from running anything else.
 # It waits out several time limits, so it takes about 40 seconds.
-set -eu
+. "$(dirname "$0")/helpers.sh"
 
 # It's unfair on a busy bus. On an idle one, which only the shrinker gets to, it loops inside C.
 cat > stuck.py <<'END'
@@ -14,8 +14,6 @@ class Arbiter:
     def step(self, requests):
         return next(compress(cycle(self.lines), cycle(requests)))
 END
-code=0
-"$PROGRAM" stuck.py > found || code=$?
-test "$code" = 1
-grep -qF '# FAIL: the rule grants 1, but the model grants 0 out of turn.' found
-grep -qF '# Shrunk to 2 cycles, but a hang kept it from being confirmed.' found
+expect_exit 1 "$PROGRAM" stuck.py
+expect_text out '# FAIL: the rule grants 1, but the model grants 0 out of turn.'
+expect_text out '# Shrunk to 2 cycles, but a hang kept it from being confirmed.'
