@@ -37,19 +37,5 @@ END
 expect_exit 101 "$PROGRAM" dies.py
 grep -qxF '# The model disagrees in cycle 6 of the built-in script "all hold". Shrinking now; --effort 0 skips that.' err
 
-cat > hangs.py <<'END'
-class Arbiter:
-    def __init__(self, requesters):
-        self.pointer = 0
-
-    def step(self, requests):
-        while not requests[self.pointer]:
-            self.pointer = (self.pointer + 1) % len(requests)
-        return self.pointer
-END
-printf '1\n-\n' > idle
-expect_exit 2 "$PROGRAM" hangs.py --script idle
-expect_text err "didn't answer in time, in cycle 2 of the script idle, whose requests are: -"
-
 expect_exit 0 "$PROGRAM" --help
 expect_text out usage

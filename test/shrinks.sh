@@ -2,11 +2,14 @@
 # Runs the built program, $PROGRAM, on faults that it finds late, and shrinks at the default effort.
 . "$(dirname "$0")/helpers.sh"
 
-cat > parks.py <<'END'
+# Takes a latency and a flaw. Prints a model that's right for that latency and bursts of 256, but
+# runs the flaw before it returns.
+model_with() {
+  cat <<END
 class Arbiter:
     def __init__(self, requesters):
         self.pointer, self.owner, self.left = 0, None, 0
-        self.idle = 0
+        self.idle, self.pipeline = 0, [None] * $1
 
     def step(self, requests):
         n = len(requests)
@@ -17,10 +20,14 @@ class Arbiter:
         if self.owner is not None:
             self.pointer, self.left = (self.owner + 1) % n, self.left - 1
         self.idle = 0 if any(requests) else self.idle + 1
-        if self.idle == 8:
-            self.pointer = 0
-        return self.owner
+        self.pipeline.append(self.owner)
+        grant = self.pipeline.pop(0)
+        $2
+        return grant
 END
+}
+
+model_with 0 'if self.idle == 8: self.pointer = 0' > parks.py
 expect_report parks.py -n 8 --burst 256 <<'END'
 # FAIL: the rule grants 1, but the model grants 0 out of turn.
 # Found in cycle 1,026 of the built-in script "long idle".
@@ -36,23 +43,7 @@ first 0
 0 1   # cycle 10: the rule grants 1, but the model grants 0 out of turn
 END
 
-cat > gated.py <<'END'
-class Arbiter:
-    def __init__(self, requesters):
-        self.pointer, self.owner, self.left = 0, None, 0
-        self.stage = None
-
-    def step(self, requests):
-        n = len(requests)
-        if self.owner is None or not requests[self.owner] or self.left == 0:
-            ring = [(self.pointer + k) % n for k in range(n)]
-            chosen = next((r for r in ring if requests[r]), None)
-            self.owner, self.left = chosen, 256
-        if self.owner is not None:
-            self.pointer, self.left = (self.owner + 1) % n, self.left - 1
-        due, self.stage = self.stage, self.owner
-        return due if due is not None and requests[due] else None
-END
+model_with 1 'if grant is not None and not requests[grant]: grant = None' > gated.py
 
 # Takes the width, its last requester, and the cycle in which that one's grant is dropped.
 expect_two_cycles() {
