@@ -42,7 +42,6 @@
 - Two disagreements are the same if the rule's grant is the same and the model makes the same mistake: no grant, the same wrong grantee (asserting in both or in neither, judged L cycles earlier, and nobody asserts before reset), the same bad value, or the same type of exception at the same line. Bad values are compared by their type alone, except for a bool, a float or an int of up to 64 bits. So the strings "overflow" and "busy" are the same mistake.
 - Lengths and totals count cycles and not lines, and include the added idle cycles.
 - If a grant to someone was due, no history of L cycles or fewer can show the disagreement, so those are ruled out without being tried.
-- A fault that takes hundreds of cycles may be left several times too long.
 - A stretch that's too long for one count gets a line for each 1,000,000 cycles, and what's left is a stretch of its own.
 
 ### Scripts

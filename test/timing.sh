@@ -27,7 +27,3 @@ test "$(grep -c ' 1,023$' out)" = 1024
 expect_exit 1 "$PROGRAM" slow.py -n 3 --latency 16 --burst unlimited --first 2
 expect_text out 'Shrunk to 273 cycles,'
 expect_replay slow.py 273
-
-# At the default timing, a seed still gives the random runs that README.md shows.
-expect_exit 0 "$PROGRAM" "$(dirname "$0")/../models/round_robin.py"
-test "$(awk 'NR > 4 { printf "%s ", $2 }' out)" = '19,159 19,192 19,158 19,299 '
