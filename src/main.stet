@@ -190,6 +190,13 @@ fn run(options: Options) -> Bool {
   tried = patterns.all(scripts, model.bus, options.runs, options.seed, options.cycles)
   match audit.run(model, tried) {
     :passed(summary) => {
+      // The prover can find this by itself, but only after a long search.
+      prove every index, file in files {
+        lines = file.script.text.lines()
+        setup.is_read_from(tried[index], file, model.bus)
+          and was_passed(script.history_in(lines, model.bus.requesters), model.bus)
+      }
+
       prove every number in 1..=options.runs {
         was_passed(traffic.generate(model.bus, options.cycles, options.seed, number), model.bus)
       }

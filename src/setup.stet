@@ -43,16 +43,15 @@ pub fn read_scripts(named: [cli.File]) -> List<ScriptFile> {
     }
   }
 
-  claim if succeeds { settings_of(result) == settings_read() }
-
-  var files = List<ScriptFile>()
-  for file in named {
-    invariant settings_of(files) == settings_read()
-
-    files.push(read_script(file))
+  claim if succeeds {
+    every io.read_text(_, _) returned text {
+      any file in result { file.script.text == text }
+    }
   }
 
-  files
+  claim if succeeds { settings_of(result) == settings_read() }
+
+  named.map(file => read_script(file))
 }
 
 // The bus of the whole audit, on which the options' settings and all of the scripts have to agree.
